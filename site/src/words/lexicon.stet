@@ -1,0 +1,43 @@
+// The built-in word list. The files beside this one hold the stems, sorted by the endings that they
+// take, and the build works out the rest.
+import ./endings { bare, with_ending, with_s }
+
+const nouns: Str = embed "nouns.txt"
+const verbs: Str = embed "verbs.txt"
+const irregular_verbs: Str = embed "irregular_verbs.txt"
+const adjectives: Str = embed "adjectives.txt"
+const others: Str = embed "others.txt"
+
+// Every word, in capitals and in order.
+pub const words: List<Text> = all_forms()
+
+fn all_forms() -> List<Text> {
+  var found = Set<Text>()
+  add_forms(edit found, nouns, ["S"])
+  add_forms(edit found, verbs, ["S", "ED", "ING"])
+  add_forms(edit found, irregular_verbs, ["S", "ING"])
+  add_forms(edit found, adjectives, ["ER", "EST"])
+  add_forms(edit found, others, [])
+
+  var forms = List<Text>()
+  for form in found { forms.push(form) }
+  forms.sorted()
+}
+
+fn add_forms(edit found: Set<Text>, entries: Str, endings: [Str]) {
+  for entry in entries.upper_ascii().words() {
+    found.add(bare(entry))
+    for ending in endings {
+      found.add(if ending == "S" { with_s(entry) } else { with_ending(entry, ending) })
+    }
+  }
+}
+
+// The first word that isn't before this text in the alphabet.
+fn first_from(text: Str) -> Text? { words.get(words.partition_point(word => word < text)) }
+
+pub fn has(text: Str) -> Bool {
+  claim if result { words.has(text) }
+
+  first_from(text) == text
+}
