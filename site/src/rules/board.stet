@@ -1,0 +1,114 @@
+// The letters on the board, which can only ever spell words.
+import ./heading { Heading }
+import ./run { Letters, is_run, is_word, only_one_run, run_through, spelling }
+import ./square { Square }
+
+pub data Tile { square: Square, letter: u8 }
+
+pub data SquareTaken {}
+pub data NotAWord { letters: List<u8> }
+
+// A lone letter needn't be a word, since each letter of a word is alone in the other direction.
+spec fn is_sound(letters: Letters, run: [Heading]) -> Bool {
+  not is_run(letters, run) or run.size == 1 or is_word(spelling(letters, run))
+}
+
+pub type Board { pub readonly letters: Letters }
+  claim every run: List<Heading> { is_sound(@letters, run) }
+
+pub fn Board.new() -> Board { Board { letters: Map() } }
+
+// The board with these tiles added. It fails unless every run that they touch is a word.
+pub fn Board.with_tiles(self, tiles: [Tile]) -> Board {
+  claim if succeeds { adds_only(@letters, tiles, result.letters) }
+
+  letters = added(@letters, tiles)
+  for at, tile in tiles {
+    invariant every i in 0..at { is_sound_at(letters, tiles[i].square) }
+
+    check_runs(letters, tile.square)
+  }
+
+  prove every run: List<Heading> { is_sound(letters, run) } by {
+    stays_sound(@letters, tiles, letters, run)
+  }
+
+  Board { letters }
+}
+
+// Each tile lands on a square that was empty, and every other square keeps what it had.
+pub spec fn adds_only(before: Letters, tiles: [Tile], after: Letters) -> Bool {
+  (every tile in tiles {
+    not before.has(tile.square) and after.get(tile.square) == tile.letter
+  })
+    and every square: Square {
+      (any tile in tiles { tile.square == square }) or after.get(square) == before.get(square)
+    }
+}
+
+fn added(before: Letters, tiles: [Tile]) -> Letters {
+  claim if succeeds { adds_only(before, tiles, result) }
+
+  var letters = before
+  for at, tile in tiles {
+    invariant adds_only(before, tiles[..at], letters)
+
+    if letters.has(tile.square) { fail SquareTaken {} }
+    letters[tile.square] = tile.letter
+  }
+
+  letters
+}
+
+spec fn is_sound_at(letters: Letters, square: Square) -> Bool {
+  every run: List<Heading> {
+    every heading in run { heading.square != square or is_sound(letters, run) }
+  }
+}
+
+fn check_runs(letters: Letters, square: Square) {
+  require letters.has(square)
+  claim if succeeds { is_sound_at(letters, square) }
+
+  for side in 0..4 {
+    invariant every run: List<Heading> {
+      every heading in run {
+        heading.square != square or heading.side >= side or is_sound(letters, run)
+      }
+    }
+
+    check_run(letters, Heading { square, side })
+  }
+}
+
+fn check_run(letters: Letters, heading: Heading) {
+  require letters.has(heading.square)
+  claim succeeds == every run: List<Heading> { not run.has(heading) or is_sound(letters, run) }
+
+  found = run_through(letters, heading)
+  prove every run: List<Heading> {
+    if is_run(letters, run) and run.has(heading) { run == found }
+  } by {
+    only_one_run(letters, run, found, heading)
+  }
+
+  spelled = spelling(letters, found)
+  if found.size > 1 and not is_word(spelled) { fail NotAWord { letters: spelled } }
+}
+
+// A run that no new tile touches was on the board before, with the same letters.
+proof fn stays_sound(before: Letters, tiles: [Tile], after: Letters, run: List<Heading>) {
+  require adds_only(before, tiles, after) and is_sound(before, run)
+  require every tile in tiles { is_sound_at(after, tile.square) }
+  claim is_sound(after, run)
+
+  if not is_sound(after, run) {
+    prove every heading in run {
+      every tile in tiles { tile.square != heading.square }
+    }
+
+    prove every heading in run { after.get(heading.square) == before.get(heading.square) }
+    prove is_run(before, run)
+    prove spelling(before, run) == spelling(after, run)
+  }
+}

@@ -1,0 +1,85 @@
+// Runs: unbroken, straight lines of letters.
+import ../words/lexicon
+import ./heading { Heading, steps_can_be_retraced }
+import ./square { Square }
+
+pub type Letters = Map<Square, u8>
+
+// Each square of a run is straight ahead of the one before and has a letter, and the squares just
+// beyond its two ends are empty.
+pub spec fn is_run(letters: Letters, run: [Heading]) -> Bool {
+  run.size > 0
+    and is_straight(run)
+    and (every i in 0..run.size { letters.has(run[i].square) })
+    and not letters.has(run[0].behind().square)
+    and not letters.has(run[run.size - 1].ahead().square)
+}
+
+pub spec fn is_straight(run: [Heading]) -> Bool {
+  every i in 1..run.size { run[i] == run[i - 1].ahead() }
+}
+
+// The whole run that this heading is part of, in the same direction.
+pub fn run_through(letters: Letters, heading: Heading) -> List<Heading> {
+  require letters.has(heading.square)
+  claim is_run(letters, result) and result.has(heading)
+
+  var run: List<Heading> = [heading]
+  while letters.has(run[0].behind().square) {
+    invariant run.size > 0 and is_straight(run) and run.has(heading)
+    invariant every i in 0..run.size { letters.has(run[i].square) }
+
+    proof steps_can_be_retraced(run[0])
+    run.insert(0, run[0].behind())
+  }
+
+  while letters.has(run[run.size - 1].ahead().square) {
+    invariant run.size > 0 and is_straight(run) and run.has(heading)
+    invariant every i in 0..run.size { letters.has(run[i].square) }
+    invariant not letters.has(run[0].behind().square)
+
+    run.push(run[run.size - 1].ahead())
+  }
+
+  run
+}
+
+pub fn spelling(letters: Letters, run: [Heading]) -> List<u8> {
+  run.map(heading => letters.get(heading.square) else '?')
+}
+
+// The board has no across or down, since a walk around a corner comes back a quarter turned. So a
+// run may be read from either end.
+pub fn is_word(spelled: [u8]) -> Bool {
+  lexicon.has(spelled.utf8_lossy()) or lexicon.has(spelled.reversed().utf8_lossy())
+}
+
+// Two runs that pass through a square in the same direction are the same run.
+pub proof fn only_one_run(letters: Letters, a: [Heading], b: [Heading], shared: Heading) {
+  require is_run(letters, a) and is_run(letters, b) and a.has(shared) and b.has(shared)
+  claim a == b
+
+  i = a.find(shared) else return
+  j = b.find(shared) else return
+  start_together(letters, a, b, i, j)
+  prove every k in 0..min(a.size, b.size) { a[k] == b[k] } by { stay_together(a, b, k) }
+  prove a[min(a.size, b.size) - 1] == b[min(a.size, b.size) - 1]
+  prove a.size == b.size
+}
+
+proof fn start_together(letters: Letters, a: [Heading], b: [Heading], i: Int, j: Int) {
+  require is_run(letters, a) and is_run(letters, b)
+  require 0 <= i < a.size and 0 <= j < b.size and a[i] == b[j]
+  claim a[0] == b[0]
+
+  if i > 0 { steps_can_be_retraced(a[i - 1]) }
+  if j > 0 { steps_can_be_retraced(b[j - 1]) }
+  if i > 0 and j > 0 { start_together(letters, a, b, i - 1, j - 1) }
+}
+
+proof fn stay_together(a: [Heading], b: [Heading], k: Int) {
+  require is_straight(a) and is_straight(b) and 0 <= k < min(a.size, b.size) and a[0] == b[0]
+  claim a[k] == b[k]
+
+  if k > 0 { stay_together(a, b, k - 1) }
+}
