@@ -9,6 +9,11 @@ pub type Side = Int where 0 <= it < 4
 // Standing in a square, and facing one of its sides.
 pub data Heading { square: Square, side: Side }
 
+pub fn headings_from(square: Square) -> List<Heading> {
+  first = Heading { square, side: 0 }
+  [first, first.turned(1), first.turned(2), first.turned(3)]
+}
+
 type Neighbor = child(Int) | next | parent | previous
 
 table neighbor(kind: Kind, side: Side) -> Neighbor {
