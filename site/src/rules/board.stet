@@ -1,11 +1,22 @@
 // The letters on the board, which can only ever spell words.
-import ./heading { Heading }
+import ./heading { Heading, headings_from }
 import ./run { Letters, is_run, is_word, only_one_run, run_through, spelling }
 import ./square { Square }
 
 pub data Tile { square: Square, letter: u8 }
 
-pub data SquareTaken {}
+// Tiles along a straight line. A dot skips a square.
+pub fn along(start: Heading, word: Str) -> List<Tile> {
+  var heading = start, tiles = List<Tile>()
+  for letter in word.bytes {
+    if letter != '.' { tiles.push(Tile { square: heading.square, letter }) }
+    heading = heading.ahead()
+  }
+
+  tiles
+}
+
+pub type Misplaced = no_tiles | square_taken | not_in_line | not_joined
 pub data NotAWord { letters: List<u8> }
 
 // A lone letter needn't be a word, since each letter of a word is alone in the other direction.
@@ -18,11 +29,14 @@ pub type Board { pub readonly letters: Letters }
 
 pub fn Board.new() -> Board { Board { letters: Map() } }
 
-// The board with these tiles added. It fails unless every run that they touch is a word.
+// The board with these tiles added. It fails unless they're in one unbroken line, and every run
+// that they touch is a word.
 pub fn Board.with_tiles(self, tiles: [Tile]) -> Board {
   claim if succeeds { adds_only(@letters, tiles, result.letters) }
+  claim if succeeds { are_in_line(result.letters, tiles) }
 
   letters = added(@letters, tiles)
+  check_line(letters, tiles)
   for at, tile in tiles {
     invariant every i in 0..at { is_sound_at(letters, tiles[i].square) }
 
@@ -53,11 +67,35 @@ fn added(before: Letters, tiles: [Tile]) -> Letters {
   for at, tile in tiles {
     invariant adds_only(before, tiles[..at], letters)
 
-    if letters.has(tile.square) { fail SquareTaken {} }
+    if letters.has(tile.square) { fail Misplaced.square_taken }
     letters[tile.square] = tile.letter
   }
 
   letters
+}
+
+pub spec fn are_in_line(letters: Letters, tiles: [Tile]) -> Bool {
+  any run: List<Heading> { is_run(letters, run) and covers(run, tiles) }
+}
+
+pub fn covers(run: [Heading], tiles: [Tile]) -> Bool {
+  tiles.all(tile => run.any(heading => heading.square == tile.square))
+}
+
+pub fn touches(letters: Letters, tiles: [Tile]) -> Bool {
+  tiles.any(tile => headings_from(tile.square).any(out => letters.has(out.ahead().square)))
+}
+
+// Takes the letters as they'd be after the move, and fails unless one run has all of its tiles.
+fn check_line(after: Letters, tiles: [Tile]) {
+  claim if succeeds { are_in_line(after, tiles) }
+
+  first = tiles.first() else fail Misplaced.no_tiles
+  for heading in headings_from(first.square) {
+    if covers(run_through(after, heading), tiles) { return }
+  }
+
+  fail Misplaced.not_in_line
 }
 
 spec fn is_sound_at(letters: Letters, square: Square) -> Bool {

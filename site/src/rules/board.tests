@@ -1,17 +1,6 @@
 pub const east = Heading { square: :center, side: 0 }
 pub const north = Heading { square: :center, side: 1 }
 
-// Tiles along a straight line. A dot skips a square.
-pub fn along(start: Heading, word: Str) -> List<Tile> {
-  var heading = start, tiles = List<Tile>()
-  for letter in word.bytes {
-    if letter != '.' { tiles.push(Tile { square: heading.square, letter }) }
-    heading = heading.ahead()
-  }
-
-  tiles
-}
-
 pub fn cat() -> Board { Board().with_tiles(along(east, "CAT")) }
 
 test "a word may be read from either end, but not scrambled" {
@@ -33,11 +22,22 @@ test "a word is refused if it spoils a run that it crosses" {
 }
 
 test "a square takes only one tile" {
-  expect cat().with_tiles(along(east, "B")) fails SquareTaken {}
-  expect Board().with_tiles(along(east, "AT") + along(east, "A")) fails SquareTaken {}
+  expect cat().with_tiles(along(east, "B")) fails Misplaced.square_taken
+  expect Board().with_tiles(along(east, "AT") + along(east, "A")) fails Misplaced.square_taken
 }
 
 test "a letter is found by going the long way around a corner" {
   long_way = north.ahead().turned(3).ahead().turned(3).ahead().turned(3).ahead()
   expect cat().letters.get(long_way.square) == 'A'
+}
+
+test "a gap or a bend breaks the line" {
+  expect cat().with_tiles(along(north, ".O.L")) fails Misplaced.not_in_line
+  bend = along(north, ".OW") + along(north.ahead().ahead().turned(1), ".E")
+  expect cat().with_tiles(bend) fails Misplaced.not_in_line
+}
+
+test "tiles join by a side, and not by a corner" {
+  expect touches(cat().letters, along(north, ".O"))
+  expect not touches(cat().letters, along(north.ahead().turned(1), ".O"))
 }

@@ -1,8 +1,9 @@
 // Loops. A corner is closed when all five of its squares have letters. Each two neighbors there are
 // part of a word, so that's a loop of five words.
-import ./board { Tile }
-import ./heading { Heading }
+import ./board { Tile, adds_only }
+import ./heading { Heading, five_squares_meet_at_every_corner }
 import ./run { Letters }
+import ./square { Square }
 
 pub fn is_closed(letters: Letters, corner: Heading) -> Bool {
   corner.corner().all(heading => letters.has(heading.square))
@@ -24,7 +25,7 @@ pub spec fn is_counted(letters: Letters, loops: [Heading], corner: Heading) -> B
 }
 
 // The loops that there are once these tiles are among the letters. New ones go at the end.
-pub fn with_new_loops(known: [Heading], letters: Letters, tiles: [Tile]) -> List<Heading> {
+fn with_new_loops(known: [Heading], letters: Letters, tiles: [Tile]) -> List<Heading> {
   claim known.is_prefix_of(result)
   claim if are_loops(letters, known) { are_loops(letters, result) }
   claim every tile in tiles {
@@ -62,4 +63,62 @@ fn count(edit loops: List<Heading>, letters: Letters, corner: Heading) {
   if is_closed(letters, corner) and not loops.any(known => is_same_corner(known, corner)) {
     loops.push(corner)
   }
+}
+
+// Every closed corner is in the list just once, and no other corner is.
+pub spec fn are_all_loops(letters: Letters, loops: [Heading]) -> Bool {
+  are_loops(letters, loops) and every corner: Heading { is_counted(letters, loops, corner) }
+}
+
+// Only a corner that has a new tile can have closed, so it's enough to look at those.
+pub fn updated(known: [Heading], before: Letters, tiles: [Tile], after: Letters) -> List<Heading> {
+  proved require are_all_loops(before, known) and adds_only(before, tiles, after)
+  claim are_all_loops(after, result) and known.is_prefix_of(result)
+
+  prove every square: Square {
+    if before.has(square) { after.has(square) }
+  }
+
+  prove are_loops(after, known)
+  loops = with_new_loops(known, after, tiles)
+  prove every corner: Heading { is_counted(after, loops, corner) } by {
+    stays_counted(known, before, tiles, after, loops, corner)
+  }
+
+  loops
+}
+
+proof fn stays_counted(
+  known: [Heading],
+  before: Letters,
+  tiles: [Tile],
+  after: Letters,
+  loops: [Heading],
+  corner: Heading,
+) {
+  require adds_only(before, tiles, after)
+    and is_counted(before, known, corner)
+    and known.is_prefix_of(loops)
+  require every tile in tiles {
+    every other: Heading {
+      other.square != tile.square or is_counted(after, loops, other)
+    }
+  }
+
+  claim is_counted(after, loops, corner)
+
+  if not is_closed(after, corner) { return }
+  added = corner.corner().first_where(heading => not before.has(heading.square)) else return
+  seen_from_any_square(corner, added)
+  prove is_closed(after, added)
+  prove is_counted(after, loops, added)
+  listed = loops.first_where(other => is_same_corner(other, added)) else return
+  seen_from_any_square(listed, added)
+}
+
+proof fn seen_from_any_square(a: Heading, b: Heading) {
+  require is_same_corner(a, b)
+  claim every other: Heading { is_same_corner(a, other) == is_same_corner(b, other) }
+
+  five_squares_meet_at_every_corner(a)
 }

@@ -1,38 +1,23 @@
-// A move: tiles in one unbroken line that joins the crossword, and the words that they make.
+// A move: the tiles that were laid, the words that they made, and what those were worth.
 import ../words/lexicon
-import ./board { Tile }
-import ./heading { Heading, headings_from }
-import ./run { Letters, is_run, run_through }
+import ./board { Tile, covers }
+import ./heading { Heading }
+import ./run { Letters, run_through }
 import ./scoring
 
-pub type Misplaced = no_tiles | not_in_line | not_joined
+pub const rack_size = 7
+
+pub data Move { tiles: List<Tile>, yarn: Int, words: List<Word>, loops_closed: Int }
+
+pub fn Move.points(self) -> Int {
+  rack_bonus = if @tiles.size == rack_size { scoring.whole_rack_bonus } else { 0 }
+  @words.sum(word => word.points) + @loops_closed * scoring.loop_bonus + rack_bonus
+}
 
 // The tiles are in reading order.
 pub data Word { tiles: List<Tile>, points: Int }
 
 pub fn Word.text(self) -> Text { @tiles.map(tile => tile.letter).utf8_lossy() }
-
-pub fn covers(run: [Heading], tiles: [Tile]) -> Bool {
-  tiles.all(tile => run.any(heading => heading.square == tile.square))
-}
-
-pub fn touches(letters: Letters, tiles: [Tile]) -> Bool {
-  tiles.any(tile => headings_from(tile.square).any(out => letters.has(out.ahead().square)))
-}
-
-// Takes the letters as they'd be after the move, and fails unless one run has all of its tiles.
-pub fn check_line(after: Letters, tiles: [Tile]) {
-  claim if succeeds {
-    any run: List<Heading> { is_run(after, run) and covers(run, tiles) }
-  }
-
-  first = tiles.first() else fail Misplaced.no_tiles
-  for heading in headings_from(first.square) {
-    if covers(run_through(after, heading), tiles) { return }
-  }
-
-  fail Misplaced.not_in_line
-}
 
 // Each word that the tiles are part of, once, with the longest first.
 pub fn words_made(after: Letters, tiles: [Tile]) -> List<Word> {

@@ -1,0 +1,129 @@
+// A game: the board, the loops that are closed on it, the rack and the bag.
+import ./board { Board, Misplaced, Tile, adds_only, along, are_in_line, touches }
+import ./heading { Heading }
+import ./loops { are_all_loops }
+import ./move { Move, rack_size }
+import ./scoring
+
+// The three words that each game starts with fill all of this corner but the center square.
+pub const first_corner = Heading { square: :center, side: 0 }
+
+pub type NotAllowed = not_on_rack | yarn_not_earned | bag_is_empty | bag_has_tiles | still_playing
+
+pub type Game {
+  pub readonly board: Board,
+  pub readonly loops: List<Heading>,
+  pub readonly opening: List<Move>,
+  pub readonly moves: List<Move>,
+  pub readonly rack: List<u8>,
+  pub readonly bag: List<u8>,
+}
+  claim are_all_loops(@board.letters, @loops)
+
+// A game has no tiles to play until `open_bag`.
+pub fn Game.new() -> Game {
+  var game = Game { board: Board(), loops: [], opening: [], moves: [], rack: [], bag: [] }
+  ring = first_corner.corner()
+  for tiles in [
+    along(ring[1].behind(), "YARN"),
+    along(ring[2], ".OW"),
+    along(ring[3].behind(), "L.OP"),
+  ] {
+    sewn = game.sew(tiles, 0) catch _ { panic("the opening words don't fit") }
+    game.opening.push(sewn)
+  }
+
+  game
+}
+
+// The first yarn is a gift, and each loop earns the next.
+pub fn Game.yarn_count(self) -> Int { @loops.size + 1 }
+
+pub fn Game.score(self) -> Int { @moves.sum(played => played.points()) }
+
+pub fn Game.is_finished(self) -> Bool { @rack.is_empty() }
+
+pub fn Game.play(edit self, tiles: [Tile], yarn: Int) {
+  claim if fails { identical(self, old self) }
+  claim if succeeds { adds_only(old @board.letters, tiles, @board.letters) }
+  claim if succeeds { touches(old @board.letters, tiles) }
+  claim if succeeds { are_in_line(@board.letters, tiles) }
+  claim if succeeds {
+    is_permutation(@rack + @bag + tiles.map(tile => tile.letter), old @rack + old @bag)
+  }
+
+  claim if succeeds {
+    every letter: u8 {
+      tiles.map(tile => tile.letter).count_of(letter) <= (old @rack).count_of(letter)
+    }
+  }
+
+  // Whatever is tried, nobody loses a letter that they've laid or a yarn that they've earned.
+  claim every square, letter in old @board.letters { @board.letters.get(square) == letter }
+  claim (old @loops).is_prefix_of(@loops)
+
+  if tiles.is_empty() { fail Misplaced.no_tiles }
+  if not 0 <= yarn < @yarn_count() { fail NotAllowed.yarn_not_earned }
+  if not touches(@board.letters, tiles) { fail Misplaced.not_joined }
+  kept = without(@rack, tiles.map(tile => tile.letter))
+  played = @sew(tiles, yarn)
+  @moves.push(played)
+  @deal(kept + @bag)
+}
+
+fn Game.sew(edit self, tiles: [Tile], yarn: Int) -> Move {
+  claim if fails { identical(self, old self) }
+  claim if succeeds { adds_only(old @board.letters, tiles, @board.letters) }
+  claim if succeeds { are_in_line(@board.letters, tiles) }
+  claim (old @loops).is_prefix_of(@loops) and @rack == old @rack and @bag == old @bag
+
+  after = @board.with_tiles(tiles)
+  closed = loops.updated(@loops, @board.letters, tiles, after.letters)
+  words = move.words_made(after.letters, tiles)
+  sewn = Move { tiles, yarn, words, loops_closed: closed.size - @loops.size }
+  @board = after
+  @loops = closed
+  sewn
+}
+
+fn without(rack: [u8], letters: [u8]) -> List<u8> {
+  claim if succeeds { is_permutation(result + letters, rack) }
+
+  var kept: List<u8> = rack
+  for at, letter in letters {
+    invariant is_permutation(kept + letters[..at], rack)
+
+    _ = kept.remove(kept.find(letter) else fail NotAllowed.not_on_rack)
+  }
+
+  kept
+}
+
+// The first tiles make the rack, and the others stay in the bag.
+fn Game.deal(edit self, tiles: [u8]) {
+  claim @rack + @bag == tiles and @rack.size == min(rack_size, tiles.size)
+  claim identical(self, Game { ..old self, rack: @rack, bag: @bag })
+
+  count = min(rack_size, tiles.size)
+  @rack = tiles[..count]
+  @bag = tiles[count..]
+}
+
+// The old rack goes to the bottom of the bag, so it has to be faced in the end.
+pub fn Game.swap_rack(edit self) {
+  claim is_permutation(@rack + @bag, old @rack + old @bag)
+
+  if @bag.is_empty() { fail NotAllowed.bag_is_empty }
+  @deal(@bag + @rack)
+}
+
+// Gives up the last few tiles, which ends the game.
+pub fn Game.fasten_off(edit self) {
+  if not @bag.is_empty() { fail NotAllowed.bag_has_tiles }
+  @rack.clear()
+}
+
+pub fn Game.open_bag(edit self, tiles: [u8]) {
+  if not @is_finished() { fail NotAllowed.still_playing }
+  @deal(tiles)
+}
