@@ -22,10 +22,11 @@ pub fn corner_spot(corner: Heading) -> Spot {
   Spot { square: corner.square, point: corner_point(corner.side) }
 }
 
+// The half turn makes the opening words read downward and to the right.
 pub fn Camera.new(middle: Spot) -> Camera {
   Camera {
     anchor: middle.square,
-    view: slide(middle.point).inverse(),
+    view: slide(middle.point).facing(2).inverse(),
     nearby: squares_near(middle.square),
   }
 }

@@ -1,0 +1,93 @@
+// Paints a scene as a crocheted blanket.
+import browser
+import math { tau }
+import ../disk/frame { Frame, turn }
+import ../disk/point { Point }
+import ../rules/scoring { Bead }
+import ./patterns
+import ./scene { Patch, Scene }
+import ./shapes { Pen, fill, stitch, stroke, trace_circle, trace_ring, trace_square, write }
+import ./yarn { Color, hsl }
+
+// How far the canvas reaches from the middle, in radii of the disk. The edging takes up the rest.
+pub const reach = 1.055
+
+const ink = hsl(285, 30, 16)
+const cream = hsl(44, 70, 93)
+const seam = hsl(18, 20, 38)
+const gold = hsl(43, 88, 58)
+const pearl = hsl(205, 55, 88)
+
+const shell_count = 60
+
+// Smaller squares get less detail, and the smallest are plain patches of color.
+const least_scale_for_clusters = 0.22
+const least_scale_for_stitches = 0.1
+
+pub fn paint(pen: Pen, scene: Scene) {
+  half = F64(pen.canvas.width) / 2.0
+  pen.set_transform(half / reach, 0, 0, half / reach, half, half)
+  pen.clear_rect(-reach, -reach, 2.0 * reach, 2.0 * reach)
+  pen.line_join = :round
+  pen.line_cap = :round
+
+  paint_edging(pen, scene.edging)
+  paint_backing(pen)
+  for patch in scene.patches { paint_patch(pen, patch) }
+  for link in scene.links { stitch(pen, link, patterns.link, cream) }
+  for flower in scene.flowers { stitch(pen, flower.frame, patterns.flower, flower.color) }
+}
+
+fn paint_edging(pen: Pen, colors: [Color]) {
+  for at in 0..shell_count {
+    stitch(pen, turn(tau * F64(at) / F64(shell_count)), patterns.shell, colors[at % colors.size])
+  }
+}
+
+// The backing shows in the seams. At the rim it stands in for the squares that are too small to
+// draw.
+fn paint_backing(pen: Pen) {
+  trace_circle(pen, Point {}, 0.993)
+  fill(pen, seam)
+  stroke(pen, seam.lighter(26), 0.014)
+}
+
+fn paint_patch(pen: Pen, patch: Patch) {
+  (frame, color) = (patch.frame, patch.color)
+  trace_square(pen, frame)
+  if frame.scale() >= least_scale_for_clusters {
+    fill(pen, color.lighter(-24))
+    stitch(pen, frame, patterns.outer_round, color)
+    if patch.letter is none { stitch(pen, frame, patterns.inner_rounds, color) }
+    stitch(pen, frame, patterns.border, color)
+  } else if frame.scale() >= least_scale_for_stitches {
+    fill(pen, color.lighter(-10))
+    stitch(pen, frame, patterns.distant_square, color)
+  } else {
+    fill(pen, color.lighter(-7))
+  }
+
+  if patch.letter is some(letter) { paint_letter(pen, frame, letter, color) }
+  if patch.bead is some(bead) { paint_bead(pen, frame, bead) }
+}
+
+fn paint_letter(pen: Pen, frame: Frame, letter: u8, color: Color) {
+  stitch(pen, frame, patterns.halo, color.lighter(17))
+  stitch(pen, frame, patterns.medallion, cream)
+  trace_ring(pen, frame, 0.115)
+  fill(pen, cream)
+  write(pen, "{Char(letter)}", frame.middle() * 0.995, 0.2 * frame.scale(), ink)
+}
+
+fn paint_bead(pen: Pen, frame: Frame, bead: Bead) {
+  color = if bead == :gold { gold } else { pearl }
+  radius = 0.07 * frame.scale()
+  trace_circle(pen, frame.middle(), radius)
+  fill(pen, color.lighter(-8))
+  stroke(pen, color.lighter(-28), radius * 0.08)
+  if frame.scale() < least_scale_for_stitches { return }
+
+  trace_circle(pen, frame.middle() - Point { x: 0.1, y: 0.14 } * radius, radius * 0.76)
+  fill(pen, color.lighter(8))
+  write(pen, "×{bead.letter_factor * bead.word_factor}", frame.middle(), radius * 0.95, ink)
+}

@@ -1,0 +1,60 @@
+// The yarns, in the order that they're earned.
+
+pub data Color { hue: F64, saturation: F64, lightness: F64 }
+
+pub fn hsl(hue: F64, saturation: F64, lightness: F64) -> Color {
+  Color { hue, saturation, lightness }
+}
+
+pub fn Color.lighter(self, amount: F64) -> Color {
+  Color { ..self, lightness: @lightness + amount }
+}
+
+pub fn Color.css(self) -> Text { "hsl({@hue} {@saturation}% {@lightness}%)" }
+
+pub data Yarn { name: Text, color: Color }
+
+const named = [
+  Yarn { name: "Madder", color: hsl(356, 62, 52) },
+  Yarn { name: "Peacock", color: hsl(184, 64, 36) },
+  Yarn { name: "Marigold", color: hsl(38, 90, 52) },
+  Yarn { name: "Thistle", color: hsl(276, 42, 54) },
+  Yarn { name: "Moss", color: hsl(92, 44, 41) },
+  Yarn { name: "Woad", color: hsl(217, 60, 50) },
+  Yarn { name: "Foxglove", color: hsl(328, 66, 63) },
+  Yarn { name: "Pumpkin", color: hsl(20, 82, 52) },
+  Yarn { name: "Sea glass", color: hsl(158, 44, 52) },
+  Yarn { name: "Damson", color: hsl(310, 44, 36) },
+  Yarn { name: "Harebell", color: hsl(200, 70, 60) },
+  Yarn { name: "Quince", color: hsl(58, 62, 47) },
+  Yarn { name: "Indigo", color: hsl(243, 44, 42) },
+  Yarn { name: "Coral", color: hsl(8, 84, 67) },
+  Yarn { name: "Spruce", color: hsl(150, 46, 29) },
+  Yarn { name: "Chestnut", color: hsl(22, 48, 35) },
+]
+
+pub fn numbered(number: Int) -> Yarn {
+  // Steps of about the golden angle keep the later hues well apart.
+  hue = (F64(number) * 137.51).floor_mod(360.0).round_to(2)
+  named.get(number)
+    else Yarn { name: "Dye lot {number + 1}", color: hsl(hue, 56, F64(40 + number % 3 * 9)) }
+}
+
+pub const undyed = hsl(38, 34, 86)
+const oatmeal = hsl(26, 24, 76)
+
+// The empty squares are striped by round. Each yarn that's earned adds a pale stripe of its own,
+// and the newest is nearest the center.
+pub fn stripe(round: Int, yarn_count: Int) -> Color {
+  if round % 2 == 0 { return undyed }
+  number = yarn_count - 1 - round / 2 % yarn_count
+  if number == 0 { oatmeal } else { hsl(numbered(number).color.hue, 32, 78) }
+}
+
+test "each yarn is a new color, with a new name" {
+  yarns = List.filled_by(500, number => numbered(number))
+  expect Set.of(yarns.map(yarn => yarn.color.css())).size == 500
+  expect Set.of(yarns.map(yarn => yarn.name)).size == 500
+}
+
+expect [1, 3, 5, 7].map(round => stripe(round, 3).hue) == [38.0, 184.0, oatmeal.hue, 38.0]
