@@ -1,0 +1,60 @@
+import ./board { along, east }
+import ./game { dealt }
+
+// The A of YARN is one step east of the center.
+fn typed(game: Game, keys: Str) -> Draft {
+  var draft = Draft(east)
+  for letter in keys.bytes { _ = draft.spell(game, letter) }
+  draft
+}
+
+test "a word can be typed with or without the letters that it crosses" {
+  game = dealt("HATE")
+  expect typed(game, each("HAT", "HT")).tiles(game) == along(east, "H.T")
+}
+
+test "each tile of the rack can be pinned once" {
+  game = dealt("TTH")
+  var draft = typed(game, "TTTZ")
+  draft.pin(game, 0)
+  draft.pin(game, 3)
+  expect draft.tiles(game) == along(east, "T.T")
+}
+
+test "taking a tile back returns the cursor to its square" {
+  game = dealt("HT")
+  var draft = typed(game, "HAT")
+  draft.take_back()
+  expect draft.cursor == east.ahead().ahead() and draft.tiles(game) == along(east, "H")
+  draft.select(game, :center, 3)
+  expect draft == Draft(east)
+}
+
+test "turning swings the word around its first square" {
+  game = dealt("HT")
+  var draft = typed(game, "HAT")
+  draft.turn(game)
+  expect draft.tiles(game) == along(east.turned(3), "HT")
+  for _ in 0..3 { draft.turn(game) }
+  expect draft == typed(game, "HAT")
+}
+
+test "the cursor faces the way that a word is likely to go" (usual: Side) {
+  game = dealt("HT")
+  var draft = Draft(east)
+  past_a = east.ahead().ahead()
+  draft.select(game, past_a.square, usual)
+  expect draft.cursor == past_a
+  draft.select(game, past_a.ahead().square, usual)
+  expect draft.cursor == past_a.ahead().turned(2)
+  draft.select(game, east.ahead().square, usual)
+  expect draft.cursor == east.ahead() or draft.cursor == east.across()
+}
+
+test "once a tile is pinned, the cursor keeps to its line" (usual: Side) {
+  game = dealt("HT")
+  var draft = typed(game, "H")
+  farther = east.ahead().ahead().ahead()
+  draft.select(game, farther.square, usual)
+  expect draft.cursor == farther
+}
