@@ -2,6 +2,107 @@
 
 @palette { color: #f0b64a; gray: warm }
 
-body { background: #261a2b; }
+:root {
+  --font-heading: "Iowan Old Style", Palatino, "Palatino Linotype", Georgia, "DejaVu Serif", serif;
+  --radius: 12px;
+  --cream: #faf1dc;
+  --ink: #2f1d35;
+  --faded: #c7b3c6;
+  --gold: #f0b64a;
+  --thread: #ffffff2b;
+}
 
-#board { width: min(100vw, 100dvh); touch-action: none; }
+body { background: #201525; }
+
+/* The disk takes all the room that the column beside it leaves. */
+main {
+  display: grid;
+  grid-template: "stage header" auto "stage panel" minmax(0, 1fr) / minmax(0, 108dvh) 25rem;
+  justify-content: center;
+  gap: 0.9rem 1.5rem;
+  height: 100dvh;
+  padding: 0.75rem 1.5rem;
+  color: var(--cream);
+  background: radial-gradient(circle at 36% 50%, #48304f, #201525 75%);
+}
+
+main > header { grid-area: header; padding-top: 0.75rem; }
+main > header p { margin-top: 0.4rem; color: var(--faded); }
+h1 { font: 700 2.5rem/1.05 var(--font-heading); }
+h1 small { display: block; font: italic 400 0.52em/1.3 var(--font-heading); color: var(--gold); }
+
+.stage { grid-area: stage; position: relative; display: grid; place-items: center; container-type: size; }
+#board { width: 100cqmin; height: 100cqmin; border-radius: 50%; outline: none; cursor: grab; touch-action: none; }
+#board:active { cursor: grabbing; }
+
+.panel { grid-area: panel; display: flex; flex-direction: column; gap: 0.9rem; outline: none; }
+
+.tally { display: grid; grid-template-columns: repeat(3, 1fr); gap: 0; margin: 0; }
+.tally dd { margin: 0; font: 700 1.6rem/1.2 var(--font-heading); }
+
+.tally dt, .panel h2 {
+  font: 600 0.72rem/1.5 var(--font-sans);
+  letter-spacing: 0.09em;
+  text-transform: uppercase;
+  color: var(--faded);
+}
+
+.hand {
+  display: grid;
+  gap: 0.7rem;
+  padding: 1rem 1rem 0.7rem;
+  border-radius: 18px;
+  background: #3a2742;
+  outline: 2px dashed var(--thread);
+  outline-offset: -6px;
+}
+
+/* The verdict keeps room for its longest text, so that the rack doesn't move under a finger. */
+.verdict { display: grid; place-items: center; min-height: 3lh; line-height: 1.3; text-align: center; }
+.verdict .good { font-weight: 700; color: #b5e6a2; }
+.verdict .bad { color: #ffb9ad; }
+
+.rack { display: grid; grid-template-columns: repeat(7, 1fr); gap: 0.35rem; }
+
+.tile {
+  position: relative;
+  display: grid;
+  place-content: center;
+  aspect-ratio: 6 / 7;
+  min-width: 0;
+  padding: 0;
+  border-radius: 10px;
+  color: var(--ink);
+  background: var(--cream);
+  box-shadow: 0 3px 0 #b79c78;
+  user-select: none;
+  transition: translate 0.12s, opacity 0.12s;
+}
+
+.tile b { font: 700 1.6rem/1 var(--font-heading); }
+.tile small { position: absolute; right: 4px; bottom: 1px; font-size: 0.68rem; color: inherit; }
+.tile:enabled:hover { translate: 0 -3px; }
+.tile:disabled { opacity: 0.16; }
+
+.actions { display: flex; flex-wrap: wrap; gap: 0.3rem 0; margin-top: 0.3rem; }
+.actions .ghost { flex: 1; padding-inline: 0; }
+.actions .primary { width: 100%; min-height: 2.6rem; font-size: 1rem; font-weight: 700; }
+
+/* On a narrow screen, everything is in one column, with the rack right under the disk. */
+@media (max-aspect-ratio: 11 / 10), (max-width: 40rem) {
+  main {
+    grid-template: "header" auto "stage" min(100vw - 1rem, 60dvh) "panel" 1fr / minmax(0, 1fr);
+    gap: 0.5rem;
+    height: auto;
+    min-height: 100dvh;
+    padding: 0 0.5rem 1.5rem;
+  }
+
+  main > header { text-align: center; }
+  main > header p { display: none; }
+  h1 { font-size: 1.3rem; }
+  h1 small { display: inline; font-size: 1em; }
+  .panel { width: min(100%, 30rem); margin-inline: auto; }
+  .hand { order: -1; }
+  .tally { text-align: center; }
+}

@@ -1,19 +1,80 @@
 import test_tabs { css, open_tab }
+import ./helpers { open_game, press_keys, rack, tally, verdict }
 
 with test_tabs
 
-test "the blanket is painted, and the canvas is clear around it" {
+test "a first visit deals a rack, and a reload keeps it" {
   tab = open_tab("/")
-  expect tab.color_at(css("#board"), 300, 300).a == 255
-  expect tab.color_at(css("#board"), 5, 5).a == 0
+  dealt = rack(tab)
+  expect dealt.size == 7 and tally(tab) == "0 0 73"
+  tab.reload()
+  expect rack(tab) == dealt
 }
 
-test "dragging moves the picture" {
-  tab = open_tab("/")
-  before = tab.color_at(css("#board"), 300, 300)
-  tab.point_at(css("#board"), 100, 300)
-  tab.pointer_down()
-  tab.point_at(css("#board"), 400, 300)
-  tab.pointer_up()
-  expect tab.color_at(css("#board"), 300, 300) != before
+// The cursor starts just before the A of YARN, and there's a pearl just after it.
+test "a typed word is priced, stitched in once, and saved" {
+  tab = open_game("HTEBCDFGIJ")
+  expect tab.texts(css(".tile small")) == ["3", "1", "1", "3", "3", "2", "4"]
+  press_keys(tab, "h a t e")
+  expect verdict(tab) == "HATE 8 + HO 4 + loop 20" and rack(tab) == "BCDF"
+  expect tab.is_enabled("Stitch it for 32")
+  press_keys(tab, "enter enter")
+  expect tally(tab) == "32 1 0" and rack(tab) == "BCDFGIJ"
+  tab.reload()
+  expect tally(tab) == "32 1 0" and rack(tab) == "BCDFGIJ"
+}
+
+test "a word that spoils a crossing is refused, and can be unpicked" {
+  tab = open_game("VTH")
+  press_keys(tab, "v a t enter")
+  expect verdict(tab) == "VO isn't in the word list, from either end."
+  expect tab.is_disabled("Stitch it") and tally(tab) == "0 0 0"
+  tab.press("backspace")
+  expect rack(tab) == "TH"
+  press_keys(tab, "t escape")
+  expect rack(tab) == "VTH"
+  tab.press("q")
+  expect verdict(tab) == "There's no Q left on your rack."
+}
+
+test "a word can be laid and turned with the buttons, and Enter then plays it" {
+  tab = open_game("HTE")
+  tab.click("Lay H")
+  tab.click("Lay T")
+  expect verdict(tab) == "HAT 7 + HO 4 + loop 20"
+  for _ in 0..3 { tab.click("Turn") }
+  expect verdict(tab) == "HOT 5 + HA 4 + loop 20"
+  tab.press("enter")
+  expect tally(tab) == "29 1 0"
+}
+
+test "swapping takes back what's pinned, and Enter works on a focused button" {
+  tab = open_game("ABCDEFGHI")
+  tab.press("b")
+  tab.press_in("Swap", "enter")
+  expect rack(tab) == "HIABCDE" and tally(tab) == "0 0 2"
+}
+
+test "a move in another tab replaces the one that's half laid here" {
+  first = open_game("HTEM")
+  second = open_tab("/")
+  press_keys(second, "m a t")
+  press_keys(first, "h a t enter")
+  second.press("enter")
+  expect rack(second) == "EM" and tally(second) == "31 1 0" and tally(first) == "31 1 0"
+}
+
+test "the game goes on when it can't be saved" {
+  tab = open_game("HTEM")
+  tab.set_storage_full(true)
+  press_keys(tab, "h a t enter")
+  expect tally(tab) == "31 1 0"
+}
+
+test "the page fits a phone, with the disk and the rack both in sight" {
+  tab = open_game("ABCDEFG")
+  tab.resize(360, 640)
+  expect not tab.overflows_horizontally(css("html"))
+  button = tab.bounding_box("Stitch it")
+  expect button.y + button.height < 640.0 and tab.bounding_box(helpers.canvas).width > 330.0
 }

@@ -4,14 +4,17 @@ import extra/gestures
 import ./disk/point { Point }
 import ./picture/blanket
 import ./picture/scene { Scene }
-import ./rules/game { Game }
+import ./session
 import ./viewpoint
 
-var game = Game()
 var pointers = gestures.Pointers.new()
 var pixels = pixels_needed()
 
-live scene = Scene(@game, viewpoint.camera)
+live scene = Scene(session.game, session.draft, 0, viewpoint.camera)
+
+live under_cursor = session.game.board.letters.get(session.draft.cursor.square)
+    .map(letter => "{Char(letter)}")
+  else "an empty square"
 
 // The disk is never wider or taller than the window.
 fn pixels_needed() -> Int {
@@ -45,16 +48,23 @@ fn follow_pointer(event: PointerEvent) {
   viewpoint.drag(from, disk_point(motion.x, motion.y, event.width))
 }
 
+fn let_go(event: PointerEvent) {
+  if not @pointers.lift(event) { return }
+  spot = viewpoint.camera.spot_at(disk_point(event.x, event.y, event.width)) else return
+  session.tap(spot.square)
+}
+
 pub view BoardView() {
   <canvas
     id="board"
     width={@pixels}
     height={@pixels}
-    role="img"
-    aria-label="The blanket"
+    tabindex="0"
+    role="application"
+    aria-label="The blanket. The cursor is on {@under_cursor}, in round {session.draft.cursor.square.round()}."
     on.pointerdown={if event.button == 0 { @pointers.press(event) }}
     on.pointermove={follow_pointer(event)}
-    on.pointerup={@pointers.lift(event)}
+    on.pointerup={let_go(event)}
     on.pointercancel={@pointers.cancel(event)}
   ></canvas>
 }

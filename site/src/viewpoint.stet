@@ -8,6 +8,9 @@ pub const home = corner_spot(first_corner)
 // A glide covers about two thirds of what's left in this many milliseconds.
 const glide_time = 130.0
 
+// A square this far from the middle is still large enough to work on.
+const comfortable_distance = 0.7
+
 pub var camera = Camera(home)
 
 pub fn drag(from: Point, to: Point) {
@@ -15,7 +18,9 @@ pub fn drag(from: Point, to: Point) {
   @camera.drag(from, to)
 }
 
-pub action glide_to(target: Spot) {
+pub fn keep_in_view(spot: Spot) { glide_to(spot, within: comfortable_distance) }
+
+pub action glide_to(target: Spot, within: F64 = 0.0) {
   restart if running
 
   is_instant = Window.matches_media("(prefers-reduced-motion: reduce)")
@@ -24,6 +29,6 @@ pub action glide_to(target: Spot) {
     now = await Window.next_frame()
     share = if is_instant { 1.0 } else { 1.0 - ((last_frame - now) / glide_time).exp() }
     last_frame = now
-    if @camera.approach(target, share) { return }
+    if @camera.approach(target, share, within: within) { return }
   }
 }

@@ -2,7 +2,7 @@
 //
 // Squares shrink so fast that floats can't place one that's 40 steps away. So everything is
 // measured from the anchor, which is whichever square is in the middle of the disk just now.
-import ../rules/heading { Heading, headings_from }
+import ../rules/heading { Heading, Side, headings_from }
 import ../rules/square { Square }
 import ./frame { Frame, corner_point, side_toward, slide, slide_between }
 import ./point { Point }
@@ -59,6 +59,15 @@ pub fn Camera.spot_at(self, point: Point) -> Spot? {
   spots.min_by(spot => spot.point.length())
 }
 
+// The side of a square that most nearly faces this way on the screen.
+pub fn Camera.side_facing(self, square: Square, direction: Point) -> Side {
+  frame = @frame_of(square) else Frame()
+
+  // The slight twist settles ties, so that four directions always pick four different sides.
+  nudge = direction.times(Point { x: 1.0, y: 0.02 }) * (0.0001 * frame.scale())
+  side_toward(frame.inverse().place(frame.middle() + nudge))
+}
+
 pub fn Camera.drag(edit self, from: Point, to: Point) {
   @move_by(slide_between(from.limited_to(widest_grip), to.limited_to(widest_grip)))
 }
@@ -80,17 +89,18 @@ fn Camera.step_toward_middle(edit self) -> Bool {
   true
 }
 
-// Goes this share of the way to a spot, and returns whether it has arrived.
-pub fn Camera.approach(edit self, target: Spot, share: F64) -> Bool {
+// Goes this share of the way to being `within` some distance of a spot, and returns whether it has
+// arrived.
+pub fn Camera.approach(edit self, target: Spot, share: F64, within: F64 = 0.0) -> Bool {
   if @frame_of(target.square) is none {
     self = Camera(Spot { square: on_the_way_to(target.square) })
   }
 
   frame = @frame_of(target.square) else panic("a square two steps away is in sight")
   point = frame.place(target.point)
-  if point.length() < 0.002 { return true }
+  if point.length() < within + 0.003 { return true }
 
-  step = (point.length().atanh() * share).tanh()
+  step = ((point.length().atanh() - within.atanh()) * share).tanh()
   @move_by(slide(point * (-step / point.length())))
   false
 }

@@ -1,4 +1,3 @@
-import ../rules/heading { Side }
 import ./point { polar }
 
 const home = Spot { square: :center }

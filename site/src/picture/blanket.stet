@@ -1,12 +1,14 @@
 // Paints a scene as a crocheted blanket.
 import browser
 import math { tau }
-import ../disk/frame { Frame, turn }
+import ../disk/frame { Frame, on_square, turn }
 import ../disk/point { Point }
 import ../rules/scoring { Bead }
 import ./patterns
 import ./scene { Patch, Scene }
-import ./shapes { Pen, fill, stitch, stroke, trace_circle, trace_ring, trace_square, write }
+import ./shapes {
+  Pen, fill, stitch, stroke, trace_circle, trace_line, trace_ring, trace_square, write,
+}
 import ./yarn { Color, hsl }
 
 // How far the canvas reaches from the middle, in radii of the disk. The edging takes up the rest.
@@ -34,7 +36,10 @@ pub fn paint(pen: Pen, scene: Scene) {
   paint_edging(pen, scene.edging)
   paint_backing(pen)
   for patch in scene.patches { paint_patch(pen, patch) }
+  for frame in scene.lane { paint_lane(pen, frame) }
+  for patch in scene.patches { paint_face(pen, patch) }
   for link in scene.links { stitch(pen, link, patterns.link, cream) }
+  if scene.lane.first() is some(cursor) { paint_cursor(pen, cursor) }
   for flower in scene.flowers { stitch(pen, flower.frame, patterns.flower, flower.color) }
 }
 
@@ -58,7 +63,7 @@ fn paint_patch(pen: Pen, patch: Patch) {
   if frame.scale() >= least_scale_for_clusters {
     fill(pen, color.lighter(-24))
     stitch(pen, frame, patterns.outer_round, color)
-    if patch.letter is none { stitch(pen, frame, patterns.inner_rounds, color) }
+    if patch.face is :blank | :bead(_) { stitch(pen, frame, patterns.inner_rounds, color) }
     stitch(pen, frame, patterns.border, color)
   } else if frame.scale() >= least_scale_for_stitches {
     fill(pen, color.lighter(-10))
@@ -66,17 +71,48 @@ fn paint_patch(pen: Pen, patch: Patch) {
   } else {
     fill(pen, color.lighter(-7))
   }
-
-  if patch.letter is some(letter) { paint_letter(pen, frame, letter, color) }
-  if patch.bead is some(bead) { paint_bead(pen, frame, bead) }
 }
 
-fn paint_letter(pen: Pen, frame: Frame, letter: u8, color: Color) {
-  stitch(pen, frame, patterns.halo, color.lighter(17))
-  stitch(pen, frame, patterns.medallion, cream)
+fn paint_face(pen: Pen, patch: Patch) {
+  match patch.face {
+    :blank => {}
+    :bead(bead) => paint_bead(pen, patch.frame, bead)
+    :stitched(letter) => paint_letter(pen, patch, letter, cream)
+    :pinned(letter) => paint_letter(pen, patch, letter, gold.lighter(18))
+  }
+}
+
+fn paint_letter(pen: Pen, patch: Patch, letter: u8, ground: Color) {
+  frame = patch.frame
+  stitch(pen, frame, patterns.halo, patch.color.lighter(17))
+  stitch(pen, frame, patterns.medallion, ground)
   trace_ring(pen, frame, 0.115)
-  fill(pen, cream)
-  write(pen, "{Char(letter)}", frame.middle() * 0.995, 0.2 * frame.scale(), ink)
+  fill(pen, ground)
+  write(
+    pen,
+    "{Char(letter)}",
+    frame.middle() * (1.0 - 0.013 * frame.scale()),
+    0.18 * frame.scale(),
+    ink,
+  )
+}
+
+// A running stitch shows where the word will go.
+fn paint_lane(pen: Pen, frame: Frame) {
+  for x in [0.35, 0.7, 1.02, 1.29, 1.5] {
+    trace_line(pen, frame, [on_square(x, 0.0), on_square(x + 0.2 - x * 0.08, 0.0)])
+    stroke(pen, ink, 0.011 * frame.scale())
+  }
+}
+
+fn paint_cursor(pen: Pen, frame: Frame) {
+  trace_square(pen, frame)
+  stroke(pen, ink, 0.026 * frame.scale())
+  stroke(pen, gold, 0.013 * frame.scale())
+  trace_line(pen, frame, [on_square(0.72, -0.26), on_square(1.14, 0.0), on_square(0.72, 0.26)])
+  pen.close_path()
+  fill(pen, gold)
+  stroke(pen, ink, 0.007 * frame.scale())
 }
 
 fn paint_bead(pen: Pen, frame: Frame, bead: Bead) {

@@ -1,6 +1,7 @@
 // What there is to draw, and where. This has no canvas in it, so tests can read it.
 import ../disk/camera { Camera }
 import ../disk/frame { Frame, corner_point, slide }
+import ../rules/draft { Draft, line_ahead }
 import ../rules/game { Game }
 import ../rules/heading { Heading, headings_from }
 import ../rules/move { Move }
@@ -11,7 +12,10 @@ import ./yarn { Color }
 // Smaller squares than this are only a pixel or two across.
 const least_scale = 0.02
 
-pub data Patch { frame: Frame, color: Color, letter: u8? = none, bead: Bead? = none }
+// A pinned letter is part of the draft, and hasn't been stitched in yet.
+pub type Face = blank | bead(Bead) | stitched(u8) | pinned(u8)
+
+pub data Patch { frame: Frame, color: Color, face: Face }
 
 pub data Flower { frame: Frame, color: Color }
 
@@ -21,33 +25,51 @@ pub data Scene {
   links: List<Frame>,
   flowers: List<Flower>,
   edging: List<Color>,
+  // The cursor's square and then the ones ahead of it, each turned the way that the line runs.
+  lane: List<Frame>,
 }
 
-pub fn Scene.new(game: Game, camera: Camera) -> Scene {
-  moves = game.opening + game.moves
+pub fn Scene.new(game: Game, draft: Draft, draft_yarn: Int, camera: Camera) -> Scene {
   Scene {
-    patches: patches(game, moves, camera),
-    links: links(moves, camera),
+    patches: patches(game, worked_squares(game, draft, draft_yarn), camera),
+    links: links(game.opening + game.moves, camera),
     flowers: flowers(game, camera),
     edging: List.filled_by(game.yarn_count(), number => yarn.numbered(number).color),
+    lane: if game.is_finished() { [] } else { lane(draft.cursor, camera) },
   }
 }
 
-fn patches(game: Game, moves: [Move], camera: Camera) -> List<Patch> {
-  var yarns = Map<Square, Int>()
-  for played in moves {
-    for tile in played.tiles { yarns[tile.square] = played.yarn }
+// The face and the yarn of each square that has a letter.
+fn worked_squares(game: Game, draft: Draft, draft_yarn: Int) -> Map<Square, (Face, Int)> {
+  var worked = Map<Square, (Face, Int)>()
+  for played in game.opening + game.moves {
+    for tile in played.tiles { worked[tile.square] = (:stitched(tile.letter), played.yarn) }
   }
 
+  for tile in draft.tiles(game) { worked[tile.square] = (:pinned(tile.letter), draft_yarn) }
+  worked
+}
+
+fn patches(game: Game, worked: Map<Square, (Face, Int)>, camera: Camera) -> List<Patch> {
   visible = camera.squares().filter(((_, frame)) => frame.scale() >= least_scale)
-  visible.map(((square, frame)) => match game.board.letters.get(square) {
-    some(letter) => Patch { frame, color: yarn.numbered(yarns[square]).color, letter }
+  visible.map(((square, frame)) => match worked.get(square) {
+    some((face, number)) => Patch { frame, color: yarn.numbered(number).color, face }
     none => Patch {
       frame,
       color: yarn.stripe(square.round(), game.yarn_count()),
-      bead: scoring.bead_on(square),
+      face: if scoring.bead_on(square) is some(bead) { :bead(bead) } else { :blank },
     }
   })
+}
+
+fn lane(cursor: Heading, camera: Camera) -> List<Frame> {
+  var frames = List<Frame>()
+  for step in line_ahead(cursor.behind()) {
+    frame = camera.frame_of(step.square) else break
+    frames.push(frame.facing(step.side))
+  }
+
+  frames
 }
 
 // A word that's been added to may now read the other way, so the latest word on a seam decides.

@@ -4,21 +4,26 @@ import ../disk/point { Point }
 import ../rules/board { along, east }
 import ../rules/game { dealt, first_corner }
 
-fn scene_of(game: Game) -> Scene { Scene(game, Camera(corner_spot(first_corner))) }
+fn scene_of(game: Game) -> Scene {
+  Scene(game, Draft(east), 0, Camera(corner_spot(first_corner)))
+}
 
-fn patch_at(scene: Scene, point: Point) -> Patch {
-  scene.patches.min_by(patch => (patch.frame.middle() - point).length()) else panic("no patches")
+fn letter_at(scene: Scene, point: Point) -> u8 {
+  nearest = scene.patches.min_by(patch => (patch.frame.middle() - point).length())
+  if nearest?.face is some(:stitched(letter)) { letter } else { '.' }
 }
 
 // Each link, as the letters that it leads from and to.
 fn linked_pairs(scene: Scene) -> Text {
-  pairs = scene.links.map(link => {
-    [link.middle(), link.place(Point { x: stride })]
-      .map(end => patch_at(scene, end).letter else '?')
-      .utf8_lossy()
-  })
-
+  ends = [Point {}, Point { x: stride }]
+  pairs = scene.links.map(link => ends.map(end => letter_at(scene, link.place(end))).utf8_lossy())
   pairs.sorted().join(" ")
+}
+
+test "the lane leads from the cursor through the letters ahead of it" {
+  scene = scene_of(dealt("A"))
+  expect scene.lane[..3].map(frame => letter_at(scene, frame.middle())) == ".A.".bytes
+  expect letter_at(scene, scene.lane[0].place(Point { x: stride })) == 'A'
 }
 
 test "links lead through each word in reading order" {

@@ -33,6 +33,11 @@ pub fn trace_square(pen: Pen, frame: Frame) {
   pen.close_path()
 }
 
+pub fn trace_line(pen: Pen, frame: Frame, points: [Point]) {
+  pen.begin_path()
+  for point in points.map(it => frame.place(it)) { pen.line_to(point.x, point.y) }
+}
+
 pub fn trace_circle(pen: Pen, middle: Point, radius: F64) {
   pen.begin_path()
   pen.arc(middle.x, middle.y, radius, 0, tau)

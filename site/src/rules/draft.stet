@@ -23,6 +23,8 @@ pub fn Draft.tiles(self, game: Game) -> List<Tile> {
   @pinned.map(pin => Tile { square: pin.at.square, letter: game.rack[pin.slot] })
 }
 
+pub fn Draft.is_untouched(self) -> Bool { self == Draft(@cursor) }
+
 pub fn Draft.holds(self, slot: Int) -> Bool { @pinned.any(pin => pin.slot == slot) }
 
 pub fn Draft.is_free(self, game: Game, square: Square) -> Bool {

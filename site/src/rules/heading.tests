@@ -1,6 +1,6 @@
 const start = Heading { square: :center, side: 0 }
 
-fn walk(turns: [Side]) -> Heading {
+pub fn walk(turns: [Side]) -> Heading {
   var heading = start
   for turn in turns { heading = heading.turned(turn).ahead() }
   heading

@@ -1,4 +1,4 @@
-// What the tiles are worth, how many there are, and where the beads are that multiply them.
+// What the tiles are worth, and where the beads are that multiply them.
 import ./board { Tile }
 import ./square { Square }
 
@@ -14,9 +14,6 @@ pub table value(letter: u8) -> Int {
   'D' or 'G' or 'U'               => 2
   else                            => 1
 }
-
-pub const full_bag =
-  "AAAAAAAABBCCDDDEEEEEEEEEEFFGGHHHIIIIIIJKLLLLMMNNNNNOOOOOOPPQRRRRRSSSSSTTTTTTUUUVWWXYYZ"
 
 pub table Bead | letter_factor: Int | word_factor: Int {
   pearl        | 3                  | 1

@@ -1,0 +1,65 @@
+import test_tabs { BrowserTab, TestColor }
+import ./helpers {
+  at_first, canvas, click_at, color_at, open_game, point_at, press_keys, rack, settle, verdict,
+}
+import ./rules/board { east }
+
+with test_tabs
+
+// This is on a letter's medallion, just above the letter.
+const above_letter = Point { y: 0.098 }
+
+fn is_cream(color: TestColor) -> Bool { color == TestColor { r: 250, g: 243, b: 225, a: 255 } }
+
+fn cursor(tab: BrowserTab) -> Text {
+  tab.name_of(canvas).replace("The blanket. The cursor is on ", "")
+}
+
+test "a pinned letter is gold, and turns cream when it's stitched in" {
+  tab = open_game("HT")
+  spot = at_first(:center, point: above_letter)
+  tab.press("h")
+  expect color_at(tab, spot) == TestColor { r: 248, g: 217, b: 140, a: 255 }
+  tab.press("enter")
+  expect is_cream(color_at(tab, spot))
+}
+
+test "a click picks a square, another turns the word, and one on a pinned tile takes it back" {
+  tab = open_game("ET")
+  y_of_yarn = at_first(east.around().behind().square)
+  click_at(tab, y_of_yarn)
+  expect cursor(tab) == "Y, in round 1."
+  click_at(tab, at_first(:center))
+  tab.press("t")
+  expect rack(tab) == "E"
+  faced = cursor(tab)
+  click_at(tab, at_first(:center))
+  expect rack(tab) == "ET"
+  click_at(tab, at_first(:center))
+  tab.press("t")
+  expect cursor(tab) != faced
+}
+
+test "a drag brings a letter to the middle, and doesn't pick it" {
+  tab = open_game("ET")
+  expect not is_cream(color_at(tab, above_letter))
+  point_at(tab, at_first(east.around().behind().square))
+  tab.pointer_down()
+  point_at(tab, Point {})
+  settle()
+  tab.pointer_up()
+  expect is_cream(color_at(tab, above_letter)) and cursor(tab) == "an empty square, in round 0."
+  click_at(tab, Point {})
+  expect cursor(tab) == "Y, in round 1."
+}
+
+test "five arrow keys walk around a corner" {
+  tab = open_game("ET")
+  var visited = List<Text>()
+  for key in ["left", "down", "right", "right", "up"] {
+    tab.press(key)
+    visited.push(cursor(tab).cut(',').0)
+  }
+
+  expect visited == ["A", "R", "O", "O", "an empty square"]
+}

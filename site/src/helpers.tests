@@ -1,0 +1,62 @@
+// What the page's tests share.
+import json
+import test_tabs { BrowserTab, TestColor, css, open_blank_tab, wait }
+import ./disk/camera { Camera, corner_spot }
+import ./disk/point { Point }
+import ./picture/blanket
+import ./rules/game { first_corner }
+import ./rules/history { History }
+import ./rules/square { Square }
+
+pub const canvas = css("#board")
+
+// Opens the page on a game with this bag. Glides are instant, since each frame is slow to paint
+// here.
+pub fn open_game(bag: Str) -> BrowserTab {
+  tab = open_blank_tab()
+  tab.resize(1000, 560)
+  tab.set_reduced_motion(true)
+  tab.store(:local, "blanket", json.encode(History { turns: [:open_bag(bag)] }))
+  tab.visit("/")
+  tab
+}
+
+pub fn settle() { wait(300ms) }
+
+pub fn press_keys(tab: BrowserTab, keys: Str) {
+  for key in keys.words() { tab.press(key) }
+}
+
+// The tiles that are still on the rack.
+pub fn rack(tab: BrowserTab) -> Text { tab.texts(css(".rack .tile:enabled b")).join("") }
+
+pub fn verdict(tab: BrowserTab) -> Text { tab.texts(css(".verdict")).join("") }
+
+// The score, the loops and the tiles in the bag.
+pub fn tally(tab: BrowserTab) -> Text { tab.texts(css(".tally dd")).join(" ") }
+
+// Where a point of a square is in the disk, before the blanket has been moved.
+pub fn at_first(square: Square, point: Point = Point {}) -> Point {
+  frame = Camera(corner_spot(first_corner)).frame_of(square) else panic("it's out of sight")
+  frame.place(point)
+}
+
+pub fn pixel(tab: BrowserTab, point: Point) -> Point {
+  (point / blanket.reach + Point { x: 1.0, y: 1.0 }) * (tab.bounding_box(canvas).width / 2.0)
+}
+
+pub fn point_at(tab: BrowserTab, point: Point) {
+  at = pixel(tab, point)
+  tab.point_at(canvas, at.x, at.y)
+}
+
+pub fn click_at(tab: BrowserTab, point: Point) {
+  point_at(tab, point)
+  tab.pointer_down()
+  tab.pointer_up()
+}
+
+pub fn color_at(tab: BrowserTab, point: Point) -> TestColor {
+  at = pixel(tab, point)
+  tab.color_at(canvas, at.x, at.y)
+}

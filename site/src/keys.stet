@@ -1,0 +1,64 @@
+// What the keyboard does. A letter spells, and the other keys are commands.
+import browser
+import widgets/shortcuts { Command }
+import ./disk/point { Point }
+import ./session
+import ./viewpoint
+
+pub type Action = play | take_back | clear | turn | left | right | up | down | go_home
+
+pub const commands = [
+  Command { id: Action.play, label: "Stitch the word", keys: "enter" },
+  Command { id: Action.turn, label: "Turn the word", keys: "space" },
+  Command { id: Action.take_back, label: "Unpick a tile", keys: "backspace" },
+  Command { id: Action.clear, label: "Unpick them all", keys: "escape" },
+  Command { id: Action.left, label: "Go left", keys: "left" },
+  Command { id: Action.right, label: "Go right", keys: "right" },
+  Command { id: Action.up, label: "Go up", keys: "up" },
+  Command { id: Action.down, label: "Go down", keys: "down" },
+  Command { id: Action.go_home, label: "Back to the start", keys: "home" },
+]
+
+var listener = shortcuts.Listener()
+
+pub fn press(event: KeyEvent) {
+  if letter_of(event) is some(letter) {
+    event.prevent_default()
+    session.spell(letter)
+  } else {
+    run(@listener.press(event, commands) else return)
+  }
+
+  focus_board()
+}
+
+// Enter and Space belong to a button, if one has the focus.
+pub fn press_on_controls(event: KeyEvent) {
+  if event.key is "Enter" | " " and not event.target_is_self { event.stop_propagation() }
+}
+
+// After a button is clicked, Enter should stitch the word, and not press that button again.
+pub fn follow_click(event: PointerEvent) {
+  if event.click_count > 0 { focus_board() }
+}
+
+fn focus_board() { document.element("canvas#board").focus(prevent_scroll: true) }
+
+fn letter_of(event: KeyEvent) -> u8? {
+  if event.ctrl or event.meta or event.alt { return none }
+  if event.key.upper_ascii().bytes is [letter] and letter is 'A'..='Z' { letter } else { none }
+}
+
+fn run(action: Action) {
+  match action {
+    :play => session.play()
+    :take_back => session.take_back()
+    :clear => session.clear_draft()
+    :turn => session.turn()
+    :left => session.step(Point { x: -1.0 })
+    :right => session.step(Point { x: 1.0 })
+    :up => session.step(Point { y: -1.0 })
+    :down => session.step(Point { y: 1.0 })
+    :go_home => viewpoint.glide_to(viewpoint.home)
+  }
+}

@@ -1,0 +1,90 @@
+// The game that's being played, the move that's being laid out, and all that changes them.
+import storage
+import ./disk/camera { Spot }
+import ./disk/point { Point }
+import ./rules/bag
+import ./rules/draft { Draft }
+import ./rules/game { first_corner }
+import ./rules/heading { Heading }
+import ./rules/history { History, Turn }
+import ./rules/square { Square }
+import ./rules/verdict
+import ./viewpoint
+
+live saved = storage.slot("blanket", History {}, on.outside_change: clear_draft())
+
+pub live game = @saved.value.replay()
+
+pub var draft = Draft(first_corner)
+pub live verdict = verdict.judge(@game, @draft.tiles(@game))
+
+// A remark on the last thing that the player did. It's shown in place of the verdict.
+pub var remark = ""
+
+task deal_first_game {
+  if @saved.value.turns.is_empty() { open_bag() }
+}
+
+fn open_bag() { take_turn(:open_bag(bag.shuffled(Random.below(1 << 40)))) }
+
+fn take_turn(turn: Turn) {
+  clear_draft()
+  @saved.change(it => it.turns.push(turn))
+}
+
+pub fn clear_draft() {
+  while not @draft.pinned.is_empty() { @draft.take_back() }
+  @remark = ""
+}
+
+pub fn play() {
+  :playable(played) = @verdict else return
+  take_turn(history.played(played.tiles, 0))
+  @remark =
+    "{played.words[0].text()} is stitched in, for {played.points().with_noun("point", "points")}."
+}
+
+pub fn swap_rack() {
+  take_turn(:swap_rack)
+  @remark = "Your old tiles are at the bottom of the bag."
+}
+
+pub fn tap(square: Square) {
+  if square == @draft.cursor.square and @draft.is_untouched() { turn() } else { select(square) }
+}
+
+fn select(square: Square) {
+  @draft.select(@game, square, viewpoint.camera.side_facing(square, Point { x: 1.0 }))
+  show_cursor()
+}
+
+pub fn step(direction: Point) {
+  square = @draft.cursor.square
+  select(Heading { square, side: viewpoint.camera.side_facing(square, direction) }.ahead().square)
+}
+
+pub fn turn() {
+  @draft.turn(@game)
+  show_cursor()
+}
+
+pub fn pin(slot: Size) {
+  @draft.pin(@game, slot)
+  show_cursor()
+}
+
+pub fn spell(letter: u8) {
+  is_found = @draft.spell(@game, letter)
+  show_cursor()
+  if not is_found { @remark = "There's no {Char(letter)} left on your rack." }
+}
+
+pub fn take_back() {
+  @draft.take_back()
+  show_cursor()
+}
+
+fn show_cursor() {
+  @remark = ""
+  viewpoint.keep_in_view(Spot { square: @draft.cursor.square })
+}
