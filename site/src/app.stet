@@ -1,3 +1,5 @@
+import widgets/tooltips
+import ./basket_view { Words, Yarns }
 import ./board_view { BoardView }
 import ./keys
 import ./rack_view { Hand }
@@ -20,7 +22,10 @@ view Page() {
     >
       <Tally/>
       <Hand/>
+      <Yarns/>
+      <Words/>
     </div>
+    <tooltips.Tooltips/>
   </main>
 }
 

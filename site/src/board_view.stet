@@ -1,6 +1,7 @@
 // The canvas, and what the pointer does on it.
 import browser
 import extra/gestures
+import ./blossom
 import ./disk/point { Point }
 import ./picture/blanket
 import ./picture/scene { Scene }
@@ -10,7 +11,7 @@ import ./viewpoint
 var pointers = gestures.Pointers.new()
 var pixels = pixels_needed()
 
-live scene = Scene(session.game, session.draft, 0, viewpoint.camera)
+live scene = Scene(session.game, session.draft, session.yarn_in_use, viewpoint.camera)
 
 live under_cursor = session.game.board.letters.get(session.draft.cursor.square)
     .map(letter => "{Char(letter)}")
@@ -30,11 +31,11 @@ task follow_window {
 }
 
 task repaint {
-  restart on @scene, @pixels
+  restart on @scene, @pixels, blossom.openness
 
   await next_draw()
   canvas = document.element("canvas#board")
-  blanket.paint(canvas.get_context("2d") else return, @scene)
+  blanket.paint(canvas.get_context("2d") else return, @scene, blossom.openness)
 }
 
 // Converts from pixels on a canvas of this width.

@@ -1,12 +1,15 @@
 // The game that's being played, the move that's being laid out, and all that changes them.
 import storage
-import ./disk/camera { Spot }
+import ./blossom
+import ./disk/camera { Spot, corner_spot }
 import ./disk/point { Point }
+import ./picture/yarn
 import ./rules/bag
 import ./rules/draft { Draft }
 import ./rules/game { first_corner }
 import ./rules/heading { Heading }
 import ./rules/history { History, Turn }
+import ./rules/move { Move }
 import ./rules/square { Square }
 import ./rules/verdict
 import ./viewpoint
@@ -17,6 +20,10 @@ pub live game = @saved.value.replay()
 
 pub var draft = Draft(first_corner)
 pub live verdict = verdict.judge(@game, @draft.tiles(@game))
+
+// Unless the player picks another, the newest yarn is the one on the hook.
+var chosen_yarn: Int? = none
+pub live yarn_in_use = min(@chosen_yarn else @game.loops.size, @game.loops.size)
 
 // A remark on the last thing that the player did. It's shown in place of the verdict.
 pub var remark = ""
@@ -39,10 +46,27 @@ pub fn clear_draft() {
 
 pub fn play() {
   :playable(played) = @verdict else return
-  take_turn(history.played(played.tiles, 0))
-  @remark =
-    "{played.words[0].text()} is stitched in, for {played.points().with_noun("point", "points")}."
+  take_turn(history.played(played.tiles, @yarn_in_use))
+  @remark = "{played.main_word().text()} scores {played.points()}."
+  if played.loops_closed > 0 { celebrate(played.loops_closed) } else { show_word(played) }
 }
+
+fn celebrate(new_loops: Int) {
+  corner = @game.loops.last() else return
+  names = List.filled_by(new_loops, back => yarn.numbered(@game.loops.size - back).name).reversed()
+  closed = if new_loops == 1 { "a loop" } else { "{new_loops} loops" }
+  @remark += " You closed {closed}, and earned {names.join(" and ")} yarn!"
+  @chosen_yarn = none
+  viewpoint.glide_to(corner_spot(corner))
+  blossom.open()
+}
+
+pub fn show_word(played: Move) {
+  tiles = played.main_word().tiles
+  viewpoint.glide_to(Spot { square: tiles[(tiles.size - 1) / 2].square })
+}
+
+pub fn choose_yarn(number: Int) { @chosen_yarn = number }
 
 pub fn swap_rack() {
   take_turn(:swap_rack)

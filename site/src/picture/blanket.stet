@@ -26,7 +26,7 @@ const shell_count = 60
 const least_scale_for_clusters = 0.22
 const least_scale_for_stitches = 0.1
 
-pub fn paint(pen: Pen, scene: Scene) {
+pub fn paint(pen: Pen, scene: Scene, openness: F64) {
   half = F64(pen.canvas.width) / 2.0
   pen.set_transform(half / reach, 0, 0, half / reach, half, half)
   pen.clear_rect(-reach, -reach, 2.0 * reach, 2.0 * reach)
@@ -40,7 +40,11 @@ pub fn paint(pen: Pen, scene: Scene) {
   for patch in scene.patches { paint_face(pen, patch) }
   for link in scene.links { stitch(pen, link, patterns.link, cream) }
   if scene.lane.first() is some(cursor) { paint_cursor(pen, cursor) }
-  for flower in scene.flowers { stitch(pen, flower.frame, patterns.flower, flower.color) }
+  for bud in scene.buds { stitch(pen, bud, patterns.flower(0.0), scene.bud_color) }
+  for flower in scene.flowers {
+    pattern = patterns.flower(if flower.is_new { openness } else { 1.0 })
+    stitch(pen, flower.frame, pattern, flower.color)
+  }
 }
 
 fn paint_edging(pen: Pen, colors: [Color]) {

@@ -32,6 +32,11 @@ fn draw(motif: Motif, color: Color) -> ImageBitmap {
   pen = canvas.get_context("2d") else panic("this browser has no 2D canvas")
   half = F64(motif.pixels) / 2.0
   pen.set_transform(half, 0, 0, half, half, half)
+  if motif == :flower {
+    // A pale edge keeps a flower from vanishing against squares of its own color.
+    for strand in spokes(5, 0.1, 0.97, 0.37) { draw_strand(pen, strand, yarn.undyed.lighter(8)) }
+  }
+
   for strand in strands(motif) { draw_strand(pen, strand, color) }
   if motif == :flower {
     for strand in spokes(5, 0.05, 0.7, 0.17) { draw_strand(pen, strand, color.lighter(20)) }
@@ -50,7 +55,7 @@ fn strands(motif: Motif) -> List<Strand> {
     :quarter => quarter()
     :medallion => spokes(24, 0.52, 0.96, 0.11)
     :shell => spokes(14, 0.0, 0.95, 0.16).filter(it => it.to.x > -0.3)
-    :flower => spokes(5, 0.1, 0.95, 0.34)
+    :flower => spokes(5, 0.1, 0.9, 0.3)
   }
 }
 

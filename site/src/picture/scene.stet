@@ -4,6 +4,7 @@ import ../disk/frame { Frame, corner_point, slide }
 import ../rules/draft { Draft, line_ahead }
 import ../rules/game { Game }
 import ../rules/heading { Heading, headings_from }
+import ../rules/loops { nearly_closed }
 import ../rules/move { Move }
 import ../rules/scoring { Bead }
 import ../rules/square { Square }
@@ -17,13 +18,16 @@ pub type Face = blank | bead(Bead) | stitched(u8) | pinned(u8)
 
 pub data Patch { frame: Frame, color: Color, face: Face }
 
-pub data Flower { frame: Frame, color: Color }
+pub data Flower { frame: Frame, color: Color, is_new: Bool }
 
 pub data Scene {
   patches: List<Patch>,
   // Each of these is the frame of a letter, turned toward the next letter of its word.
   links: List<Frame>,
   flowers: List<Flower>,
+  // A bud marks each corner that needs just one more letter.
+  buds: List<Frame>,
+  bud_color: Color,
   edging: List<Color>,
   // The cursor's square and then the ones ahead of it, each turned the way that the line runs.
   lane: List<Frame>,
@@ -34,6 +38,8 @@ pub fn Scene.new(game: Game, draft: Draft, draft_yarn: Int, camera: Camera) -> S
     patches: patches(game, worked_squares(game, draft, draft_yarn), camera),
     links: links(game.opening + game.moves, camera),
     flowers: flowers(game, camera),
+    buds: nearly_closed(game.board.letters).filter_map(corner => corner_frame(corner, camera)),
+    bud_color: yarn.numbered(game.yarn_count()).color,
     edging: List.filled_by(game.yarn_count(), number => yarn.numbered(number).color),
     lane: if game.is_finished() { [] } else { lane(draft.cursor, camera) },
   }
@@ -90,10 +96,11 @@ fn links(moves: [Move], camera: Camera) -> List<Frame> {
 }
 
 fn flowers(game: Game, camera: Camera) -> List<Flower> {
+  first_new = game.loops.size - (game.moves.last()?.loops_closed else 0)
   var found = List<Flower>()
   for at, corner in game.loops {
     frame = corner_frame(corner, camera) else continue
-    found.push(Flower { frame, color: yarn.numbered(at + 1).color })
+    found.push(Flower { frame, color: yarn.numbered(at + 1).color, is_new: at >= first_new })
   }
 
   found

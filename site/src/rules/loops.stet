@@ -1,12 +1,20 @@
 // Loops. A corner is closed when all five of its squares have letters. Each two neighbors there are
 // part of a word, so that's a loop of five words.
 import ./board { Tile, adds_only }
-import ./heading { Heading, five_squares_meet_at_every_corner }
+import ./heading { Heading, five_squares_meet_at_every_corner, headings_from }
 import ./run { Letters }
 import ./square { Square }
 
 pub fn is_closed(letters: Letters, corner: Heading) -> Bool {
   corner.corner().all(heading => letters.has(heading.square))
+}
+
+// The corners that have four letters, each named from its one empty square.
+pub fn nearly_closed(letters: Letters) -> List<Heading> {
+  gaps = letters.keys().flat_map(headings_from).map(heading => heading.around())
+  gaps.filter(
+    gap => not letters.has(gap.square) and gap.corner()[1..].all(it => letters.has(it.square))
+  )
 }
 
 // A corner can be named from any of its five squares.

@@ -8,6 +8,9 @@ test "four letters don't close a corner, and the fifth does" {
   last = each(0..5)
   five = ring(east)
   four = five.filter(tile => tile != five[last])
+  expect nearly_closed(letters_of(four)) == [east.corner()[last]]
+  expect nearly_closed(letters_of(four[1..])).is_empty()
+    and nearly_closed(letters_of(five)).is_empty()
   expect with_new_loops([], letters_of(four), four).is_empty()
   expect with_new_loops([], letters_of(five), [five[last]]) == [east.corner()[last]]
 }

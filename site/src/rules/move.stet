@@ -9,6 +9,8 @@ pub const rack_size = 7
 
 pub data Move { tiles: List<Tile>, yarn: Int, words: List<Word>, loops_closed: Int }
 
+pub fn Move.main_word(self) -> read Word { @words[0] }
+
 pub fn Move.points(self) -> Int {
   rack_bonus = if @tiles.size == rack_size { scoring.whole_rack_bonus } else { 0 }
   @words.sum(word => word.points) + @loops_closed * scoring.loop_bonus + rack_bonus

@@ -1,0 +1,38 @@
+import test_tabs { BrowserTab, css }
+import ./disk/point { Point }
+import ./helpers { canvas, click_at, color_at, open_game, press_keys, settle, verdict }
+
+with test_tabs
+
+fn yarn_in_use(tab: BrowserTab) -> Text { tab.name_of(css(".yarns [aria-pressed=true]")) }
+
+test "closing a loop earns a yarn, and a flower of that color opens in the middle" {
+  tab = open_game("HTE")
+  expect tab.count(css(".yarns button")) == 1 and yarn_in_use(tab) == "Madder"
+  press_keys(tab, "h enter")
+  expect verdict(tab) == "HA scores 28. You closed a loop, and earned Peacock yarn!"
+  expect tab.count(css(".yarns button")) == 2 and yarn_in_use(tab) == "Peacock"
+  settle()
+  petal = color_at(tab, Point { x: 0.11, y: -0.11 })
+  expect petal.g > petal.r + 40 and petal.b > petal.r + 40
+}
+
+test "a word keeps the yarn that it was stitched in, and earns none without a loop" {
+  tab = open_game("HTES")
+  press_keys(tab, "h enter t enter")
+  tab.click("Madder")
+  press_keys(tab, "e enter")
+  tab.reload()
+  expect tab.texts(css(".words li")) == ["HATE 6", "HAT 7", "HA 28"]
+  expect tab.count(css(".yarns button")) == 2
+  expect tab.texts(css(".words [style*='184']")) == ["HAT 7"]
+}
+
+test "clicking a word brings it to the middle" {
+  tab = open_game("HTE")
+  press_keys(tab, "h a t enter")
+  tab.click("HAT 31")
+  settle()
+  click_at(tab, Point {})
+  expect tab.name_of(canvas) == "The blanket. The cursor is on A, in round 1."
+}
