@@ -78,3 +78,13 @@ test "the page fits a phone, with the disk and the rack both in sight" {
   button = tab.bounding_box("Stitch it")
   expect button.y + button.height < 640.0 and tab.bounding_box(helpers.canvas).width > 330.0
 }
+
+test "a hint replaces what's pinned, and waits to be stitched" {
+  tab = open_game("QH")
+  tab.press("q")
+  tab.click("Hint")
+  expect rack(tab) == "Q" and tally(tab) == "0 0 0"
+  tab.click("Stitch it for 28")
+  tab.click("Hint")
+  expect verdict(tab) == "These tiles don't make a word anywhere on the blanket."
+}

@@ -66,5 +66,8 @@ view Actions() {
     <button class="ghost" disabled={session.game.bag.is_empty()} on.click={session.swap_rack()}>
       <Icon name={icons.repeat}/>"Swap"
     </button>
+    <button class="ghost" on.click={session.give_hint()}>
+      <Icon name={icons.lightbulb}/>"Hint"
+    </button>
   </div>
 }

@@ -8,6 +8,7 @@ import ./rules/bag
 import ./rules/draft { Draft }
 import ./rules/game { first_corner }
 import ./rules/heading { Heading }
+import ./rules/hint
 import ./rules/history { History, Turn }
 import ./rules/move { Move }
 import ./rules/square { Square }
@@ -71,6 +72,18 @@ pub fn choose_yarn(number: Int) { @chosen_yarn = number }
 pub fn swap_rack() {
   take_turn(:swap_rack)
   @remark = "Your old tiles are at the bottom of the bag."
+}
+
+pub fn give_hint() {
+  in_view = viewpoint.camera.squares().sorted_by(((_, frame)) => -frame.scale())
+  hinted = hint.suggest(@game, in_view.map(((square, _)) => square)) else {
+    @remark = "These tiles don't make a word anywhere on the blanket."
+    return
+  }
+
+  @draft = draft.of_move(@game, hinted)
+  @remark = ""
+  show_word(hinted)
 }
 
 pub fn tap(square: Square) {

@@ -2,6 +2,7 @@
 import ./board { Tile }
 import ./game { Game }
 import ./heading { Heading, Side, headings_from }
+import ./move { Move }
 import ./square { Square }
 
 // How far along a line the cursor looks for letters, when it's choosing which way to face.
@@ -18,6 +19,15 @@ pub type Draft {
 }
 
 pub fn Draft.new(cursor: Heading) -> Draft { Draft { pinned: [], cursor, start: cursor } }
+
+// A draft with this move's tiles all laid out.
+pub fn of_move(game: Game, played: Move) -> Draft {
+  word = played.main_word().tiles
+  start = headings_from(word[0].square).first_where(it => it.ahead().square == word[1].square)
+  var draft = Draft(start else panic("a word's letters are side by side"))
+  for tile in word { _ = draft.spell(game, tile.letter) }
+  draft
+}
 
 pub fn Draft.tiles(self, game: Game) -> List<Tile> {
   @pinned.map(pin => Tile { square: pin.at.square, letter: game.rack[pin.slot] })

@@ -21,7 +21,7 @@ pub data Word { tiles: List<Tile>, points: Int }
 
 pub fn Word.text(self) -> Text { @tiles.map(tile => tile.letter).utf8_lossy() }
 
-// Each word that the tiles are part of, once, with the longest first.
+// Each word that the tiles are part of, once. The first is the one that has them all.
 pub fn words_made(after: Letters, tiles: [Tile]) -> List<Word> {
   var words = List<Word>()
   for at, tile in tiles {
@@ -34,7 +34,7 @@ pub fn words_made(after: Letters, tiles: [Tile]) -> List<Word> {
     }
   }
 
-  words.sorted_by(word => -word.tiles.size)
+  words.sorted_by(word => (-tiles.count(tile => word.tiles.has(tile)), -word.tiles.size))
 }
 
 // A run that's a word both ways, such as LOOP, is read in the order that its tiles were laid.

@@ -41,3 +41,5 @@ pub fn has(text: Str) -> Bool {
 
   first_from(text) == text
 }
+
+pub fn has_prefix(text: Str) -> Bool { first_from(text) is some(word) and word.starts_with(text) }

@@ -1,0 +1,33 @@
+import ./bag
+import ./draft
+import ./game { dealt }
+
+test "a hint closes a loop if it can" { expect suggest(dealt("QUIZHTE"), [])?.loops_closed == 1 }
+
+test "there's a hint for a last tile just when some square will take it" {
+  game = dealt("{Char(u8(each(65..=90)))}")
+  squares = game.board.letters.keys().flat_map(headings_from).map(out => out.ahead().square)
+  has_move =
+    squares.any(square => judge(game, [Tile { square, letter: game.rack[0] }]) is :playable(_))
+  expect (suggest(game, []) is not none) == has_move
+}
+
+test "in a whole game, every run is in the list, and there's a yarn for each full corner" {
+  var game = dealt(bag.shuffled(each(1..=3)))
+  while suggest(game, []) is some(hinted) {
+    expect Set.of(draft.of_move(game, hinted).tiles(game)) == Set.of(hinted.tiles)
+    game.play(hinted.tiles, 0)
+  }
+
+  letters = game.board.letters
+  expect game.bag.is_empty() and letters.size + game.rack.size == 9 + 80
+
+  headings = letters.keys().flat_map(headings_from)
+  for start in headings.filter(it => not letters.has(it.behind().square)) {
+    run = letters_ahead(letters, start.behind())
+    expect run.size == 1 or [run, run.reversed()].any(it => lexicon.words.has(it.utf8_lossy()))
+  }
+
+  at_full_corners = headings.count(it => it.corner().all(other => letters.has(other.square)))
+  expect at_full_corners == 5 * (game.yarn_count() - 1)
+}
