@@ -62,30 +62,8 @@ h1 small { display: block; font: italic 400 0.52em/1.3 var(--font-heading); colo
 .verdict .good { font-weight: 700; color: #b5e6a2; }
 .verdict .bad { color: #ffb9ad; }
 
-.rack { display: grid; grid-template-columns: repeat(7, 1fr); gap: 0.35rem; }
-
-.tile {
-  position: relative;
-  display: grid;
-  place-content: center;
-  aspect-ratio: 6 / 7;
-  min-width: 0;
-  padding: 0;
-  border-radius: 10px;
-  color: var(--ink);
-  background: var(--cream);
-  box-shadow: 0 3px 0 #b79c78;
-  user-select: none;
-  transition: translate 0.12s, opacity 0.12s;
-}
-
-.tile b { font: 700 1.6rem/1 var(--font-heading); }
-.tile small { position: absolute; right: 4px; bottom: 1px; font-size: 0.68rem; color: inherit; }
-.tile:enabled:hover { translate: 0 -3px; }
-.tile:disabled { opacity: 0.16; }
-
 .actions { display: flex; flex-wrap: wrap; gap: 0.3rem 0; margin-top: 0.3rem; }
-.actions .ghost { flex: 1; padding-inline: 0; }
+.actions .ghost { flex: 1; flex-direction: column; gap: 0.15rem; height: auto; padding: 0.35rem 0; font-size: 0.8rem; }
 .actions .primary { width: 100%; min-height: 2.6rem; font-size: 1rem; font-weight: 700; }
 
 /* On a narrow screen, everything is in one column, with the rack right under the disk. */

@@ -2,7 +2,7 @@ import widgets/tooltips
 import ./basket_view { Words, Yarns }
 import ./board_view { BoardView }
 import ./keys
-import ./rack_view { Hand }
+import ./hand_view { Hand }
 import ./session
 
 view Page() {

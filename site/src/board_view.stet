@@ -5,6 +5,7 @@ import ./blossom
 import ./disk/point { Point }
 import ./picture/blanket
 import ./picture/scene { Scene }
+import ./rules/square { Square }
 import ./session
 import ./viewpoint
 
@@ -41,6 +42,12 @@ task repaint {
 // Converts from pixels on a canvas of this width.
 fn disk_point(x: F64, y: F64, width: F64) -> Point {
   (Point { x, y } * (2.0 / width) - Point { x: 1.0, y: 1.0 }) * blanket.reach
+}
+
+// The square that's under this point of the window.
+pub fn square_under(x: F64, y: F64) -> Square? {
+  box = document.element("canvas#board").get_bounding_client_rect()
+  viewpoint.camera.spot_at(disk_point(x - box.x, y - box.y, box.width))?.square
 }
 
 fn follow_pointer(event: PointerEvent) {

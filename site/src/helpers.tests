@@ -12,8 +12,9 @@ pub const canvas = css("#board")
 
 // Opens the page on a game with this bag. Glides are instant, since each frame is slow to paint
 // here.
-pub fn open_game(bag: Str) -> BrowserTab {
+pub fn open_game(bag: Str, has_touch: Bool = false) -> BrowserTab {
   tab = open_blank_tab()
+  if has_touch { tab.add_touch_screen() }
   tab.resize(1000, 560)
   tab.set_reduced_motion(true)
   tab.store(:local, "blanket", json.encode(History { turns: [:open_bag(bag)] }))

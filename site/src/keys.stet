@@ -42,7 +42,7 @@ pub fn follow_click(event: PointerEvent) {
   if event.click_count > 0 { focus_board() }
 }
 
-fn focus_board() { document.element("canvas#board").focus(prevent_scroll: true) }
+pub fn focus_board() { document.element("canvas#board").focus(prevent_scroll: true) }
 
 fn letter_of(event: KeyEvent) -> u8? {
   if event.ctrl or event.meta or event.alt { return none }

@@ -1,73 +1,66 @@
-// The rack, the verdict on what's been laid out, and the buttons that act on it.
-import icons { Icon }
-import ./rules/move { Move, rack_size }
+// The rack. A click lays a tile at the cursor, and a drag lays it wherever it's dropped.
+import random
+import extra/sortable/dragging
+import ./board_view
+import ./keys
+import ./rules/move { rack_size }
 import ./rules/scoring
 import ./session
 
-pub view Hand() {
-  <section class="hand" aria-label="Your move">
-    <Status/>
-    <Rack/>
-    <Actions/>
-  </section>
+// The rack's slots, in the order that they're shown.
+var order: List<Size> = List.filled_by(rack_size, slot => slot)
+
+pub fn shuffle() {
+  var rng = random.new(Random.below(1 << 40))
+  rng.shuffle(edit @order)
 }
 
-view Status() {
-  <p class="verdict" role="status">
-    if not session.remark.is_empty() {
-      {session.remark}
-    } else if session.game.moves.is_empty() and session.draft.pinned.is_empty() {
-      "These words are one square short of a loop. Fill the gap between A and O with a letter that makes a word with each."
-    } else {
-      match session.verdict {
-        :playable(played) => <span class="good">{breakdown(played)}</span>
-        :refused(reason) => <span class.bad={not session.draft.pinned.is_empty()}>{reason}</span>
-      }
-    }
-  </p>
-}
+pub view Rack() {
+  var held: Size? = none
+  live drag = dragging.drag<Size>(
+    on.lift: @held = value,
+    on.follow: {},
+    on.drop: put_down(),
+    on.cancel: @held = none,
+  )
 
-fn breakdown(played: Move) -> Text {
-  var parts = played.words.map(word => "{word.text()} {word.points}")
-  for _ in 0..played.loops_closed { parts.push("loop {scoring.loop_bonus}") }
-  if played.tiles.size == rack_size { parts.push("whole rack {scoring.whole_rack_bonus}") }
-  parts.join(" + ")
-}
+  task let_go_on_escape {
+    run while @held is not none
 
-view Rack() {
+    await Window.wait_for_key("Escape")
+    @drag.stop()
+    @held = none
+  }
+
+  fn put_down() {
+    slot = @held.take() else return
+    session.pin_on(slot, board_view.square_under(@drag.pointer.x, @drag.pointer.y) else return)
+    keys.focus_board()
+  }
+
   <div class="rack" role="group" aria-label="Your rack">
-    for slot, letter in session.game.rack key slot {
+    for slot in @order {
+      letter = session.game.rack.get(slot) else continue
       <button
         class="plain tile"
+        class.lifted={@held == slot}
         aria-label="Lay {Char(letter)}"
         disabled={session.draft.holds(slot)}
+        on.pointerdown={@drag.begin(slot, event.handle, on_handle: true)}
         on.click={session.pin(slot)}
       >
-        <b>"{Char(letter)}"</b>
-        <small>"{scoring.value(letter)}"</small>
+        <TileFace letter={letter}/>
       </button>
     }
   </div>
+  if @held is some(slot) and session.game.rack.get(slot) is some(letter) {
+    <div class="tile held" style.left="{@drag.pointer.x}px" style.top="{@drag.pointer.y}px">
+      <TileFace letter={letter}/>
+    </div>
+  }
 }
 
-view Actions() {
-  <div class="actions">
-    <button class="primary" disabled={session.verdict is :refused(_)} on.click={session.play()}>
-      if session.verdict is :playable(played) {
-        "Stitch it for {played.points()}"
-      } else {
-        "Stitch it"
-      }
-    </button>
-    <button class="ghost" on.click={session.turn()}><Icon name={icons.rotate_cw}/>"Turn"</button>
-    <button class="ghost" disabled={session.draft.pinned.is_empty()} on.click={session.take_back()}>
-      <Icon name={icons.delete}/>"Unpick"
-    </button>
-    <button class="ghost" disabled={session.game.bag.is_empty()} on.click={session.swap_rack()}>
-      <Icon name={icons.repeat}/>"Swap"
-    </button>
-    <button class="ghost" on.click={session.give_hint()}>
-      <Icon name={icons.lightbulb}/>"Hint"
-    </button>
-  </div>
+view TileFace(letter: u8) {
+  <b>"{Char(letter)}"</b>
+  <small>"{scoring.value(letter)}"</small>
 }

@@ -7,7 +7,7 @@ import ./picture/yarn
 import ./rules/bag
 import ./rules/draft { Draft }
 import ./rules/game { first_corner }
-import ./rules/heading { Heading }
+import ./rules/heading { Heading, Side }
 import ./rules/hint
 import ./rules/history { History, Turn }
 import ./rules/move { Move }
@@ -91,9 +91,11 @@ pub fn tap(square: Square) {
 }
 
 fn select(square: Square) {
-  @draft.select(@game, square, viewpoint.camera.side_facing(square, Point { x: 1.0 }))
+  @draft.select(@game, square, rightward(square))
   show_cursor()
 }
+
+fn rightward(square: Square) -> Side { viewpoint.camera.side_facing(square, Point { x: 1.0 }) }
 
 pub fn step(direction: Point) {
   square = @draft.cursor.square
@@ -108,6 +110,12 @@ pub fn turn() {
 pub fn pin(slot: Size) {
   @draft.pin(@game, slot)
   show_cursor()
+}
+
+pub fn pin_on(slot: Size, square: Square) {
+  is_pinned = @draft.pin_on(@game, slot, square, rightward(square))
+  @remark = if is_pinned { "" } else { "That square already has a letter." }
+  viewpoint.keep_in_view(Spot { square })
 }
 
 pub fn spell(letter: u8) {

@@ -49,6 +49,14 @@ pub fn Draft.pin(edit self, game: Game, slot: Size) {
   @cursor = @cursor.ahead()
 }
 
+// Pins a tile on this very square, or returns false if that has a letter.
+pub fn Draft.pin_on(edit self, game: Game, slot: Size, square: Square, usual: Side) -> Bool {
+  if not @is_free(game, square) { return false }
+  @select(game, square, usual)
+  @pin(game, slot)
+  true
+}
+
 // A letter that's already under the cursor is stepped over, so a word can be typed in full. Returns
 // false if the letter is neither there nor on the rack.
 pub fn Draft.spell(edit self, game: Game, letter: u8) -> Bool {
