@@ -35,6 +35,20 @@ h1 small { display: block; font: italic 400 0.52em/1.3 var(--font-heading); colo
 #board { width: 100cqmin; height: 100cqmin; border-radius: 50%; outline: none; cursor: grab; touch-action: none; }
 #board:active { cursor: grabbing; }
 
+.tools {
+  position: absolute;
+  display: grid;
+  grid-template-columns: auto auto;
+  place-content: space-between;
+  width: 96cqmin;
+  height: 96cqmin;
+  pointer-events: none;
+}
+
+.tools > * { pointer-events: auto; }
+.tool { width: 2.6rem; height: 2.6rem; border: 2px dashed var(--thread); border-radius: 50%; color: var(--cream); background: #3a2742; }
+.tool:hover { background: #53395e; }
+
 .panel { grid-area: panel; display: flex; flex-direction: column; gap: 0.9rem; outline: none; }
 
 .tally { display: grid; grid-template-columns: repeat(3, 1fr); gap: 0; margin: 0; }
@@ -61,6 +75,9 @@ h1 small { display: block; font: italic 400 0.52em/1.3 var(--font-heading); colo
 .verdict { display: grid; place-items: center; min-height: 3lh; line-height: 1.3; text-align: center; }
 .verdict .good { font-weight: 700; color: #b5e6a2; }
 .verdict .bad { color: #ffb9ad; }
+
+.finale { padding: 0.5rem; text-align: center; }
+.finale h3 { margin-bottom: 0.4rem; font: italic 700 1.7rem var(--font-heading); color: var(--gold); }
 
 .actions { display: flex; flex-wrap: wrap; gap: 0.3rem 0; margin-top: 0.3rem; }
 .actions .ghost { flex: 1; flex-direction: column; gap: 0.15rem; height: auto; padding: 0.35rem 0; font-size: 0.8rem; }

@@ -1,4 +1,6 @@
+import widgets/dialog
 import widgets/tooltips
+import ./tools_view { Tools }
 import ./basket_view { Words, Yarns }
 import ./board_view { BoardView }
 import ./keys
@@ -13,20 +15,31 @@ view Page() {
         "Five squares meet at every corner, so there's more room the farther out you go. Drag the blanket and see."
       </p>
     </header>
-    <div class="stage"><BoardView/></div>
-    <div
-      class="panel"
-      role="presentation"
-      on.click={keys.follow_click(event)}
-      on.keydown={keys.press_on_controls(event)}
-    >
+    <div class="stage">
+      <BoardView/>
+      <Controls class="tools"><Tools/></Controls>
+    </div>
+    <Controls class="panel">
       <Tally/>
       <Hand/>
       <Yarns/>
       <Words/>
-    </div>
+    </Controls>
+    <dialog.ConfirmDialog/>
     <tooltips.Tooltips/>
   </main>
+}
+
+// A group of buttons, which has to share the keyboard with the board.
+view Controls(children: view(), ...div) {
+  <div
+    role="presentation"
+    on.click={keys.follow_click(event)}
+    on.keydown={keys.press_on_controls(event)}
+    ...
+  >
+    children()
+  </div>
 }
 
 view Tally() {

@@ -1,15 +1,21 @@
 // The rack, the verdict on what's been laid out, and the buttons that act on it.
 import icons { Icon }
+import widgets/dialog
 import ./rack_view { Rack }
 import ./rules/move { Move, rack_size }
 import ./rules/scoring
 import ./session
+import ./tools_view
 
 pub view Hand() {
   <section class="hand" aria-label="Your move">
-    <Status/>
-    <Rack/>
-    <Actions/>
+    if session.game.is_finished() {
+      <Finale/>
+    } else {
+      <Status/>
+      <Rack/>
+      <Actions/>
+    }
   </section>
 }
 
@@ -51,11 +57,44 @@ view Actions() {
     <button class="ghost" on.click={rack_view.shuffle()}>
       <Icon name={icons.shuffle}/>"Shuffle"
     </button>
-    <button class="ghost" disabled={session.game.bag.is_empty()} on.click={session.swap_rack()}>
-      <Icon name={icons.repeat}/>"Swap"
-    </button>
+    if session.game.bag.is_empty() {
+      <button class="ghost" on.click={await finish()}><Icon name={icons.scissors}/>"Finish"</button>
+    } else {
+      <button class="ghost" on.click={session.swap_rack()}>
+        <Icon name={icons.repeat}/>"Swap"
+      </button>
+    }
     <button class="ghost" on.click={session.give_hint()}>
       <Icon name={icons.lightbulb}/>"Hint"
+    </button>
+  </div>
+}
+
+fn finish() {
+  detail = "You'll give up the {session.game.rack.size.with_noun("tile", "tiles")} on your rack."
+  if await dialog.confirm("Fasten off here?", detail: detail, accept: "Fasten off") {
+    session.fasten_off()
+  }
+}
+
+view Finale() {
+  <div class="finale" role="status">
+    <h3>"Fastened off!"</h3>
+    <p>
+      "You stitched {session.game.moves.size.with_noun("word", "words")}, "
+      "and earned {session.game.loops.size.with_noun("new yarn", "new yarns")}."
+      if session.game.moves.max_by(played => played.points()) is some(best) {
+        " Your best was {best.main_word().text()}, for {best.points()}."
+      }
+    </p>
+  </div>
+  <div class="actions">
+    <button class="primary" on.click={session.carry_on()}>"Keep ruffling with a new bag"</button>
+    <button class="ghost" on.click={await tools_view.save_picture()}>
+      <Icon name={icons.camera}/>"Keep a picture"
+    </button>
+    <button class="ghost" on.click={await tools_view.start_over()}>
+      <Icon name={icons.sparkles}/>"Start afresh"
     </button>
   </div>
 }

@@ -30,10 +30,24 @@ pub live yarn_in_use = min(@chosen_yarn else @game.loops.size, @game.loops.size)
 pub var remark = ""
 
 task deal_first_game {
-  if @saved.value.turns.is_empty() { open_bag() }
+  run while @saved.value.turns.is_empty()
+
+  start_over()
 }
 
-fn open_bag() { take_turn(:open_bag(bag.shuffled(Random.below(1 << 40)))) }
+pub fn start_over() {
+  @draft = Draft(first_corner)
+  @remark = ""
+  @chosen_yarn = none
+  @saved.set(History { turns: [new_bag()] })
+  viewpoint.reset()
+}
+
+fn new_bag() -> Turn { :open_bag(bag.shuffled(Random.below(1 << 40))) }
+
+pub fn carry_on() { take_turn(new_bag()) }
+
+pub fn fasten_off() { take_turn(:fasten_off) }
 
 fn take_turn(turn: Turn) {
   clear_draft()

@@ -13,6 +13,11 @@ const comfortable_distance = 0.7
 
 pub var camera = Camera(home)
 
+pub fn reset() {
+  glide_to.stop()
+  @camera = Camera(home)
+}
+
 pub fn drag(from: Point, to: Point) {
   glide_to.stop()
   @camera.drag(from, to)

@@ -1,0 +1,36 @@
+// The buttons in the corners around the disk.
+import browser
+import icons { Icon }
+import widgets/dialog
+import ./session
+import ./viewpoint
+
+pub fn start_over() {
+  detail = "This one's words, score and yarns will be lost."
+  if session.game.moves.is_empty()
+      or await dialog.confirm(
+        "Start a new blanket?",
+        detail: detail,
+        accept: "Unravel it",
+        is_destructive: true,
+      ) {
+    session.start_over()
+  }
+}
+
+pub fn save_picture() {
+  picture = await document.element("canvas#board").blob("image/png") else return
+  Files.download(File([picture], "ever-ruffling-crossword.png", type: "image/png"))
+}
+
+pub view Tools() {
+  <Tool label="New blanket" on.click={await start_over()}><Icon name={icons.sparkles}/></Tool>
+  <Tool label="Back to the start" on.click={viewpoint.glide_to(viewpoint.home)}>
+    <Icon name={icons.house}/>
+  </Tool>
+  <Tool label="Save a picture" on.click={await save_picture()}><Icon name={icons.camera}/></Tool>
+}
+
+view Tool(label: Str, children: view(), ...button) {
+  <button class="icon tool" aria-label={label} data-tip={label} ...>children()</button>
+}

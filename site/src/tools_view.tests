@@ -1,0 +1,54 @@
+import test_tabs { css, wait }
+import ./helpers { at_first, click_at, open_game, press_keys, rack, settle, tally }
+
+with test_tabs
+
+test "the last tile ends the game, and a new bag carries it on" {
+  tab = open_game("HT")
+  press_keys(tab, "h enter t enter")
+  expect tab.texts(css(".finale p"))
+    == ["You stitched 2 words, and earned 1 new yarn. Your best was HA, for 28."]
+  press_keys(tab, "e enter space backspace")
+  tab.click("Keep ruffling with a new bag")
+  expect tally(tab) == "35 1 73" and rack(tab).size == 7
+}
+
+test "finishing with tiles left asks first" {
+  tab = open_game("QV")
+  tab.press("q")
+  tab.click("Finish")
+  tab.click("Cancel")
+  expect rack(tab) == "V"
+  tab.click("Finish")
+  tab.click("Fasten off")
+  expect tab.texts(css(".finale p")) == ["You stitched 0 words, and earned 0 new yarns."]
+}
+
+test "a new blanket asks first, and then leaves nothing of the old one" {
+  tab = open_game("HTE")
+  press_keys(tab, "h enter t")
+  tab.click("Peacock")
+  tab.click("New blanket")
+  tab.press("escape")
+  expect tally(tab) == "28 1 0" and rack(tab) == "E"
+  tab.click("New blanket")
+  tab.click("Unravel it")
+  expect tally(tab) == "0 0 73" and rack(tab).size == 7 and tab.count(css(".yarns button")) == 1
+}
+
+test "the way back to the start is one click" {
+  tab = open_game("BCDFGJK")
+  press_keys(tab, "b c d")
+  settle()
+  tab.click("Back to the start")
+  settle()
+  click_at(tab, at_first(:center))
+  expect rack(tab) == "BFGJK"
+}
+
+test "the picture is saved as a PNG" {
+  tab = open_game("HTE")
+  tab.click("Save a picture")
+  wait(1s)
+  expect tab.downloads().map(file => file.body[1..4].utf8_lossy()) == ["PNG"]
+}
