@@ -47,6 +47,7 @@ h1 small { display: block; font: italic 400 0.52em/1.3 var(--font-heading); colo
 
 .tools > * { pointer-events: auto; }
 .tool { width: 2.6rem; height: 2.6rem; border: 2px dashed var(--thread); border-radius: 50%; color: var(--cream); background: #3a2742; }
+.tool b { font: 700 1.2rem/1 var(--font-heading); }
 .tool:hover { background: #53395e; }
 
 .panel { grid-area: panel; display: flex; flex-direction: column; gap: 0.9rem; outline: none; }

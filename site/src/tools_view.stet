@@ -2,6 +2,7 @@
 import browser
 import icons { Icon }
 import widgets/dialog
+import ./help_view { Help }
 import ./session
 import ./viewpoint
 
@@ -24,11 +25,15 @@ pub fn save_picture() {
 }
 
 pub view Tools() {
+  var is_helping = false
+
+  <Tool label="How to play" on.click={@is_helping = true}><b>"?"</b></Tool>
   <Tool label="New blanket" on.click={await start_over()}><Icon name={icons.sparkles}/></Tool>
   <Tool label="Back to the start" on.click={viewpoint.glide_to(viewpoint.home)}>
     <Icon name={icons.house}/>
   </Tool>
   <Tool label="Save a picture" on.click={await save_picture()}><Icon name={icons.camera}/></Tool>
+  if @is_helping { <Help on.close={@is_helping = false}/> }
 }
 
 view Tool(label: Str, children: view(), ...button) {

@@ -52,3 +52,11 @@ test "the picture is saved as a PNG" {
   wait(1s)
   expect tab.downloads().map(file => file.body[1..4].utf8_lossy()) == ["PNG"]
 }
+
+test "the help lists the two-letter words, and keys don't reach the board behind it" {
+  tab = open_game("HTE")
+  tab.click("How to play")
+  expect tab.has_text(css(".short-words"), "AA AB AD AE")
+  press_keys(tab, "h escape t")
+  expect tab.count(css(".short-words")) == 0 and rack(tab) == "HE"
+}
