@@ -1,4 +1,5 @@
 // The flowers of the latest move open slowly.
+import ./viewpoint { prefers_stillness }
 
 const opening_time = 1100.0
 
@@ -8,7 +9,7 @@ pub var openness = 1.0
 pub action open() {
   restart if running
 
-  if Window.matches_media("(prefers-reduced-motion: reduce)") { return }
+  if prefers_stillness() { return }
   @openness = 0.0
   began = await Window.next_frame()
   while @openness < 1.0 {

@@ -4,12 +4,15 @@ import extra/gestures
 import ./blossom
 import ./disk/point { Point }
 import ./picture/blanket
+import ./picture/pace { Pace }
 import ./picture/scene { Scene }
 import ./rules/square { Square }
 import ./session
 import ./viewpoint
 
 var pointers = gestures.Pointers.new()
+var flick = gestures.Flick.new()
+var pace = Pace {}
 var pixels = pixels_needed()
 
 live scene = Scene(session.game, session.draft, session.yarn_in_use, viewpoint.camera)
@@ -35,8 +38,22 @@ task repaint {
   restart on @scene, @pixels, blossom.openness
 
   await next_draw()
-  canvas = document.element("canvas#board")
-  blanket.paint(canvas.get_context("2d") else return, @scene, blossom.openness)
+  pen = document.element("canvas#board").get_context("2d") else return
+  if @pace.is_falling_behind(window.performance.now()) {
+    blanket.paint(pen, @scene, blossom.openness, detail: :rough)
+    await sleep(pace.rest)
+  }
+
+  blanket.paint(pen, @scene, blossom.openness)
+  time_a_frame()
+}
+
+action time_a_frame() {
+  skip if running
+
+  began = await Window.next_frame()
+  ended = await Window.next_frame()
+  @pace.count_frame(ended - began)
 }
 
 // Converts from pixels on a canvas of this width.
@@ -50,16 +67,26 @@ pub fn square_under(x: F64, y: F64) -> Square? {
   viewpoint.camera.spot_at(disk_point(x - box.x, y - box.y, box.width))?.square
 }
 
+fn take_hold(event: PointerEvent) {
+  if event.button != 0 { return }
+  viewpoint.hold_still()
+  @pointers.press(event)
+  @flick = gestures.Flick.new()
+}
+
 fn follow_pointer(event: PointerEvent) {
   motion = @pointers.move(event) else return
+  @flick.add(motion, event.time_stamp)
   from = disk_point(motion.x - motion.dx, motion.y - motion.dy, event.width)
   viewpoint.drag(from, disk_point(motion.x, motion.y, event.width))
 }
 
 fn let_go(event: PointerEvent) {
-  if not @pointers.lift(event) { return }
-  spot = viewpoint.camera.spot_at(disk_point(event.x, event.y, event.width)) else return
-  session.tap(spot.square)
+  if @pointers.lift(event) {
+    session.tap(square_under(event.client_x, event.client_y) else return)
+  } else if @flick.speed(event.time_stamp) is some((x, y)) {
+    viewpoint.coast(Point { x, y } * (2.0 / event.width))
+  }
 }
 
 pub view BoardView() {
@@ -70,7 +97,7 @@ pub view BoardView() {
     tabindex="0"
     role="application"
     aria-label="The blanket. The cursor is on {@under_cursor}, in round {session.draft.cursor.square.round()}."
-    on.pointerdown={if event.button == 0 { @pointers.press(event) }}
+    on.pointerdown={take_hold(event)}
     on.pointermove={follow_pointer(event)}
     on.pointerup={let_go(event)}
     on.pointercancel={@pointers.cancel(event)}

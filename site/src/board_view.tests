@@ -1,4 +1,4 @@
-import test_tabs { BrowserTab, TestColor }
+import test_tabs { BrowserTab, TestColor, wait }
 import ./helpers {
   at_first, canvas, click_at, color_at, open_game, point_at, press_keys, rack, settle, verdict,
 }
@@ -62,4 +62,24 @@ test "five arrow keys walk around a corner" {
   }
 
   expect visited == ["A", "R", "O", "O", "an empty square"]
+}
+
+test "a flicked blanket slides on, and a slow device has its stitches back when it stops" {
+  tab = open_game("ET")
+  (is_reduced, round) = each((true, 1), (false, 3))
+  tab.set_reduced_motion(is_reduced)
+  tab.set_frame_rate(15)
+  point_at(tab, Point { x: -0.3 })
+  tab.pointer_down()
+  for x in [-0.1, 0.1, 0.3] {
+    wait(16ms)
+    point_at(tab, Point { x })
+  }
+
+  tab.pointer_up()
+  wait(2s)
+  shades = List.filled_by(8, at => color_at(tab, Point { x: F64(at) / 100.0 }).b)
+  expect Set.of(shades).size > 5
+  click_at(tab, Point {})
+  expect cursor(tab).ends_with("in round {round}.")
 }

@@ -22,20 +22,24 @@ const pearl = hsl(205, 55, 88)
 
 const shell_count = 60
 
-// Smaller squares get less detail, and the smallest are plain patches of color.
-const least_scale_for_clusters = 0.22
-const least_scale_for_stitches = 0.1
+// Smaller squares get less detail, and the smallest are plain patches of color. In a rough picture,
+// they all are.
+pub table Detail | clusters_from: F64 | stitches_from: F64 {
+  fine           | 0.22               | 0.1
+  rough          | 2.0                | 2.0
+}
 
-pub fn paint(pen: Pen, scene: Scene, openness: F64) {
+const least_scale_for_labels = 0.1
+
+pub fn paint(pen: Pen, scene: Scene, openness: F64, detail: Detail = :fine) {
   half = F64(pen.canvas.width) / 2.0
   pen.set_transform(half / reach, 0, 0, half / reach, half, half)
   pen.clear_rect(-reach, -reach, 2.0 * reach, 2.0 * reach)
-  pen.line_join = :round
-  pen.line_cap = :round
+  shapes.prepare(pen)
 
   paint_edging(pen, scene.edging)
   paint_backing(pen)
-  for patch in scene.patches { paint_patch(pen, patch) }
+  for patch in scene.patches { paint_patch(pen, patch, detail) }
   for frame in scene.lane { paint_lane(pen, frame) }
   for patch in scene.patches { paint_face(pen, patch) }
   for link in scene.links { stitch(pen, link, patterns.link, cream) }
@@ -61,15 +65,15 @@ fn paint_backing(pen: Pen) {
   stroke(pen, seam.lighter(26), 0.014)
 }
 
-fn paint_patch(pen: Pen, patch: Patch) {
+fn paint_patch(pen: Pen, patch: Patch, detail: Detail) {
   (frame, color) = (patch.frame, patch.color)
   trace_square(pen, frame)
-  if frame.scale() >= least_scale_for_clusters {
+  if frame.scale() >= detail.clusters_from {
     fill(pen, color.lighter(-24))
     stitch(pen, frame, patterns.outer_round, color)
     if patch.face is :blank | :bead(_) { stitch(pen, frame, patterns.inner_rounds, color) }
     stitch(pen, frame, patterns.border, color)
-  } else if frame.scale() >= least_scale_for_stitches {
+  } else if frame.scale() >= detail.stitches_from {
     fill(pen, color.lighter(-10))
     stitch(pen, frame, patterns.distant_square, color)
   } else {
@@ -125,7 +129,7 @@ fn paint_bead(pen: Pen, frame: Frame, bead: Bead) {
   trace_circle(pen, frame.middle(), radius)
   fill(pen, color.lighter(-8))
   stroke(pen, color.lighter(-28), radius * 0.08)
-  if frame.scale() < least_scale_for_stitches { return }
+  if frame.scale() < least_scale_for_labels { return }
 
   trace_circle(pen, frame.middle() - Point { x: 0.1, y: 0.14 } * radius, radius * 0.76)
   fill(pen, color.lighter(8))

@@ -9,6 +9,14 @@ import ./yarn { Color }
 
 pub type Pen = CanvasRenderingContext2D
 
+pub fn prepare(pen: Pen) {
+  pen.line_join = :round
+  pen.line_cap = :round
+  pen.font =
+    `bold 100px "Iowan Old Style", Palatino, "Palatino Linotype", Georgia, "DejaVu Serif", serif`
+  pen.text_align = :center
+}
+
 pub fn stitch(pen: Pen, frame: Frame, pattern: Pattern, color: Color) {
   picture = motifs.picture_of(pattern.motif, color)
   for place in pattern.places {
@@ -69,9 +77,6 @@ pub fn write(pen: Pen, text: Str, middle: Point, height: F64, color: Color) {
   pen.save()
   pen.translate(middle.x, middle.y)
   pen.scale(height / 100.0, height / 100.0)
-  pen.font =
-    `bold 100px "Iowan Old Style", Palatino, "Palatino Linotype", Georgia, "DejaVu Serif", serif`
-  pen.text_align = :center
   pen.fill_style = color.css()
   pen.fill_text(text, 0, 35)
   pen.restore()
