@@ -14,6 +14,10 @@
 
 body { background: #201525; }
 
+dialog { background: #2f2036; }
+dialog h2 { font-family: var(--font-heading); }
+dialog button:not(.primary, .danger) { background: #53395e; }
+
 /* The disk takes all the room that the column beside it leaves. */
 main {
   display: grid;
@@ -31,8 +35,23 @@ main > header p { margin-top: 0.4rem; color: var(--faded); }
 h1 { font: 700 2.5rem/1.05 var(--font-heading); }
 h1 small { display: block; font: italic 400 0.52em/1.3 var(--font-heading); color: var(--gold); }
 
-.stage { grid-area: stage; position: relative; display: grid; place-items: center; container-type: size; }
-#board { width: 100cqmin; height: 100cqmin; border-radius: 50%; outline: none; cursor: grab; touch-action: none; }
+.stage {
+  grid-area: stage;
+  position: relative;
+  display: grid;
+  place-items: center;
+  container-type: size;
+}
+
+#board {
+  width: 100cqmin;
+  height: 100cqmin;
+  border-radius: 50%;
+  outline: none;
+  cursor: grab;
+  touch-action: none;
+}
+
 #board:active { cursor: grabbing; }
 
 .tools {
@@ -46,11 +65,28 @@ h1 small { display: block; font: italic 400 0.52em/1.3 var(--font-heading); colo
 }
 
 .tools > * { pointer-events: auto; }
-.tool { width: 2.6rem; height: 2.6rem; border: 2px dashed var(--thread); border-radius: 50%; color: var(--cream); background: #3a2742; }
+
+.tool {
+  width: 2.6rem;
+  height: 2.6rem;
+  border: 2px dashed var(--thread);
+  border-radius: 50%;
+  color: var(--cream);
+  background: #3a2742;
+}
+
 .tool b { font: 700 1.2rem/1 var(--font-heading); }
 .tool:hover { background: #53395e; }
 
-.panel { grid-area: panel; display: flex; flex-direction: column; gap: 0.9rem; outline: none; }
+.panel {
+  grid-area: panel;
+  display: flex;
+  flex-direction: column;
+  gap: 0.9rem;
+  outline: none;
+  overflow-y: auto;
+  scrollbar-width: thin;
+}
 
 .tally { display: grid; grid-template-columns: repeat(3, 1fr); gap: 0; margin: 0; }
 .tally dd { margin: 0; font: 700 1.6rem/1.2 var(--font-heading); }
@@ -73,16 +109,51 @@ h1 small { display: block; font: italic 400 0.52em/1.3 var(--font-heading); colo
 }
 
 /* The verdict keeps room for its longest text, so that the rack doesn't move under a finger. */
-.verdict { display: grid; place-items: center; min-height: 3lh; line-height: 1.3; text-align: center; }
+
+.verdict {
+  display: grid;
+  place-items: center;
+  min-height: 3lh;
+  line-height: 1.3;
+  text-align: center;
+}
+
 .verdict .good { font-weight: 700; color: #b5e6a2; }
 .verdict .bad { color: #ffb9ad; }
 
 .finale { padding: 0.5rem; text-align: center; }
-.finale h3 { margin-bottom: 0.4rem; font: italic 700 1.7rem var(--font-heading); color: var(--gold); }
+
+.finale h3 {
+  margin-bottom: 0.4rem;
+  font: italic 700 1.7rem var(--font-heading);
+  color: var(--gold);
+}
 
 .actions { display: flex; flex-wrap: wrap; gap: 0.3rem 0; margin-top: 0.3rem; }
-.actions .ghost { flex: 1; flex-direction: column; gap: 0.15rem; height: auto; padding: 0.35rem 0; font-size: 0.8rem; }
+
+.actions .ghost {
+  flex: 1;
+  flex-direction: column;
+  gap: 0.15rem;
+  height: auto;
+  padding: 0.35rem 0;
+  font-size: 0.8rem;
+}
+
 .actions .primary { width: 100%; min-height: 2.6rem; font-size: 1rem; font-weight: 700; }
+
+@media (max-height: 34rem) {
+  main { row-gap: 0.4rem; }
+  main > header { padding: 0; }
+}
+
+@media (max-aspect-ratio: 11 / 10), (max-width: 40rem), (max-height: 34rem) {
+  main > header p { display: none; }
+  h1 { font-size: 1.3rem; }
+  h1 small { display: inline; font-size: 1em; }
+  .hand { order: -1; }
+  .tally { text-align: center; }
+}
 
 /* On a narrow screen, everything is in one column, with the rack right under the disk. */
 @media (max-aspect-ratio: 11 / 10), (max-width: 40rem) {
@@ -95,10 +166,5 @@ h1 small { display: block; font: italic 400 0.52em/1.3 var(--font-heading); colo
   }
 
   main > header { text-align: center; }
-  main > header p { display: none; }
-  h1 { font-size: 1.3rem; }
-  h1 small { display: inline; font-size: 1em; }
   .panel { width: min(100%, 30rem); margin-inline: auto; }
-  .hand { order: -1; }
-  .tally { text-align: center; }
 }

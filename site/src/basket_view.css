@@ -1,15 +1,31 @@
 p { font-size: 0.8rem; line-height: 1.25; color: var(--faded); }
 
-.yarns > div { display: flex; flex-wrap: wrap; align-items: center; gap: 0.15rem; margin-top: 0.25rem; }
+.yarns > div {
+  display: flex;
+  flex-wrap: wrap;
+  align-items: center;
+  gap: 0.15rem;
+  margin-top: 0.25rem;
+}
+
 .yarns p { flex: 1 1 11rem; padding-left: 0.3rem; }
-.yarns button { width: 2.35rem; height: 2.35rem; min-height: 0; padding: 2px; border: 2px solid transparent; border-radius: 50%; }
+
+.yarns button {
+  width: 2.35rem;
+  height: 2.35rem;
+  min-height: 0;
+  padding: 2px;
+  border: 2px solid transparent;
+  border-radius: 50%;
+}
+
 .yarns button[aria-pressed="true"] { border-color: var(--cream); background: none; }
 
 svg { display: block; width: 100%; height: 100%; }
 path { fill: none; stroke: #0005; stroke-width: 1.5; stroke-linecap: round; }
 
-.words { display: flex; flex: 1; flex-direction: column; gap: 0.3rem; min-height: 3.6rem; }
-ul { display: flex; flex-wrap: wrap; gap: 0.3rem; margin: 0; padding: 2px; overflow-y: auto; list-style: none; }
+.words { display: grid; gap: 0.3rem; }
+ul { display: flex; flex-wrap: wrap; gap: 0.3rem; margin: 0; padding: 2px; list-style: none; }
 li { margin: 0; }
 
 .words button {

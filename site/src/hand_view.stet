@@ -24,7 +24,7 @@ view Status() {
     if not session.remark.is_empty() {
       {session.remark}
     } else if session.game.moves.is_empty() and session.draft.pinned.is_empty() {
-      "These words are one square short of a loop. Fill the gap between A and O with a letter that makes a word with each."
+      "These words are one square short of a loop. Type or tap a tile that makes a word with both A and O, reading either way."
     } else {
       match session.verdict {
         :playable(played) => <span class="good">{breakdown(played)}</span>

@@ -1,4 +1,4 @@
-.help { width: min(38rem, 100vw - 1.5rem); background: #2f2036; }
+.help { width: min(38rem, 100vw - 1.5rem); }
 
 header { display: flex; align-items: center; justify-content: space-between; }
 h2 { font-size: 1.5rem; }

@@ -19,6 +19,8 @@ pub table Motif | pixels: Int {
 // A strand is a plump oval of yarn.
 data Strand { from: Point, to: Point, width: F64 }
 
+const pollen = yarn.hsl(46, 92, 72)
+
 var drawn = Map<(Motif, Text), ImageBitmap>()
 
 pub fn picture_of(motif: Motif, color: Color) -> ImageBitmap {
@@ -40,7 +42,7 @@ fn draw(motif: Motif, color: Color) -> ImageBitmap {
   for strand in strands(motif) { draw_strand(pen, strand, color) }
   if motif == :flower {
     for strand in spokes(5, 0.05, 0.7, 0.17) { draw_strand(pen, strand, color.lighter(20)) }
-    for strand in spokes(10, 0.0, 0.28, 0.07) { draw_strand(pen, strand, yarn.undyed) }
+    for strand in spokes(10, 0.0, 0.28, 0.07) { draw_strand(pen, strand, pollen) }
   }
 
   canvas.transfer_to_image_bitmap()

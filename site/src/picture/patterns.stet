@@ -67,7 +67,7 @@ pub const link = once(:chain, on_square(1.0, 0.0), Point { x: 0.08 })
 
 // A flower grows from a bud, and turns until it has a petal on each of its corner's five squares.
 pub fn flower(openness: F64) -> Pattern {
-  once(:flower, Point {}, polar(0.06 + 0.15 * openness, 0.75 * pi * openness))
+  once(:flower, Point {}, polar(0.075 + 0.115 * openness, 0.75 * pi * openness))
 }
 
 pub const shell = once(:shell, Point { x: 0.992 }, Point { x: 0.06 })

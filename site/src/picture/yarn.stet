@@ -31,6 +31,14 @@ const named = [
   Yarn { name: "Coral", color: hsl(8, 84, 67) },
   Yarn { name: "Spruce", color: hsl(150, 46, 29) },
   Yarn { name: "Chestnut", color: hsl(22, 48, 35) },
+  Yarn { name: "Lavender", color: hsl(255, 58, 70) },
+  Yarn { name: "Gooseberry", color: hsl(82, 58, 55) },
+  Yarn { name: "Claret", color: hsl(342, 62, 31) },
+  Yarn { name: "Slate", color: hsl(212, 18, 44) },
+  Yarn { name: "Apricot", color: hsl(28, 88, 68) },
+  Yarn { name: "Fuchsia", color: hsl(312, 68, 50) },
+  Yarn { name: "Clover", color: hsl(132, 50, 44) },
+  Yarn { name: "Midnight", color: hsl(208, 62, 27) },
 ]
 
 pub fn numbered(number: Int) -> Yarn {
@@ -48,7 +56,7 @@ const oatmeal = hsl(26, 24, 76)
 pub fn stripe(round: Int, yarn_count: Int) -> Color {
   if round % 2 == 0 { return undyed }
   number = yarn_count - 1 - round / 2 % yarn_count
-  if number == 0 { oatmeal } else { hsl(numbered(number).color.hue, 32, 78) }
+  if number == 0 { oatmeal } else { hsl(numbered(number).color.hue, 26, 79) }
 }
 
 test "each yarn is a new color, with a new name" {
