@@ -88,3 +88,17 @@ test "a hint replaces what's pinned, and waits to be stitched" {
   tab.click("Hint")
   expect verdict(tab) == "These tiles don't make a word anywhere on the blanket."
 }
+
+test "a save that can't be read leaves an open game alone, and gives a new one on a reload" {
+  tab = open_game("HTE")
+  tab.store(:local, "blanket", `{"turns":[{"open_bag":"<?>"}]}`)
+  expect rack(tab) == "HTE"
+  tab.reload()
+  expect rack(tab).size == 7 and tally(tab) == "0 0 73"
+}
+
+test "random clicks and keys never break the page" {
+  set_time_limit(120s)
+  tab = open_game("HTEBADRGIJOSEN")
+  expect tab.run_random_steps(40) succeeds
+}

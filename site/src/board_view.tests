@@ -1,6 +1,7 @@
 import test_tabs { BrowserTab, TestColor, wait }
 import ./helpers {
-  at_first, canvas, click_at, color_at, open_game, point_at, press_keys, rack, settle, verdict,
+  at_first, canvas, click_at, color_at, open_game, pixel, point_at, press_keys, rack, settle,
+  verdict,
 }
 import ./rules/board { east }
 
@@ -82,4 +83,21 @@ test "a flicked blanket slides on, and a slow device has its stitches back when 
   expect Set.of(shades).size > 5
   click_at(tab, Point {})
   expect cursor(tab).ends_with("in round {round}.")
+}
+
+test "after a move, the next word turns around the cursor and not the last word's start" {
+  tab = open_game("HTE")
+  press_keys(tab, "h enter h a t enter space")
+  expect cursor(tab) == "T, in round 2."
+}
+
+test "a touch that's interrupted picks nothing, and the next tap works" {
+  tab = open_game("ET", has_touch: true)
+  a_of_yarn = pixel(tab, at_first(east.ahead().square))
+  tab.finger_down(canvas, a_of_yarn.x, a_of_yarn.y)
+  tab.cancel_touch()
+  expect cursor(tab) == "an empty square, in round 0."
+  tab.finger_down(canvas, a_of_yarn.x, a_of_yarn.y)
+  tab.finger_up()
+  expect cursor(tab) == "A, in round 1."
 }

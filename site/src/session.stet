@@ -51,6 +51,7 @@ pub fn fasten_off() { take_turn(:fasten_off) }
 
 fn take_turn(turn: Turn) {
   clear_draft()
+  @draft = Draft(@draft.cursor)
   @saved.change(it => it.turns.push(turn))
 }
 
