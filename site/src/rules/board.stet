@@ -24,8 +24,13 @@ spec fn is_sound(letters: Letters, run: [Heading]) -> Bool {
   not is_run(letters, run) or run.size == 1 or is_word(spelling(letters, run))
 }
 
+spec fn spells_only_words(letters: Letters) -> Bool {
+  opaque
+  every run: List<Heading> { is_sound(letters, run) }
+}
+
 pub type Board { pub readonly letters: Letters }
-  claim every run: List<Heading> { is_sound(@letters, run) }
+  claim spells_only_words(@letters)
 
 pub fn Board.new() -> Board { Board { letters: Map() } }
 
@@ -37,16 +42,7 @@ pub fn Board.with_tiles(self, tiles: [Tile]) -> Board {
 
   letters = added(@letters, tiles)
   check_line(letters, tiles)
-  for at, tile in tiles {
-    invariant every i in 0..at { is_sound_at(letters, tiles[i].square) }
-
-    check_runs(letters, tile.square)
-  }
-
-  prove every run: List<Heading> { is_sound(letters, run) } by {
-    stays_sound(@letters, tiles, letters, run)
-  }
-
+  check_words(@letters, tiles, letters)
   Board { letters }
 }
 
@@ -64,9 +60,7 @@ fn added(before: Letters, tiles: [Tile]) -> Letters {
   claim if succeeds { adds_only(before, tiles, result) }
 
   var letters = before
-  for at, tile in tiles {
-    invariant adds_only(before, tiles[..at], letters)
-
+  for tile in tiles {
     if letters.has(tile.square) { fail Misplaced.square_taken }
     letters[tile.square] = tile.letter
   }
@@ -96,6 +90,21 @@ fn check_line(after: Letters, tiles: [Tile]) {
   }
 
   fail Misplaced.not_in_line
+}
+
+fn check_words(before: Letters, tiles: [Tile], after: Letters) {
+  proved require spells_only_words(before) and adds_only(before, tiles, after)
+  claim if succeeds { spells_only_words(after) }
+
+  for at, tile in tiles {
+    invariant every i in 0..at { is_sound_at(after, tiles[i].square) }
+
+    check_runs(after, tile.square)
+  }
+
+  prove every run: List<Heading> { is_sound(after, run) } by {
+    stays_sound(before, tiles, after, run)
+  }
 }
 
 spec fn is_sound_at(letters: Letters, square: Square) -> Bool {

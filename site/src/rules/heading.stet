@@ -70,9 +70,6 @@ pub proof fn steps_can_be_retraced(heading: Heading) {
   claim heading.ahead().behind() == heading and heading.behind().ahead() == heading
 
   rounds_are_rings(heading.square)
-  prove if neighbor(heading.square.kind(), heading.side) is :child(_) | :parent {
-    depth(heading.across().square) != depth(heading.square)
-  }
 }
 
 // A line leaves each square by the side opposite to the one that it came in by.
@@ -108,6 +105,8 @@ pub proof fn five_squares_meet_at_every_corner(heading: Heading) {
   d = c.around()
   e = d.around()
   soon_faces_out(heading)
+
+  // The corner has five squares as seen from there, and so from each step before that.
   check_corner(e)
   check_corner(d)
   check_corner(c)

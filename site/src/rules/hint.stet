@@ -56,7 +56,7 @@ fn cells_around(game: Game, middle: Heading) -> List<Cell> {
     left = letters_ahead(game.board.letters, heading.turned(1)).reversed()
     right = letters_ahead(game.board.letters, heading.turned(3))
     is_alone = left.is_empty() and right.is_empty()
-    fits = game.rack.filter(letter => is_alone or is_word(left + [letter] + right))
+    fits = game.rack.filter(letter => is_alone or is_word(concat([left, [letter], right])))
     cells.push(Cell {
       square: heading.square,
       letter: game.board.letters.get(heading.square),

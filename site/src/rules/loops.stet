@@ -44,17 +44,13 @@ fn with_new_loops(known: [Heading], letters: Letters, tiles: [Tile]) -> List<Hea
 
   var loops: List<Heading> = known
   for at, tile in tiles {
-    invariant known.is_prefix_of(loops)
-    invariant if are_loops(letters, known) { are_loops(letters, loops) }
     invariant every i in 0..at {
       every corner: Heading {
         corner.square != tiles[i].square or is_counted(letters, loops, corner)
       }
     }
 
-    spec before = loops
     for side in 0..4 {
-      invariant before.is_prefix_of(loops)
       invariant if are_loops(letters, known) { are_loops(letters, loops) }
       invariant every corner: Heading {
         corner.square != tile.square or corner.side >= side or is_counted(letters, loops, corner)

@@ -35,8 +35,6 @@ pub fn run_through(letters: Letters, heading: Heading) -> List<Heading> {
 
   while letters.has(run[run.size - 1].ahead().square) {
     invariant run.size > 0 and is_straight(run) and run.has(heading)
-    invariant every i in 0..run.size { letters.has(run[i].square) }
-    invariant not letters.has(run[0].behind().square)
 
     run.push(run[run.size - 1].ahead())
   }
@@ -62,9 +60,7 @@ pub proof fn only_one_run(letters: Letters, a: [Heading], b: [Heading], shared: 
   i = a.find(shared) else return
   j = b.find(shared) else return
   start_together(letters, a, b, i, j)
-  prove every k in 0..min(a.size, b.size) { a[k] == b[k] } by { stay_together(a, b, k) }
-  prove a[min(a.size, b.size) - 1] == b[min(a.size, b.size) - 1]
-  prove a.size == b.size
+  prove every k in 0..min(a.size, b.size) { a[k] == b[k] }
 }
 
 proof fn start_together(letters: Letters, a: [Heading], b: [Heading], i: Int, j: Int) {
@@ -75,11 +71,4 @@ proof fn start_together(letters: Letters, a: [Heading], b: [Heading], i: Int, j:
   if i > 0 { steps_can_be_retraced(a[i - 1]) }
   if j > 0 { steps_can_be_retraced(b[j - 1]) }
   if i > 0 and j > 0 { start_together(letters, a, b, i - 1, j - 1) }
-}
-
-proof fn stay_together(a: [Heading], b: [Heading], k: Int) {
-  require is_straight(a) and is_straight(b) and 0 <= k < min(a.size, b.size) and a[0] == b[0]
-  claim a[k] == b[k]
-
-  if k > 0 { stay_together(a, b, k - 1) }
 }
