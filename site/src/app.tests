@@ -102,3 +102,11 @@ test "random clicks and keys never break the page" {
   tab = open_game("HTEBADRGIJOSEN")
   expect tab.run_random_steps(40) succeeds
 }
+
+// The first T and the last E are on pearls.
+test "a word that uses the whole rack shows its bonus" {
+  tab = open_game("MTTEREDQ")
+  press_keys(tab, "m a t t e r e d")
+  expect verdict(tab) == "MATTERED 15 + MO 4 + loop 20 + whole rack 30"
+  expect tab.is_enabled("Stitch it for 69")
+}

@@ -1,4 +1,7 @@
 import test_tabs { BrowserTab, css }
+import ./rules/board { Tile }
+import ./rules/history
+import ./rules/square { Square }
 import ./disk/point { Point }
 import ./helpers { canvas, click_at, color_at, open_game, press_keys, settle, verdict }
 
@@ -35,4 +38,16 @@ test "clicking a word brings it to the middle" {
   settle()
   click_at(tab, Point {})
   expect tab.name_of(canvas) == "The blanket. The cursor is on A, in round 1."
+}
+
+test "one tile that closes two loops earns two yarns, and the newest goes on the hook" {
+  pi = history.played([Tile { square: Square.center.child(5), letter: 'I' }], 0)
+  it = history.played([Tile { square: Square.center.child(6), letter: 'T' }], 0)
+  tab = open_game("ITEQ", turns: [pi, it])
+  tab.click("Madder")
+  tab.press("e")
+  expect verdict(tab) == "TEA 3 + OE 2 + loop 20 + loop 20"
+  tab.press("enter")
+  expect verdict(tab) == "TEA scores 45. You closed 2 loops, and earned Peacock and Marigold yarn!"
+  expect yarn_in_use(tab) == "Marigold"
 }

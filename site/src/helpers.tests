@@ -5,19 +5,19 @@ import ./disk/camera { Camera, corner_spot }
 import ./disk/point { Point }
 import ./picture/blanket
 import ./rules/game { first_corner }
-import ./rules/history { History }
+import ./rules/history { History, Turn }
 import ./rules/square { Square }
 
 pub const canvas = css("#board")
 
 // Opens the page on a game with this bag. Glides are instant, since each frame is slow to paint
 // here.
-pub fn open_game(bag: Str, has_touch: Bool = false) -> BrowserTab {
+pub fn open_game(bag: Str, turns: [Turn] = [], has_touch: Bool = false) -> BrowserTab {
   tab = open_blank_tab()
   if has_touch { tab.add_touch_screen() }
   tab.resize(1000, 560)
   tab.set_reduced_motion(true)
-  tab.store(:local, "blanket", json.encode(History { turns: [:open_bag(bag)] }))
+  tab.store(:local, "blanket", json.encode(History { turns: [Turn.open_bag(bag)] + turns }))
   tab.visit("/")
   tab
 }

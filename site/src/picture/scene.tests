@@ -20,6 +20,30 @@ fn linked_pairs(scene: Scene) -> Text {
   pairs.sorted().join(" ")
 }
 
+fn patch_on(game: Game, square: Square) -> Patch {
+  frame = Camera(corner_spot(first_corner)).frame_of(square)
+  scene_of(game).patches.first_where(patch => patch.frame == frame) else panic("it isn't drawn")
+}
+
+test "a square is drawn in the yarn that it was stitched in" {
+  var game = dealt("HT")
+  game.play(along(east, "H"), 0)
+  game.play(along(east, "..T"), 1)
+  expect patch_on(game, :center).color == yarn.numbered(0).color
+  expect patch_on(game, east.ahead().ahead().square).color == yarn.numbered(1).color
+}
+
+test "beads are drawn on the squares where they score" {
+  faces = [5, 6, 7, 8].map(place => patch_on(dealt("A"), Square.center.child(place)).face)
+  expect faces == [:bead(:pearl), :blank, :blank, :bead(:gold)]
+}
+
+test "the opening words have two buds, in the next yarn to be earned" {
+  scene = scene_of(dealt("A"))
+  expect scene.buds.size == 2 and scene.buds.any(bud => bud.middle().length() < 0.001)
+  expect scene.bud_color == yarn.numbered(1).color
+}
+
 test "the lane leads from the cursor through the letters ahead of it" {
   scene = scene_of(dealt("A"))
   expect scene.lane[..3].map(frame => letter_at(scene, frame.middle())) == ".A.".bytes
