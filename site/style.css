@@ -115,6 +115,7 @@ h1 small { display: block; font: italic 400 0.52em/1.3 var(--font-heading); colo
   place-items: center;
   min-height: 3lh;
   line-height: 1.3;
+  text-wrap: balance;
   text-align: center;
 }
 

@@ -49,6 +49,10 @@ pub fn spelling(letters: Letters, run: [Heading]) -> List<u8> {
 // The board has no across or down, since a walk around a corner comes back a quarter turned. So a
 // run may be read from either end.
 pub fn is_word(spelled: [u8]) -> Bool {
+  claim if result {
+    lexicon.words.has(spelled.utf8_lossy()) or lexicon.words.has(spelled.reversed().utf8_lossy())
+  }
+
   lexicon.has(spelled.utf8_lossy()) or lexicon.has(spelled.reversed().utf8_lossy())
 }
 
