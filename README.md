@@ -31,7 +31,7 @@ The **?** button lists the keys and the two-letter words.
 
 **Closing a loop of words around a corner earns a new yarn color.** It's proved that the game counts each corner that has five letters exactly once, and no other corner, and that no move takes a loop away. That each loop gives a yarn, and that the first 500 yarns' colors all differ, is only tested.
 
-The proofs are about calls that return. They share a few short definitions with the code, which are only tested: `spelling`, `covers`, `touches`, `corner` and `is_closed`. That a straight line never circles back, so that reading a run comes to an end, is only tested. So are scoring, hints, saving, the cursor, the camera and all that the page shows. A saved game is a list of turns that's played again through the rules, so a forged save can't break them.
+The proofs are about calls that return. They share some short definitions with the code, such as `spelling`, `touches`, `is_closed` and `is_same_corner`, and those are only tested. That a straight line never circles back, so that reading a run comes to an end, is only tested. So are scoring, hints, saving, the cursor, the camera and all that the page shows. A saved game is a list of turns that's played again through the rules, so a forged save can't break them.
 
 ## Where the brief was silent
 
