@@ -38,7 +38,7 @@ The proofs are about calls that return. They share some short definitions with t
 - **A run may be read from either end.** A walk around a corner comes back a quarter turned, so there can be no across and down. A chain of stitches shows which way each word reads.
 - **A loop is the five squares of one corner.** A wider ring around an empty square earns nothing until its corners are filled.
 - **Each game starts with YARN, ROW and LOOP,** one square short of a loop, so that the first move can show what a loop is.
-- **The word list has about 22,000 words,** written for this game as stems and their regular endings. It hasn't been checked against a dictionary, and it lacks many long or rare words. To add one, put it in the right file in site/src/words.
+- **The word list has about 22,000 words,** written for this game as stems and their regular endings. It hasn't been checked against a dictionary, and it lacks many long or rare words. To add one, put it in the right file in site/src/words, and its forms in `added_words` in lexicon.tests. Never remove one, since a saved game may use it.
 - **The first 24 yarns have names.** Later ones are numbered dye lots, and some look much like earlier colors.
 
 ## The code

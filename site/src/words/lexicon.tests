@@ -1,3 +1,6 @@
+import codec
+import sha256
+
 test "the list has common words in their usual forms" {
   for word in "AA YARN YARNS CROCHETED RUFFLING WOOLLIER WOVEN KNIVES QUIZ ZZZ".words() {
     expect has(word)
@@ -15,4 +18,49 @@ test "every word is two or more capitals, and can be found" {
   for word in words {
     expect word.size >= 2 and word.bytes.all(letter => letter is 'A'..='Z') and has(word)
   }
+}
+
+// A saved game is replayed through the rules, so it would lose any move whose word had left the
+// list. When you add a word, write each of its new forms here, and it can then never leave either.
+const added_words: List<Text> = []
+
+// How many of the first release's words begin with this letter, and a digest of them.
+fn first_words(initial: u8) -> (Int, Text) {
+  found = words.filter(word => word[0] == initial and not added_words.has(word))
+  (found.size, codec.hex(sha256.sha256(found.join(" "))[..6]))
+}
+
+test "no word that was added has left the list" {
+  expect added_words.filter(word => not has(word)) == []
+}
+
+// Never edit these rows. If one fails, then either a word has been lost, from a file or by a change
+// to the endings, or a new one isn't in `added_words` yet.
+test first_words {
+  'A' => (1011, "c139eae9675f")
+  'B' => (1531, "5a58fa4bd503")
+  'C' => (1862, "17e8b32202dc")
+  'D' => (1294, "2b54ee30144a")
+  'E' => (742, "bf9835e5d0e9")
+  'F' => (1129, "6c25f8b5d2cb")
+  'G' => (912, "9808e01bded8")
+  'H' => (820, "97b1b2422ac8")
+  'I' => (445, "188293e913e2")
+  'J' => (274, "53675204bf90")
+  'K' => (207, "d6bee3cc3d74")
+  'L' => (863, "c066b547666d")
+  'M' => (1005, "88da814f1aed")
+  'N' => (382, "75f0153667dd")
+  'O' => (422, "3a966a9e0489")
+  'P' => (1579, "e99b9f3d4cf1")
+  'Q' => (145, "330cfd87513c")
+  'R' => (1365, "fd0d4695b6d1")
+  'S' => (2999, "e3190172982c")
+  'T' => (1403, "87aaf8038971")
+  'U' => (339, "c1d6f027625b")
+  'V' => (342, "1918e4392a6e")
+  'W' => (810, "9ee8171ecf15")
+  'X' => (5, "2979246ae1cd")
+  'Y' => (133, "4af8a8716dd4")
+  'Z' => (95, "aac7cf9a7d23")
 }
