@@ -13,6 +13,22 @@ test "a saved game comes back as it was left" {
   expect game.rack == "IABCDEF".bytes and game.bag == "G".bytes
 }
 
+// This has every kind of turn. Never edit it: if a change to the rules, the opening words or the
+// squares' names spoils this game, it spoils the ones in people's browsers too.
+const first_release: Str = embed "saves/first_release.json"
+
+test "a game that the first release saved still has all its letters, yarns and points" {
+  game = json.decode<History>(first_release).replay()
+  expect game.moves.map(it => it.main_word().text()).join(" ")
+    == "LIMBO VEIN TIME FOPS GLUED ROANS ETHOS ROLES POACH ITEM COYER YEARN QAT DUCT DOE ZAS "
+      + "DIRK ABY FAUX JIB LEAFING EYED UGLY QUAKE HAJ KALES"
+  expect game.moves.map(it => it.yarn)
+    == [0, 1, 1, 3, 2, 5, 7, 4, 9, 10, 5, 12, 13, 6, 15, 16, 8, 18, 18, 9, 19, 19, 20, 10, 22, 11]
+  expect game.board.letters.size == 103 and game.yarn_count() == 25 and game.score() == 1059
+  expect game.rack == "ROCPUBW".bytes
+  expect game.bag == "AMTOLOFERNIHRIDOSSESOFRAESMEXZACILAVATYGEEBDNIROPNTNITIT".bytes
+}
+
 test "a forged turn is left out" {
   forged: Turn = each(
     played(along(east, "V"), 0),
