@@ -19,6 +19,24 @@ pub type Game {
   pub readonly bag: List<u8>,
 }
   claim are_all_loops(@board.letters, @loops)
+  // The rack is full for as long as the bag has tiles.
+  claim @rack.size == min(rack_size, @rack.size + @bag.size)
+  // These cover any method that's added later, too.
+  claim every method { keeps_work(old self, self) }
+  claim every method {
+    if fails { identical(self, old self) }
+  }
+  claim every method except [play, sew] {
+    identical(self, Game { ..old self, rack: @rack, bag: @bag })
+  }
+
+// Nobody loses a letter that they've laid, a yarn that they've earned or a move that they've made.
+pub spec fn keeps_work(before: Game, after: Game) -> Bool {
+  (every square, letter in before.board.letters { after.board.letters.get(square) == letter })
+    and before.loops.is_prefix_of(after.loops)
+    and before.moves.is_prefix_of(after.moves)
+    and before.opening == after.opening
+}
 
 // A game has no tiles to play until `open_bag`.
 pub fn Game.new() -> Game {
@@ -44,7 +62,6 @@ pub fn Game.score(self) -> Int { @moves.sum(played => played.points()) }
 pub fn Game.is_finished(self) -> Bool { @rack.is_empty() }
 
 pub fn Game.play(edit self, tiles: [Tile], yarn: Int) {
-  claim if fails { identical(self, old self) }
   claim if succeeds { adds_only(old @board.letters, tiles, @board.letters) }
   claim if succeeds { touches(old @board.letters, tiles) }
   claim if succeeds { are_in_line(@board.letters, tiles) }
@@ -58,10 +75,6 @@ pub fn Game.play(edit self, tiles: [Tile], yarn: Int) {
     }
   }
 
-  // Whatever is tried, nobody loses a letter that they've laid or a yarn that they've earned.
-  claim every square, letter in old @board.letters { @board.letters.get(square) == letter }
-  claim (old @loops).is_prefix_of(@loops)
-
   if tiles.is_empty() { fail Misplaced.no_tiles }
   if not 0 <= yarn < @yarn_count() { fail NotAllowed.yarn_not_earned }
   if not touches(@board.letters, tiles) { fail Misplaced.not_joined }
@@ -72,10 +85,9 @@ pub fn Game.play(edit self, tiles: [Tile], yarn: Int) {
 }
 
 fn Game.sew(edit self, tiles: [Tile], yarn: Int) -> Move {
-  claim if fails { identical(self, old self) }
   claim if succeeds { adds_only(old @board.letters, tiles, @board.letters) }
   claim if succeeds { are_in_line(@board.letters, tiles) }
-  claim (old @loops).is_prefix_of(@loops) and @rack == old @rack and @bag == old @bag
+  claim @rack == old @rack and @bag == old @bag
 
   after = @board.with_tiles(tiles)
   closed = loops.updated(@loops, @board.letters, tiles, after.letters)
@@ -102,7 +114,6 @@ fn without(rack: [u8], letters: [u8]) -> List<u8> {
 // The first tiles make the rack, and the others stay in the bag.
 fn Game.deal(edit self, tiles: [u8]) {
   claim @rack + @bag == tiles and @rack.size == min(rack_size, tiles.size)
-  claim identical(self, Game { ..old self, rack: @rack, bag: @bag })
 
   count = min(rack_size, tiles.size)
   @rack = tiles[..count]
@@ -112,6 +123,8 @@ fn Game.deal(edit self, tiles: [u8]) {
 // The old rack goes to the bottom of the bag, so it has to be faced in the end.
 pub fn Game.swap_rack(edit self) {
   claim is_permutation(@rack + @bag, old @rack + old @bag)
+  claim fails == (old @bag).is_empty()
+  claim @rack + @bag == old @bag + old @rack
 
   if @bag.is_empty() { fail NotAllowed.bag_is_empty }
   @deal(@bag + @rack)
@@ -119,11 +132,17 @@ pub fn Game.swap_rack(edit self) {
 
 // Gives up the last few tiles, which ends the game.
 pub fn Game.fasten_off(edit self) {
+  claim succeeds == (old @bag).is_empty()
+  claim if succeeds { @rack.is_empty() and @bag.is_empty() }
+
   if not @bag.is_empty() { fail NotAllowed.bag_has_tiles }
   @rack.clear()
 }
 
 pub fn Game.open_bag(edit self, tiles: [u8]) {
+  claim succeeds == (old @rack + old @bag).is_empty()
+  claim if succeeds { @rack + @bag == tiles }
+
   if not @is_finished() { fail NotAllowed.still_playing }
   @deal(tiles)
 }
