@@ -1,6 +1,10 @@
 // The letters on the board, which can only ever spell words.
+import ../words/lexicon
 import ./heading { Heading, headings_from }
-import ./run { Letters, is_run, is_word, only_one_run, run_through, spelling }
+import ./run {
+  Letters, holds_one_of, is_run, is_word, only_its_squares_matter, only_one_run, run_through,
+  runs_are_read_truly, spelling,
+}
 import ./square { Square }
 
 pub data Tile { square: Square, letter: u8 }
@@ -21,7 +25,8 @@ pub data NotAWord { letters: List<u8> }
 
 // A lone letter needn't be a word, since each letter of a word is alone in the other direction.
 spec fn is_sound(letters: Letters, run: [Heading]) -> Bool {
-  not is_run(letters, run) or run.size == 1 or is_word(spelling(letters, run))
+  opaque
+  not is_run(letters, run) or run.size == 1 or holds_one_of(lexicon.words, letters, run)
 }
 
 spec fn spells_only_words(letters: Letters) -> Bool {
@@ -140,22 +145,22 @@ fn check_run(letters: Letters, heading: Heading) {
   }
 
   spelled = spelling(letters, found)
+  proof runs_are_read_truly(lexicon.words, letters, found)
   if found.size > 1 and not is_word(spelled) { fail NotAWord { letters: spelled } }
 }
 
 // A run that no new tile touches was on the board before, with the same letters.
-proof fn stays_sound(before: Letters, tiles: [Tile], after: Letters, run: List<Heading>) {
+proof fn stays_sound(before: Letters, tiles: [Tile], after: Letters, run: [Heading]) {
   require adds_only(before, tiles, after) and is_sound(before, run)
-  require every tile in tiles { is_sound_at(after, tile.square) }
+  require every heading in run {
+    every tile in tiles { tile.square != heading.square }
+  }
+
   claim is_sound(after, run)
 
-  if not is_sound(after, run) {
-    prove every heading in run {
-      every tile in tiles { tile.square != heading.square }
-    }
-
+  if is_run(after, run) {
     prove every heading in run { after.get(heading.square) == before.get(heading.square) }
     prove is_run(before, run)
-    prove spelling(before, run) == spelling(after, run)
+    only_its_squares_matter(lexicon.words, before, after, run)
   }
 }

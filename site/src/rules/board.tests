@@ -8,6 +8,11 @@ test "a word may be read from either end, but not scrambled" {
   expect Board().with_tiles(along(east, "OKOH")) fails NotAWord { .. }
 }
 
+test "a tile that isn't a capital is in no word" {
+  tile = Tile { square: east.behind().square, letter: each('s', '?', 0, 0xD3) }
+  expect cat().with_tiles([tile]) fails NotAWord { .. }
+}
+
 test "a run counts from end to end, including the letters that were there" {
   expect cat().with_tiles(along(east.behind(), "S...TER")).letters.size == 7
   expect cat().with_tiles(along(east, "...DOG")) fails NotAWord { .. }

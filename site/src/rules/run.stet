@@ -49,11 +49,44 @@ pub fn spelling(letters: Letters, run: [Heading]) -> List<u8> {
 // The board has no across or down, since a walk around a corner comes back a quarter turned. So a
 // run may be read from either end.
 pub fn is_word(spelled: [u8]) -> Bool {
-  claim if result {
-    lexicon.words.has(spelled.utf8_lossy()) or lexicon.words.has(spelled.reversed().utf8_lossy())
-  }
+  claim result == is_one_of(lexicon.words, spelled)
 
-  lexicon.has(spelled.utf8_lossy()) or lexicon.has(spelled.reversed().utf8_lossy())
+  is_listed(spelled) or is_listed(spelled.reversed())
+}
+
+fn is_listed(spelled: [u8]) -> Bool { spelled.utf8() is some(text) and lexicon.has(text) }
+
+pub spec fn is_one_of(words: [Text], spelled: [u8]) -> Bool {
+  opaque
+  any word in words { word.bytes == spelled or word.bytes == spelled.reversed() }
+}
+
+// What the claims mean by a run that's a word. It uses neither `spelling` nor `is_word`, so that a
+// slip in one of those can't change the rule too.
+pub spec fn holds_one_of(words: [Text], letters: Letters, run: [Heading]) -> Bool {
+  opaque
+  any word in words { holds(letters, run, word.bytes) }
+}
+
+spec fn holds(letters: Letters, run: [Heading], word: [u8]) -> Bool {
+  if word.size != run.size { return false }
+  (every i in 0..run.size { letters.get(run[i].square) == word[i] })
+    or every i in 0..run.size { letters.get(run[i].square) == word[run.size - 1 - i] }
+}
+
+pub proof fn runs_are_read_truly(words: [Text], letters: Letters, run: [Heading]) {
+  require is_run(letters, run)
+  claim is_one_of(words, spelling(letters, run)) == holds_one_of(words, letters, run)
+
+  spelled = spelling(letters, run)
+  prove every word: List<u8> {
+    holds(letters, run, word) == (word == spelled or word == spelled.reversed())
+  }
+}
+
+pub proof fn only_its_squares_matter(words: [Text], a: Letters, b: Letters, run: [Heading]) {
+  require every heading in run { a.get(heading.square) == b.get(heading.square) }
+  claim holds_one_of(words, a, run) == holds_one_of(words, b, run)
 }
 
 // Two runs that pass through a square in the same direction are the same run.

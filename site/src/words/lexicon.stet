@@ -11,6 +11,11 @@ const others: Str = embed "others.txt"
 // Every word, in capitals and in order.
 pub const words: List<Text> = all_forms()
 
+// The build works this out, and the proof that `has` misses no word rests on it.
+const is_in_order: Bool = is_ascending(words)
+
+fn is_ascending(list: [Text]) -> Bool { list.is_sorted() }
+
 fn all_forms() -> List<Text> {
   var found = Set<Text>()
   add_forms(edit found, nouns, ["S"])
@@ -37,9 +42,20 @@ fn add_forms(edit found: Set<Text>, entries: Str, endings: [Str]) {
 fn first_from(text: Str) -> Text? { words.get(words.partition_point(word => word < text)) }
 
 pub fn has(text: Str) -> Bool {
-  claim if result { words.has(text) }
+  claim result == words.has(text)
 
+  prove is_in_order
+  proof search_misses_nothing(words, text)
   first_from(text) == text
 }
 
 pub fn has_prefix(text: Str) -> Bool { first_from(text) is some(word) and word.starts_with(text) }
+
+proof fn search_misses_nothing(list: [Text], text: Str) {
+  require is_ascending(list)
+  claim (list.get(list.partition_point(word => word < text)) == text) == list.has(text)
+
+  prove every i in 0..list.size {
+    every j in 0..i { list[j] <= list[i] }
+  }
+}
