@@ -74,14 +74,31 @@ fn added(before: Letters, tiles: [Tile]) -> Letters {
 }
 
 pub spec fn are_in_line(letters: Letters, tiles: [Tile]) -> Bool {
-  any run: List<Heading> { is_run(letters, run) and covers(run, tiles) }
+  any run: List<Heading> { is_run(letters, run) and lie_on(run, tiles) }
+}
+
+spec fn lie_on(run: [Heading], tiles: [Tile]) -> Bool {
+  every tile in tiles {
+    any heading in run { heading.square == tile.square }
+  }
 }
 
 pub fn covers(run: [Heading], tiles: [Tile]) -> Bool {
   tiles.all(tile => run.any(heading => heading.square == tile.square))
 }
 
+// One of the tiles shares a side with a square that has a letter.
+pub spec fn are_joined(letters: Letters, tiles: [Tile]) -> Bool {
+  any tile in tiles {
+    any side in 0..4 {
+      letters.has(Heading { square: tile.square, side }.across().square)
+    }
+  }
+}
+
 pub fn touches(letters: Letters, tiles: [Tile]) -> Bool {
+  claim result == are_joined(letters, tiles)
+
   tiles.any(tile => headings_from(tile.square).any(out => letters.has(out.ahead().square)))
 }
 

@@ -1,5 +1,5 @@
 // A game: the board, the loops that are closed on it, the rack and the bag.
-import ./board { Board, Misplaced, Tile, adds_only, along, are_in_line, touches }
+import ./board { Board, Misplaced, Tile, adds_only, along, are_in_line, are_joined, touches }
 import ./heading { Heading }
 import ./loops { are_all_loops }
 import ./move { Move, rack_size }
@@ -63,7 +63,7 @@ pub fn Game.is_finished(self) -> Bool { @rack.is_empty() }
 
 pub fn Game.play(edit self, tiles: [Tile], yarn: Int) {
   claim if succeeds { adds_only(old @board.letters, tiles, @board.letters) }
-  claim if succeeds { touches(old @board.letters, tiles) }
+  claim if succeeds { are_joined(old @board.letters, tiles) }
   claim if succeeds { are_in_line(@board.letters, tiles) }
   claim if succeeds {
     is_permutation(@rack + @bag + tiles.map(tile => tile.letter), old @rack + old @bag)

@@ -5,7 +5,27 @@ import ./heading { Heading, five_squares_meet_at_every_corner, headings_from }
 import ./run { Letters }
 import ./square { Square }
 
+// The claims are worded with these two, and not with the code's tests or its `corner`, so that a
+// slip in the code can't change the rule too. A fifth step is proved to end where the walk began.
+pub spec fn goes_round_to(from: Heading, to: Heading) -> Bool {
+  opaque
+  to == from
+    or to == from.around()
+    or to == from.around().around()
+    or to == from.around().around().around()
+    or to == from.around().around().around().around()
+}
+
+pub spec fn is_full(letters: Letters, corner: Heading) -> Bool {
+  opaque
+  every other: Heading {
+    if goes_round_to(corner, other) { letters.has(other.square) }
+  }
+}
+
 pub fn is_closed(letters: Letters, corner: Heading) -> Bool {
+  claim result == is_full(letters, corner)
+
   corner.corner().all(heading => letters.has(heading.square))
 }
 
@@ -18,18 +38,22 @@ pub fn nearly_closed(letters: Letters) -> List<Heading> {
 }
 
 // A corner can be named from any of its five squares.
-pub fn is_same_corner(a: Heading, b: Heading) -> Bool { a.corner().has(b) }
+pub fn is_same_corner(a: Heading, b: Heading) -> Bool {
+  claim result == goes_round_to(a, b)
+
+  a.corner().has(b)
+}
 
 // The list has only closed corners, and none of them twice.
 pub spec fn are_loops(letters: Letters, loops: [Heading]) -> Bool {
   every later in 0..loops.size {
-    is_closed(letters, loops[later])
-      and every earlier in 0..later { not is_same_corner(loops[earlier], loops[later]) }
+    is_full(letters, loops[later])
+      and every earlier in 0..later { not goes_round_to(loops[earlier], loops[later]) }
   }
 }
 
 pub spec fn is_counted(letters: Letters, loops: [Heading], corner: Heading) -> Bool {
-  not is_closed(letters, corner) or any known in loops { is_same_corner(known, corner) }
+  not is_full(letters, corner) or any known in loops { goes_round_to(known, corner) }
 }
 
 // The loops that there are once these tiles are among the letters. New ones go at the end.
@@ -111,18 +135,18 @@ proof fn stays_counted(
 
   claim is_counted(after, loops, corner)
 
-  if not is_closed(after, corner) { return }
+  if not is_full(after, corner) { return }
   added = corner.corner().first_where(heading => not before.has(heading.square)) else return
   seen_from_any_square(corner, added)
-  prove is_closed(after, added)
+  prove is_full(after, added)
   prove is_counted(after, loops, added)
-  listed = loops.first_where(other => is_same_corner(other, added)) else return
+  listed = loops.first_where(other => goes_round_to(other, added)) else return
   seen_from_any_square(listed, added)
 }
 
 proof fn seen_from_any_square(a: Heading, b: Heading) {
-  require is_same_corner(a, b)
-  claim every other: Heading { is_same_corner(a, other) == is_same_corner(b, other) }
+  require goes_round_to(a, b)
+  claim every other: Heading { goes_round_to(a, other) == goes_round_to(b, other) }
 
   five_squares_meet_at_every_corner(a)
 }
