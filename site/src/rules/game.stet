@@ -1,7 +1,7 @@
 // A game: the board, the loops that are closed on it, the rack and the bag.
 import ./board { Board, Misplaced, Tile, adds_only, along, are_in_line, are_joined, touches }
 import ./heading { Heading }
-import ./loops { are_all_loops }
+import ./loops { are_all_loops, are_new_loops }
 import ./move { Move, rack_size }
 import ./scoring
 
@@ -19,6 +19,8 @@ pub type Game {
   pub readonly bag: List<u8>,
 }
   claim are_all_loops(@board.letters, @loops)
+  // Yarn 0 is a gift, and yarn n is earned by the nth loop.
+  claim every played in @moves { 0 <= played.yarn <= @loops.size }
   // The rack is full for as long as the bag has tiles.
   claim @rack.size == min(rack_size, @rack.size + @bag.size)
   // These cover any method that's added later, too.
@@ -61,6 +63,12 @@ pub fn Game.score(self) -> Int { @moves.sum(played => played.points()) }
 
 pub fn Game.is_finished(self) -> Bool { @rack.is_empty() }
 
+// There's one more loop, and so one more yarn, for each corner that has just been filled.
+pub spec fn earns_its_yarns(before: Game, after: Game) -> Bool {
+  before.loops.is_prefix_of(after.loops)
+    and are_new_loops(before.board.letters, after.board.letters, after.loops[before.loops.size..])
+}
+
 pub fn Game.play(edit self, tiles: [Tile], yarn: Int) {
   claim if succeeds { adds_only(old @board.letters, tiles, @board.letters) }
   claim if succeeds { are_joined(old @board.letters, tiles) }
@@ -75,6 +83,19 @@ pub fn Game.play(edit self, tiles: [Tile], yarn: Int) {
     }
   }
 
+  // A move earns one yarn for each corner that it closes, and is worked in one from before that.
+  claim if succeeds { earns_its_yarns(old self, self) }
+  claim @yarn_count() - old @yarn_count() == @loops.size - (old @loops).size
+  claim if succeeds { 0 <= yarn <= (old @loops).size }
+
+  // The page draws and scores a move from this record of it.
+  claim if succeeds {
+    @moves[(old @moves).size..] is [added]
+      and (added.tiles == tiles
+        and added.yarn == yarn
+        and added.loops_closed == @loops.size - (old @loops).size)
+  }
+
   if tiles.is_empty() { fail Misplaced.no_tiles }
   if not 0 <= yarn < @yarn_count() { fail NotAllowed.yarn_not_earned }
   if not touches(@board.letters, tiles) { fail Misplaced.not_joined }
@@ -87,7 +108,14 @@ pub fn Game.play(edit self, tiles: [Tile], yarn: Int) {
 fn Game.sew(edit self, tiles: [Tile], yarn: Int) -> Move {
   claim if succeeds { adds_only(old @board.letters, tiles, @board.letters) }
   claim if succeeds { are_in_line(@board.letters, tiles) }
-  claim @rack == old @rack and @bag == old @bag
+  claim if succeeds { earns_its_yarns(old self, self) }
+  claim if succeeds {
+    result.tiles == tiles
+      and result.yarn == yarn
+      and result.loops_closed == @loops.size - (old @loops).size
+  }
+
+  claim identical(self, Game { ..old self, board: @board, loops: @loops })
 
   after = @board.with_tiles(tiles)
   closed = loops.updated(@loops, @board.letters, tiles, after.letters)

@@ -40,6 +40,14 @@ test "a move is refused for each thing that can be wrong with it" {
   expect game.play(along(north.turned(2), ".AT"), 0) fails Misplaced.not_joined
 }
 
+test "a move may be worked in any yarn that's been earned, and in no other" {
+  var game = dealt("HT")
+  game.play(along(east, "H"), 0)
+  expect game.play(along(east, "..T"), each(-1, 2)) fails NotAllowed.yarn_not_earned
+  expect game.play(along(east, "..T"), each(0, 1)) succeeds
+  expect game.yarn_count() == 2
+}
+
 test "a swapped rack goes to the bottom of the bag" {
   var game = dealt("ABCDEFGHI")
   game.swap_rack()

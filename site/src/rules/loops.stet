@@ -98,10 +98,19 @@ pub spec fn are_all_loops(letters: Letters, loops: [Heading]) -> Bool {
   are_loops(letters, loops) and every corner: Heading { is_counted(letters, loops, corner) }
 }
 
+// The list has each corner that's full now and wasn't before, just once, and has no other.
+pub spec fn are_new_loops(before: Letters, after: Letters, loops: [Heading]) -> Bool {
+  opaque
+  are_loops(after, loops)
+    and (every corner in loops { not is_full(before, corner) })
+    and every corner: Heading { is_full(before, corner) or is_counted(after, loops, corner) }
+}
+
 // Only a corner that has a new tile can have closed, so it's enough to look at those.
 pub fn updated(known: [Heading], before: Letters, tiles: [Tile], after: Letters) -> List<Heading> {
   proved require are_all_loops(before, known) and adds_only(before, tiles, after)
   claim are_all_loops(after, result) and known.is_prefix_of(result)
+  claim are_new_loops(before, after, result[known.size..])
 
   prove every square: Square {
     if before.has(square) { after.has(square) }
@@ -113,7 +122,21 @@ pub fn updated(known: [Heading], before: Letters, tiles: [Tile], after: Letters)
     stays_counted(known, before, tiles, after, loops, corner)
   }
 
+  proof the_rest_are_new(known, before, after, loops)
   loops
+}
+
+proof fn the_rest_are_new(known: [Heading], before: Letters, after: Letters, loops: [Heading]) {
+  require are_all_loops(before, known) and are_all_loops(after, loops) and known.is_prefix_of(loops)
+  claim are_new_loops(before, after, loops[known.size..])
+
+  prove every listed in known {
+    every corner: Heading {
+      if goes_round_to(listed, corner) { is_full(before, corner) }
+    }
+  } by {
+    seen_from_any_square(listed, corner)
+  }
 }
 
 proof fn stays_counted(
