@@ -2,10 +2,12 @@
 import ../words/lexicon
 import ./heading { Heading, headings_from }
 import ./run {
-  Letters, holds_one_of, is_run, is_word, only_its_squares_matter, only_one_run, run_through,
-  runs_are_read_truly, spelling,
+  Letters, holds_one_of, is_run, is_word, only_its_squares_matter, run_through, runs_are_read_truly,
+  spelling,
 }
 import ./square { Square }
+
+part proofs/board
 
 pub data Tile { square: Square, letter: u8 }
 
@@ -42,13 +44,31 @@ pub fn Board.new() -> Board { Board { letters: Map() } }
 // The board with these tiles added. It fails unless they're in one unbroken line, and every run
 // that they touch is a word.
 pub fn Board.with_tiles(self, tiles: [Tile]) -> Board {
+  claim succeeds == would_fit(@letters, tiles)
   claim if succeeds { adds_only(@letters, tiles, result.letters) }
   claim if succeeds { are_in_line(result.letters, tiles) }
 
   letters = added(@letters, tiles)
+  proof only_one_outcome(@letters, tiles, letters)
   check_line(letters, tiles)
   check_words(@letters, tiles, letters)
   Board { letters }
+}
+
+// What the board asks of a move.
+pub spec fn would_fit(before: Letters, tiles: [Tile]) -> Bool {
+  opaque
+  tiles.size > 0 and have_room(before, tiles) and any after: Letters {
+    adds_only(before, tiles, after) and are_in_line(after, tiles) and spells_only_words(after)
+  }
+}
+
+// Each tile has an empty square to itself.
+spec fn have_room(letters: Letters, tiles: [Tile]) -> Bool {
+  every later in 0..tiles.size {
+    not letters.has(tiles[later].square)
+      and every earlier in 0..later { tiles[earlier].square != tiles[later].square }
+  }
 }
 
 // Each tile lands on a square that was empty, and every other square keeps what it had.
@@ -62,6 +82,7 @@ pub spec fn adds_only(before: Letters, tiles: [Tile], after: Letters) -> Bool {
 }
 
 fn added(before: Letters, tiles: [Tile]) -> Letters {
+  claim succeeds == have_room(before, tiles)
   claim if succeeds { adds_only(before, tiles, result) }
 
   var letters = before
@@ -74,11 +95,12 @@ fn added(before: Letters, tiles: [Tile]) -> Letters {
 }
 
 pub spec fn are_in_line(letters: Letters, tiles: [Tile]) -> Bool {
-  any run: List<Heading> { is_run(letters, run) and lie_on(run, tiles) }
+  any run: List<Heading> { is_their_run(letters, run, tiles) }
 }
 
-spec fn lie_on(run: [Heading], tiles: [Tile]) -> Bool {
-  every tile in tiles {
+spec fn is_their_run(letters: Letters, run: [Heading], tiles: [Tile]) -> Bool {
+  opaque
+  is_run(letters, run) and every tile in tiles {
     any heading in run { heading.square == tile.square }
   }
 }
@@ -104,19 +126,34 @@ pub fn touches(letters: Letters, tiles: [Tile]) -> Bool {
 
 // Takes the letters as they'd be after the move, and fails unless one run has all of its tiles.
 fn check_line(after: Letters, tiles: [Tile]) {
-  claim if succeeds { are_in_line(after, tiles) }
+  claim succeeds == (tiles.size > 0 and are_in_line(after, tiles))
 
   first = tiles.first() else fail Misplaced.no_tiles
-  for heading in headings_from(first.square) {
-    if covers(run_through(after, heading), tiles) { return }
+  for side in 0..4 {
+    invariant every run: List<Heading> {
+      every heading in run {
+        heading.square != first.square
+          or heading.side >= side
+          or not is_their_run(after, run, tiles)
+      }
+    }
+
+    if are_along(after, Heading { square: first.square, side }, tiles) { return }
   }
 
   fail Misplaced.not_in_line
 }
 
+fn are_along(letters: Letters, heading: Heading, tiles: [Tile]) -> Bool {
+  require letters.has(heading.square)
+  claim result == any run: List<Heading> { run.has(heading) and is_their_run(letters, run, tiles) }
+
+  covers(run_through(letters, heading), tiles)
+}
+
 fn check_words(before: Letters, tiles: [Tile], after: Letters) {
   proved require spells_only_words(before) and adds_only(before, tiles, after)
-  claim if succeeds { spells_only_words(after) }
+  claim succeeds == spells_only_words(after)
 
   for at, tile in tiles {
     invariant every i in 0..at { is_sound_at(after, tiles[i].square) }
@@ -137,7 +174,7 @@ spec fn is_sound_at(letters: Letters, square: Square) -> Bool {
 
 fn check_runs(letters: Letters, square: Square) {
   require letters.has(square)
-  claim if succeeds { is_sound_at(letters, square) }
+  claim succeeds == is_sound_at(letters, square)
 
   for side in 0..4 {
     invariant every run: List<Heading> {
@@ -155,29 +192,7 @@ fn check_run(letters: Letters, heading: Heading) {
   claim succeeds == every run: List<Heading> { not run.has(heading) or is_sound(letters, run) }
 
   found = run_through(letters, heading)
-  prove every run: List<Heading> {
-    if is_run(letters, run) and run.has(heading) { run == found }
-  } by {
-    only_one_run(letters, run, found, heading)
-  }
-
   spelled = spelling(letters, found)
   proof runs_are_read_truly(lexicon.words, letters, found)
   if found.size > 1 and not is_word(spelled) { fail NotAWord { letters: spelled } }
-}
-
-// A run that no new tile touches was on the board before, with the same letters.
-proof fn stays_sound(before: Letters, tiles: [Tile], after: Letters, run: [Heading]) {
-  require adds_only(before, tiles, after) and is_sound(before, run)
-  require every heading in run {
-    every tile in tiles { tile.square != heading.square }
-  }
-
-  claim is_sound(after, run)
-
-  if is_run(after, run) {
-    prove every heading in run { after.get(heading.square) == before.get(heading.square) }
-    prove is_run(before, run)
-    only_its_squares_matter(lexicon.words, before, after, run)
-  }
 }

@@ -1,5 +1,7 @@
 // A game: the board, the loops that are closed on it, the rack and the bag.
-import ./board { Board, Misplaced, Tile, adds_only, along, are_in_line, are_joined, touches }
+import ./board {
+  Board, Misplaced, Tile, adds_only, along, are_in_line, are_joined, touches, would_fit,
+}
 import ./heading { Heading }
 import ./loops { are_all_loops, are_new_loops }
 import ./move { Move, rack_size }
@@ -69,7 +71,24 @@ pub spec fn earns_its_yarns(before: Game, after: Game) -> Bool {
     and are_new_loops(before.board.letters, after.board.letters, after.loops[before.loops.size..])
 }
 
+pub proof fn each_loop_is_one_yarn(before: Game, after: Game) {
+  claim after.yarn_count() - before.yarn_count() == after.loops.size - before.loops.size
+}
+
+// All that's asked of a move.
+pub spec fn is_good_move(game: Game, tiles: [Tile], yarn: Int) -> Bool {
+  would_fit(game.board.letters, tiles)
+    and are_joined(game.board.letters, tiles)
+    and are_among(tiles.map(tile => tile.letter), game.rack)
+    and 0 <= yarn <= game.loops.size
+}
+
+spec fn are_among(letters: [u8], rack: [u8]) -> Bool {
+  every letter: u8 { letters.count_of(letter) <= rack.count_of(letter) }
+}
+
 pub fn Game.play(edit self, tiles: [Tile], yarn: Int) {
+  claim succeeds == is_good_move(old self, tiles, yarn)
   claim if succeeds { adds_only(old @board.letters, tiles, @board.letters) }
   claim if succeeds { are_joined(old @board.letters, tiles) }
   claim if succeeds { are_in_line(@board.letters, tiles) }
@@ -85,7 +104,6 @@ pub fn Game.play(edit self, tiles: [Tile], yarn: Int) {
 
   // A move earns one yarn for each corner that it closes, and is worked in one from before that.
   claim if succeeds { earns_its_yarns(old self, self) }
-  claim @yarn_count() - old @yarn_count() == @loops.size - (old @loops).size
   claim if succeeds { 0 <= yarn <= (old @loops).size }
 
   // The page draws and scores a move from this record of it.
@@ -106,6 +124,7 @@ pub fn Game.play(edit self, tiles: [Tile], yarn: Int) {
 }
 
 fn Game.sew(edit self, tiles: [Tile], yarn: Int) -> Move {
+  claim succeeds == would_fit(old @board.letters, tiles)
   claim if succeeds { adds_only(old @board.letters, tiles, @board.letters) }
   claim if succeeds { are_in_line(@board.letters, tiles) }
   claim if succeeds { earns_its_yarns(old self, self) }
@@ -127,12 +146,16 @@ fn Game.sew(edit self, tiles: [Tile], yarn: Int) -> Move {
 }
 
 fn without(rack: [u8], letters: [u8]) -> List<u8> {
+  claim succeeds == are_among(letters, rack)
   claim if succeeds { is_permutation(result + letters, rack) }
 
   var kept: List<u8> = rack
   for at, letter in letters {
     invariant is_permutation(kept + letters[..at], rack)
 
+    prove rack.count_of(letter) == kept.count_of(letter) + letters[..at].count_of(letter)
+    proof count_of_concat(letters[..at], letters[at..], letter)
+    prove letters.count_of(letter) > letters[..at].count_of(letter)
     _ = kept.remove(kept.find(letter) else fail NotAllowed.not_on_rack)
   }
 

@@ -23,6 +23,11 @@ pub spec fn is_straight(run: [Heading]) -> Bool {
 pub fn run_through(letters: Letters, heading: Heading) -> List<Heading> {
   require letters.has(heading.square)
   claim is_run(letters, result) and result.has(heading)
+  claim every other: List<Heading> {
+    if is_run(letters, other) and other.has(heading) { other == result }
+  } by {
+    only_one_run(letters, other, result, heading)
+  }
 
   var run: List<Heading> = [heading]
   while letters.has(run[0].behind().square) {
