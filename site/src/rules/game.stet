@@ -88,6 +88,7 @@ spec fn are_among(letters: [u8], rack: [u8]) -> Bool {
 }
 
 pub fn Game.play(edit self, tiles: [Tile], yarn: Int) {
+  claim terminates
   claim succeeds == is_good_move(old self, tiles, yarn)
   claim if succeeds { adds_only(old @board.letters, tiles, @board.letters) }
   claim if succeeds { are_joined(old @board.letters, tiles) }

@@ -78,6 +78,26 @@ pub proof fn lines_pass_through_opposite_sides(heading: Heading) {
   claim (heading.ahead().side - heading.across().side).abs() == 2
 }
 
+// How far along its line a heading is. A line comes in toward the center, runs along one round for
+// at most two steps, and then goes out forever.
+pub spec fn progress(heading: Heading) -> Int {
+  opaque
+
+  claim result.abs() <= depth(heading.square) + 2
+
+  match neighbor(heading.square.kind(), heading.side) {
+    :parent => -depth(heading.square)
+    :next | :previous => if heading.square.kind() == :on_corner { 0 } else { 1 }
+    :child(_) => depth(heading.square) + 2
+  }
+}
+
+pub proof fn lines_never_circle_back(heading: Heading) {
+  claim progress(heading.ahead()) > progress(heading)
+
+  rounds_are_rings(heading.square)
+}
+
 // A walk around this corner visits five different squares, and is then back where it began.
 pub spec fn has_five_squares(heading: Heading) -> Bool {
   b = heading.around()

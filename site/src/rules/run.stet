@@ -1,7 +1,7 @@
 // Runs: unbroken, straight lines of letters.
 import ../words/lexicon
-import ./heading { Heading, steps_can_be_retraced }
-import ./square { Square }
+import ./heading { Heading, lines_never_circle_back, progress, steps_can_be_retraced }
+import ./square { Square, depth }
 
 pub type Letters = Map<Square, u8>
 
@@ -22,6 +22,7 @@ pub spec fn is_straight(run: [Heading]) -> Bool {
 // The whole run that this heading is part of, in the same direction.
 pub fn run_through(letters: Letters, heading: Heading) -> List<Heading> {
   require letters.has(heading.square)
+  claim terminates
   claim is_run(letters, result) and result.has(heading)
   claim every other: List<Heading> {
     if is_run(letters, other) and other.has(heading) { other == result }
@@ -31,20 +32,33 @@ pub fn run_through(letters: Letters, heading: Heading) -> List<Heading> {
 
   var run: List<Heading> = [heading]
   while letters.has(run[0].behind().square) {
+    decreases reach(letters) + progress(run[0])
     invariant run.size > 0 and is_straight(run) and run.has(heading)
     invariant every i in 0..run.size { letters.has(run[i].square) }
 
     proof steps_can_be_retraced(run[0])
+    proof lines_never_circle_back(run[0].behind())
     run.insert(0, run[0].behind())
   }
 
   while letters.has(run[run.size - 1].ahead().square) {
+    decreases reach(letters) - progress(run[run.size - 1])
     invariant run.size > 0 and is_straight(run) and run.has(heading)
 
+    proof lines_never_circle_back(run[run.size - 1])
     run.push(run[run.size - 1].ahead())
   }
 
   run
+}
+
+// No letter is farther along a line than this, in either direction.
+spec fn reach(letters: Letters) -> Int {
+  opaque
+
+  claim every square, _ in letters { depth(square) + 2 <= result }
+
+  letters.keys().sum(square => depth(square)) + 2
 }
 
 pub fn spelling(letters: Letters, run: [Heading]) -> List<u8> {

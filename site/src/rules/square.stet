@@ -57,6 +57,8 @@ pub fn Square.previous(self) -> Square {
 
 // The same as `round`, in numbers that have no limit.
 pub spec fn depth(square: Square) -> Int {
+  claim result >= 0
+
   if square is :worked(stitch) { depth(stitch.into) + 1 } else { 0 }
 }
 
