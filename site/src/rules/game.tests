@@ -64,4 +64,5 @@ test "a finished game can go on with another bag" {
   expect game.is_finished()
   game.open_bag("AB".bytes)
   expect game.rack == "AB".bytes and game.score() == 28
+  expect game.board.letters.get(:center) == 'H' and game.yarn_count() == 2
 }

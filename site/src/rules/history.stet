@@ -1,8 +1,8 @@
 // A game is saved as the turns that were taken, and is rebuilt by taking them again. So whatever
 // is in the browser's storage, the game that comes out of it has kept the rules.
 import json { Json }
-import ./board { Tile }
-import ./game { Game }
+import ./board { Tile, adds_only }
+import ./game { Game, is_good_move, keeps_work }
 import ./square { Square }
 
 // `path` has a place for each round from the center out to the tile's square.
@@ -18,7 +18,22 @@ pub History is Json
 data NoSuchSquare {}
 
 pub fn played(tiles: [Tile], yarn: Int) -> Turn {
+  claim result is :play(saved, saved_yarn) and saved_yarn == yarn and are_saved_as(tiles, saved)
+
   :play(tiles.map(tile => SavedTile { path: path_to(tile.square), letter: tile.letter }), yarn)
+}
+
+pub spec fn are_saved_as(tiles: [Tile], saved: [SavedTile]) -> Bool {
+  saved.size == tiles.size and every i, tile in tiles {
+    saved[i].letter == tile.letter and leads_to(saved[i].path, tile.square)
+  }
+}
+
+spec fn leads_to(path: [Int], square: Square) -> Bool {
+  :worked(stitch) = square else return path.size == 0
+  path.size > 0
+    and path[path.size - 1] == stitch.place
+    and leads_to(path[..path.size - 1], stitch.into)
 }
 
 // A turn that the rules refuse is left out.
@@ -32,16 +47,40 @@ pub fn History.replay(self) -> Game {
 }
 
 fn take_turn(edit game: Game, turn: Turn) {
+  claim keeps_work(old game, game)
+  claim if fails { identical(game, old game) }
+
+  // A saved move is played just as it would have been before it was saved.
+  claim if turn is :play(saved, yarn) {
+    every tiles: List<Tile> {
+      if are_saved_as(tiles, saved) and is_good_move(old game, tiles, yarn) {
+        succeeds
+          and game.moves.last() is some(added)
+          and added.tiles == tiles
+          and added.yarn == yarn
+      }
+    }
+  }
+
   match turn {
     :open_bag(bag) => game.open_bag(bag.bytes)
-    :play(tiles, yarn) =>
-      game.play(tiles.map(it => Tile { square: square_at(it.path), letter: it.letter }), yarn)
+    :play(saved, yarn) => game.play(restored(saved), yarn)
     :swap_rack => game.swap_rack()
     :fasten_off => game.fasten_off()
   }
 }
 
+fn restored(saved: [SavedTile]) -> List<Tile> {
+  claim every tiles: List<Tile> {
+    if are_saved_as(tiles, saved) { succeeds and result == tiles }
+  }
+
+  saved.map(it => Tile { square: square_at(it.path), letter: it.letter })
+}
+
 fn path_to(square: Square) -> List<Int> {
+  claim leads_to(result, square)
+
   :worked(stitch) = square else return []
   var path = path_to(stitch.into)
   path.push(stitch.place)
@@ -49,11 +88,36 @@ fn path_to(square: Square) -> List<Int> {
 }
 
 fn square_at(path: [Int]) -> Square {
+  claim every meant: Square {
+    if leads_to(path, meant) { succeeds and result == meant }
+  }
+
   var square = Square.center
-  for place in path {
+  for at, place in path {
+    invariant every meant: Square {
+      if leads_to(path[..at], meant) { meant == square }
+    }
+
+    prove every meant: Square {
+      if leads_to(path, meant) {
+        any inner: Square { leads_to(path[..at + 1], inner) }
+      }
+    } by {
+      leads_somewhere_sooner(path, meant, at + 1)
+    }
+
     if not 0 <= place < square.kind().increase { fail NoSuchSquare {} }
     square = square.child(place)
   }
 
   square
+}
+
+proof fn leads_somewhere_sooner(path: [Int], square: Square, size: Int) {
+  require leads_to(path, square) and 0 <= size <= path.size
+  claim any inner: Square { leads_to(path[..size], inner) }
+
+  if size < path.size and square is :worked(stitch) {
+    leads_somewhere_sooner(path[..path.size - 1], stitch.into, size)
+  }
 }

@@ -1,5 +1,8 @@
+import ./bag
 import ./board { along, east }
+import ./game { dealt }
 import ./heading { Side, walk }
+import ./hint
 
 test "a square's path leads back to it" (turns: List<Side>) {
   square = walk(turns).square
@@ -11,6 +14,42 @@ test "a saved game comes back as it was left" {
   game = json.decode<History>(json.encode(history)).replay()
   expect game.score() == 31 and game.yarn_count() == 2
   expect game.rack == "IABCDEF".bytes and game.bag == "G".bytes
+}
+
+type Step = hinted(yarn: u8) | lay(route: List<Side>) | swap | finish
+type Steps = List<Step> where it.size <= 12
+
+// The bags are short, so that a few steps can get through one.
+test "after any steps, the saved game is the one that was being played" (seed: Int, steps: Steps) {
+  short_bag: Bag = bag.shuffled(seed)[..12]
+  var game = dealt(short_bag), history = History { turns: [:open_bag(short_bag)] }
+  for step in steps {
+    match step {
+      :hinted(choice) => {
+        tiles = hint.suggest(game, [])?.tiles else continue
+        yarn = Int(choice) % game.yarn_count()
+        history.turns.push(played(tiles, yarn))
+        game.play(tiles, yarn)
+      }
+      :lay(route) => {
+        tiles = along(walk(route), game.rack.utf8_lossy().first_bytes(1))
+        history.turns.push(played(tiles, 0))
+        game.play(tiles, 0) catch _ { continue }
+      }
+      :swap => {
+        history.turns.push(:swap_rack)
+        game.swap_rack() catch _ { continue }
+      }
+      :finish => {
+        history.turns.push(:fasten_off)
+        game.fasten_off() catch _ { continue }
+        history.turns.push(:open_bag(short_bag))
+        game.open_bag(short_bag.bytes)
+      }
+    }
+  }
+
+  expect json.decode<History>(json.encode(history)).replay() == game
 }
 
 // This has every kind of turn. Never edit it: if a change to the rules, the opening words or the

@@ -1,12 +1,15 @@
 // What would happen if some tiles were played, in words for the player.
 import ./board { Misplaced, NotAWord, Tile }
-import ./game { Game, NotAllowed }
+import ./game { Game, NotAllowed, is_good_move }
 import ./move { Move }
 
 pub type Verdict = playable(Move) | refused(Text)
 
 // This plays the move on a copy, so it can't disagree with the rules.
 pub fn judge(game: Game, tiles: [Tile]) -> Verdict {
+  claim (result is :playable(_)) == is_good_move(game, tiles, 0)
+  claim if result is :playable(played) { played.tiles == tiles }
+
   var trial = copy game
   trial.play(tiles, 0) catch e {
     return :refused(match e {
