@@ -120,7 +120,8 @@ h1 small { display: block; font: italic 400 0.52em/1.3 var(--font-heading); colo
 }
 
 .verdict .good { font-weight: 700; color: #b5e6a2; }
-.verdict .bad { color: #ffb9ad; }
+.verdict .bad, .left-out { color: #ffb9ad; }
+.left-out { font-size: 0.85rem; text-align: center; text-wrap: balance; }
 
 .finale { padding: 0.5rem; text-align: center; }
 

@@ -1,5 +1,8 @@
 import test_tabs { css, open_tab }
 import ./helpers { open_game, press_keys, rack, tally, verdict }
+import ./rules/board { along }
+import ./rules/game { first_corner }
+import ./rules/history { played }
 
 with test_tabs
 
@@ -95,6 +98,33 @@ test "a save that can't be read leaves an open game alone, and gives a new one o
   expect rack(tab) == "HTE"
   tab.reload()
   expect rack(tab).size == 7 and tally(tab) == "0 0 73"
+}
+
+test "the page says when a saved move is refused, and keeps it in the save" {
+  tab = open_game("VHT", turns: [played(along(first_corner, "V"), 0)])
+  notice = "This blanket is missing 1 saved move that the rules don't allow."
+  expect tab.is_visible(notice) and tally(tab) == "0 0 0"
+  tab.click("New blanket")
+  tab.click("Cancel")
+  press_keys(tab, "h enter")
+  tab.reload()
+  expect tab.is_visible(notice) and tally(tab) == "28 1 0"
+  tab.click("New blanket")
+  tab.click("Unravel it")
+  expect tab.count(css(".left-out")) == 0
+}
+
+test "every kind of turn outlasts a reload, and none is called missing" {
+  tab = open_game("QZVWXJKH")
+  tab.click("Swap")
+  press_keys(tab, "h enter")
+  tab.click("Finish")
+  tab.click("Fasten off")
+  tab.click("Keep ruffling with a new bag")
+  dealt = rack(tab)
+  tab.reload()
+  expect rack(tab) == dealt and tally(tab) == "28 1 73"
+  expect tab.count(css(".yarns button")) == 2 and tab.count(css(".left-out")) == 0
 }
 
 test "random clicks and keys never break the page" {

@@ -9,6 +9,11 @@ import ./tools_view
 
 pub view Hand() {
   <section class="hand" aria-label="Your move">
+    if session.moves_left_out > 0 {
+      <p class="left-out" role="alert">
+        "This blanket is missing {session.moves_left_out.with_noun("saved move", "saved moves")} that the rules don't allow."
+      </p>
+    }
     if session.game.is_finished() {
       <Finale/>
     } else {

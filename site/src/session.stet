@@ -18,6 +18,7 @@ import ./viewpoint
 live saved = storage.slot("blanket", History {}, on.outside_change: clear_draft())
 
 pub live game = @saved.value.replay()
+pub live moves_left_out = @saved.value.move_count() - @game.moves.size
 
 pub var draft = Draft(first_corner)
 pub live verdict = verdict.judge(@game, @draft.tiles(@game))

@@ -36,7 +36,7 @@ spec fn leads_to(path: [Int], square: Square) -> Bool {
     and leads_to(path[..path.size - 1], stitch.into)
 }
 
-// A turn that the rules refuse is left out.
+// A turn that the rules refuse is left out of the game, though it stays in the history.
 pub fn History.replay(self) -> Game {
   var game = Game()
   for turn in @turns {
@@ -45,6 +45,9 @@ pub fn History.replay(self) -> Game {
 
   game
 }
+
+// If the replayed game has fewer moves than this, the others were refused.
+pub fn History.move_count(self) -> Int { @turns.count(turn => turn is :play(_, _)) }
 
 fn take_turn(edit game: Game, turn: Turn) {
   claim keeps_work(old game, game)
