@@ -3,6 +3,7 @@ import ../disk/frame { stride }
 import ../disk/point { Point }
 import ../rules/board { along, east }
 import ../rules/game { dealt, first_corner }
+import ../rules/history { long_game }
 
 fn scene_of(game: Game) -> Scene {
   Scene(game, Draft(east), 0, Camera(corner_spot(first_corner)))
@@ -66,4 +67,20 @@ test "a closed corner gets a flower in the yarn that it earned" {
   game.play(along(east, "H"), 0)
   [flower] = scene_of(game).flowers else panic("there should be one flower")
   expect flower.frame.middle().length() < 0.001 and flower.color == yarn.numbered(1).color
+}
+
+// The letters are drawn from the moves and not from the board, so the two could come apart.
+test "from each loop of a long game, the board's letters are drawn, and that loop's own yarn" {
+  game = long_game()
+  for at, corner in game.loops {
+    camera = Camera(corner_spot(corner))
+    scene = Scene(game, Draft(east), 0, camera)
+    for (square, frame) in camera.squares() {
+      if frame.scale() < 0.1 { continue }
+      expect letter_at(scene, frame.middle()) == (game.board.letters.get(square) else '.')
+    }
+
+    in_middle = scene.flowers.filter(flower => flower.frame.middle().length() < 0.001)
+    expect in_middle.map(flower => flower.color) == [yarn.numbered(at + 1).color]
+  }
 }

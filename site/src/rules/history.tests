@@ -56,8 +56,10 @@ test "after any steps, the saved game is the one that was being played" (seed: I
 // squares' names spoils this game, it spoils the ones in people's browsers too.
 const first_release: Str = embed "saves/first_release.json"
 
+pub fn long_game() -> Game { json.decode<History>(first_release).replay() }
+
 test "a game that the first release saved still has all its letters, yarns and points" {
-  game = json.decode<History>(first_release).replay()
+  game = long_game()
   expect game.moves.map(it => it.main_word().text()).join(" ")
     == "LIMBO VEIN TIME FOPS GLUED ROANS ETHOS ROLES POACH ITEM COYER YEARN QAT DUCT DOE ZAS "
       + "DIRK ABY FAUX JIB LEAFING EYED UGLY QUAKE HAJ KALES"
