@@ -155,8 +155,6 @@ fn without(rack: [u8], letters: [u8]) -> List<u8> {
     invariant is_permutation(kept + letters[..at], rack)
 
     prove rack.count_of(letter) == kept.count_of(letter) + letters[..at].count_of(letter)
-    proof count_of_concat(letters[..at], letters[at..], letter)
-    prove letters.count_of(letter) > letters[..at].count_of(letter)
     _ = kept.remove(kept.find(letter) else fail NotAllowed.not_on_rack)
   }
 

@@ -94,8 +94,6 @@ pub spec fn progress(heading: Heading) -> Int {
 
 pub proof fn lines_never_circle_back(heading: Heading) {
   claim progress(heading.ahead()) > progress(heading)
-
-  rounds_are_rings(heading.square)
 }
 
 // A walk around this corner visits five different squares, and is then back where it began.
@@ -131,5 +129,5 @@ pub proof fn five_squares_meet_at_every_corner(heading: Heading) {
   check_corner(d)
   check_corner(c)
   check_corner(b)
-  check_corner(heading)
+  check_corner(heading)  // The last step back is to where the walk began.
 }

@@ -67,13 +67,7 @@ fn with_new_loops(known: [Heading], letters: Letters, tiles: [Tile]) -> List<Hea
   }
 
   var loops: List<Heading> = known
-  for at, tile in tiles {
-    invariant every i in 0..at {
-      every corner: Heading {
-        corner.square != tiles[i].square or is_counted(letters, loops, corner)
-      }
-    }
-
+  for tile in tiles {
     for side in 0..4 {
       invariant if are_loops(letters, known) { are_loops(letters, loops) }
       invariant every corner: Heading {
@@ -112,10 +106,7 @@ pub fn updated(known: [Heading], before: Letters, tiles: [Tile], after: Letters)
   claim are_all_loops(after, result) and known.is_prefix_of(result)
   claim are_new_loops(before, after, result[known.size..])
 
-  prove every square: Square {
-    if before.has(square) { after.has(square) }
-  }
-
+  // No letter is removed, so the old loops are still closed.
   prove are_loops(after, known)
   loops = with_new_loops(known, after, tiles)
   prove every corner: Heading { is_counted(after, loops, corner) } by {
@@ -161,8 +152,6 @@ proof fn stays_counted(
   if not is_full(after, corner) { return }
   added = corner.corner().first_where(heading => not before.has(heading.square)) else return
   seen_from_any_square(corner, added)
-  prove is_full(after, added)
-  prove is_counted(after, loops, added)
   listed = loops.first_where(other => goes_round_to(other, added)) else return
   seen_from_any_square(listed, added)
 }

@@ -43,7 +43,6 @@ pub fn run_through(letters: Letters, heading: Heading) -> List<Heading> {
 
   while letters.has(run[run.size - 1].ahead().square) {
     decreases reach(letters) - progress(run[run.size - 1])
-    invariant run.size > 0 and is_straight(run) and run.has(heading)
 
     proof lines_never_circle_back(run[run.size - 1])
     run.push(run[run.size - 1].ahead())

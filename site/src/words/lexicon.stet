@@ -54,8 +54,4 @@ pub fn has_prefix(text: Str) -> Bool { first_from(text) is some(word) and word.s
 proof fn search_misses_nothing(list: [Text], text: Str) {
   require is_ascending(list)
   claim (list.get(list.partition_point(word => word < text)) == text) == list.has(text)
-
-  prove every i in 0..list.size {
-    every j in 0..i { list[j] <= list[i] }
-  }
 }

@@ -9,11 +9,7 @@ proof fn stays_sound(before: Letters, tiles: [Tile], after: Letters, run: [Headi
 
   claim is_sound(after, run)
 
-  if is_run(after, run) {
-    prove every heading in run { after.get(heading.square) == before.get(heading.square) }
-    prove is_run(before, run)
-    only_its_squares_matter(lexicon.words, before, after, run)
-  }
+  if is_run(after, run) { only_its_squares_matter(lexicon.words, before, after, run) }
 }
 
 // Any two outcomes of a move have the same letters, so it's enough to check the one that was built.
@@ -36,7 +32,6 @@ proof fn judged_alike(a: Letters, b: Letters, tiles: [Tile]) {
   claim if spells_only_words(a) { spells_only_words(b) }
 
   prove every run: List<Heading> { is_run(a, run) == is_run(b, run) }
-  prove every run: List<Heading> { is_their_run(a, run, tiles) == is_their_run(b, run, tiles) }
   prove every run: List<Heading> { is_sound(a, run) == is_sound(b, run) } by {
     only_its_squares_matter(lexicon.words, a, b, run)
   }

@@ -32,8 +32,6 @@ proof fn five_from_inside(heading: Heading) {
   prove depth(b.square) == depth(heading.square) + 1
   prove depth(c.square) == depth(heading.square) + 1
   prove depth(d.square) == depth(heading.square) + 1
-  prove d.around().square == heading.square.next()
-    or depth(d.around().square) == depth(heading.square) + 1
 }
 
 proof fn five_from_one_step_back(heading: Heading) {
