@@ -1,7 +1,7 @@
 // A game is saved as the turns that were taken, and is rebuilt by taking them again. So whatever
 // is in the browser's storage, the game that comes out of it has kept the rules.
 import json { Json }
-import ./board { Tile, adds_only }
+import ./board { Tile }
 import ./game { Game, is_good_move, keeps_work }
 import ./square { Square }
 
