@@ -23,15 +23,32 @@ The **?** button lists the keys and the two-letter words.
 
 **Exactly five squares meet at each corner.** It's proved that a walk around any corner, however far out, visits five different squares and ends where it began. That those five are drawn meeting at one point is only tested.
 
-**A square keeps its letter by whatever route it's reached.** Letters are kept under squares' names, which are exact and have no floats in them. It's proved that retracing a step or circling a corner leads back to the same name, and that no move changes or removes a letter. That each place in the disk has just one name, and each name one place, is only tested, by comparing the names with trigonometry.
+**A square keeps its letter by whatever route it's reached.** Letters are kept under squares' names, which are exact and have no floats in them. It's proved that retracing a step or circling a corner leads back to the same name. That each place in the disk has just one name, and each name one place, is only tested, by comparing the names with trigonometry.
 
-**Words pass through opposite sides of each square.** It's proved that a line leaves each square opposite the side that it came in by, and that an accepted move's tiles all lie in one unbroken run of such a line.
+**Words pass through opposite sides of each square.** It's proved that a line leaves each square opposite the side that it came in by, and that an accepted move's tiles all lie in one unbroken run of such a line. It's also proved that no line is a closed ring, so checking a move always comes to an end.
 
-**A move is accepted only if every run it touches is a word.** It's proved that on any board, every run of two or more letters is in the word list, read from one end or the other. It's also proved that an accepted move is beside a letter that was there, that its tiles come from the rack with none lost or gained, and that a refused move changes nothing. That good moves are accepted is only tested.
+**A move is accepted only if every run it touches is a word.** It's proved that on any board, every run of two or more letters is in the word list, read from one end or the other. It's also proved that a move is accepted if all of these hold, and refused otherwise:
 
-**Closing a loop of words around a corner earns a new yarn color.** It's proved that the game counts each corner that has five letters exactly once, and no other corner, and that no move takes a loop away. That each loop gives a yarn, and that the first 500 yarns' colors all differ, is only tested.
+- Its tiles come from the rack, and each has an empty square to itself.
+- They lie in one unbroken run, and one of them is beside a letter that was there.
+- Every run is then a word.
+- Its yarn has been earned.
 
-The proofs are about calls that return. They share some short definitions with the code, such as `spelling`, `touches`, `is_closed` and `is_same_corner`, and those are only tested. That a straight line never circles back, so that reading a run comes to an end, is only tested. So are scoring, hints, saving, the cursor, the camera and all that the page shows. A saved game is a list of turns that's played again through the rules, so a forged save can't break them.
+The verdict behind **Stitch it** is proved to follow the same rule, and a move to lose or gain no tile. Which reason is given for a refusal is only tested.
+
+**Closing a loop of words around a corner earns a new yarn color.** It's proved that the game counts each corner that has five letters exactly once, and no other corner. It's proved that a move earns exactly one yarn for each corner that it closes, that no other turn earns any, and that a move is worked in a yarn that the player had before it. To the proofs a yarn is a number. That the first 500 yarns' colors all differ is only tested.
+
+**No turn takes away a letter, a yarn or a move.** That's proved of every method that changes a game, including any that's added later. So is that a refused turn changes nothing, and that swapping, finishing and opening a bag change only the rack and the bag. **New blanket** replaces the whole game, and that it asks first is only tested.
+
+**A saved game comes back as it was left.** A save is a list of turns that's played again through the rules, so a forged one can't break them. It's proved that a saved move which the rules accept is played again with the same letters, squares and yarn. The JSON, the browser's storage and the replay of a whole list are only tested.
+
+No proof compares one release with the next, so two tests do. One fails if any word leaves the list, and the other replays a long game from the first release. A stricter rule that this game happens to meet could get past both, but not past the proof that good moves are accepted, unless that claim were changed too. If a saved move is refused anyway, it stays in the save, and the page says how many are missing. A save that can't be read at all gives a new game.
+
+### Where the proofs stop
+
+- They say nothing of a call that panics. That playing a move doesn't panic is only tested.
+- The claims have their own definitions of a run, a word, a join and a full corner, and the code is proved against those. What the two share is the word list, and the surface itself: the squares' names, and the steps `across`, `ahead`, `behind` and `around`. Making the list from its stems is only tested.
+- Scoring, the list of words that a move made, hints, the cursor, the camera, the handlers and all that the page shows are only tested.
 
 ## Where the brief was silent
 
@@ -46,6 +63,7 @@ The proofs are about calls that return. They share some short definitions with t
 | In site/src | What's there |
 |-|-|
 | rules/ | The surface (start at square.stet and heading.stet), the board and the game, with their claims |
+| rules/saves/ | A game that an earlier release saved, which the tests replay. Don't edit it |
 | words/ | The word list |
 | disk/ | The geometry of the Poincaré disk, and the camera |
 | picture/ | What to draw, and the crochet that it's drawn in |
