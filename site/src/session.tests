@@ -1,6 +1,6 @@
 import json
 import test_tabs
-import ./helpers { open_game }
+import ./helpers { open_game, press_keys }
 import ./rules/board { along }
 import ./rules/history { played }
 
@@ -24,4 +24,24 @@ test "New blanket asks first, even in a tab that slept through the moves" {
   tab.store(:local, "blanket", with_hat, is_heard: false)
   tab.click("New blanket")
   expect tab.stored(:local, "blanket") == with_hat and tab.is_visible("Unravel it")
+}
+
+const with_refused_move =
+  json.encode(History { turns: [:open_bag("HTEMABCDFGIJ"), played(along(first_corner, "C"), 0)] })
+
+type Deed = reload | stitch | swap | new_blanket
+
+test "whatever is saved, and whatever the player does short of saying yes, the save only grows" {
+  set_time_limit(240s)
+  text: Text = each(with_hat, with_refused_move, from_later_release)
+  tab = open_game("HTEMABCDFGIJ")
+  tab.store(:local, "blanket", text, is_heard: each(true, false))
+  match each(Deed.all) {
+    :reload => tab.reload()
+    :stitch => press_keys(tab, "m enter")
+    :swap => tab.click("Swap")
+    :new_blanket => tab.click("New blanket")
+  }
+
+  expect tab.stored(:local, "blanket") is some(now) and now.starts_with(text[..text.size - 2])
 }
