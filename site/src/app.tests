@@ -72,6 +72,12 @@ test "the game goes on when it can't be saved" {
   tab.set_storage_full(true)
   press_keys(tab, "h a t enter")
   expect tally(tab) == "31 1 0"
+  tab.click("New blanket")
+  tab.click("Cancel")
+  tab.set_storage_full(false)
+  press_keys(tab, "e enter")
+  tab.reload()
+  expect tally(tab) == "37 1 0"
 }
 
 test "the page fits a phone, with the disk and the rack both in sight" {
@@ -92,12 +98,15 @@ test "a hint replaces what's pinned, and waits to be stitched" {
   expect verdict(tab) == "These tiles don't make a word anywhere on the blanket."
 }
 
-test "a save that can't be read leaves an open game alone, and gives a new one on a reload" {
-  tab = open_game("HTE")
+test "the page says when a save can't be read, and gives a new game once that's agreed" {
+  tab = open_game("HTE", turns: [played(along(first_corner, "H"), 0)])
   tab.store(:local, "blanket", `{"turns":[{"open_bag":"<?>"}]}`)
-  expect rack(tab) == "HTE"
+  expect tab.has_text(css(".left-out"), "can't be read") and tally(tab) == "28 1 0"
   tab.reload()
-  expect rack(tab).size == 7 and tally(tab) == "0 0 73"
+  expect tab.has_text(css(".left-out"), "can't be read") and rack(tab) == ""
+  tab.click("Start afresh")
+  tab.click("Unravel it")
+  expect rack(tab).size == 7 and tally(tab) == "0 0 73" and tab.count(css(".left-out")) == 0
 }
 
 test "the page says when a saved move is refused, and keeps it in the save" {

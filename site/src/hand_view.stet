@@ -14,7 +14,9 @@ pub view Hand() {
         "This blanket is missing {session.moves_left_out.with_noun("saved move", "saved moves")} that the rules don't allow."
       </p>
     }
-    if session.game.is_finished() {
+    if session.is_unreadable {
+      <Unreadable/>
+    } else if session.game.is_finished() {
       <Finale/>
     } else {
       <Status/>
@@ -22,6 +24,14 @@ pub view Hand() {
       <Actions/>
     }
   </section>
+}
+
+view Unreadable() {
+  <p class="left-out" role="alert">
+    "Your saved blanket can't be read, so it's been left as it is. "
+    "If a newer version of this page saved it, a reload may bring it back."
+  </p>
+  <button on.click={await tools_view.start_over()}>"Start afresh"</button>
 }
 
 view Status() {

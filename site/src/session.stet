@@ -20,6 +20,9 @@ live saved = storage.slot("blanket", History {}, on.outside_change: clear_draft(
 pub live game = @saved.value.replay()
 pub live moves_left_out = @saved.value.move_count() - @game.moves.size
 
+// A save that can't be read may be a later release's, so it's left alone until the player says.
+pub live is_unreadable = @saved.is_unreadable
+
 pub var draft = Draft(first_corner)
 pub live verdict = verdict.judge(@game, @draft.tiles(@game))
 
@@ -31,9 +34,15 @@ pub live yarn_in_use = min(@chosen_yarn else @game.loops.size, @game.loops.size)
 pub var remark = ""
 
 task deal_first_game {
-  run while @saved.value.turns.is_empty()
+  run while @saved.value.turns.is_empty() and not @is_unreadable
 
-  start_over()
+  if not has_work_to_lose() { start_over() }
+}
+
+// This reads the save again, since a tab that was asleep hasn't heard what the others did.
+pub fn has_work_to_lose() -> Bool {
+  @saved.read_again()
+  @is_unreadable or @saved.value.move_count() > 0
 }
 
 pub fn start_over() {
@@ -53,6 +62,8 @@ pub fn fasten_off() { take_turn(:fasten_off) }
 fn take_turn(turn: Turn) {
   clear_draft()
   @draft = Draft(@draft.cursor)
+  @saved.read_again()
+  if @is_unreadable { return }
   @saved.change(it => it.turns.push(turn))
 }
 

@@ -39,7 +39,7 @@ test "whatever is saved, and whatever the player does short of saying yes, the s
   match each(Deed.all) {
     :reload => tab.reload()
     :stitch => press_keys(tab, "m enter")
-    :swap => tab.click("Swap")
+    :swap => if tab.is_visible("Swap") { tab.click("Swap") }
     :new_blanket => tab.click("New blanket")
   }
 

@@ -8,7 +8,7 @@ import ./viewpoint
 
 pub fn start_over() {
   detail = "This one's words, score and yarns will be lost."
-  if (session.game.moves.is_empty() and session.moves_left_out == 0)
+  if not session.has_work_to_lose()
       or await dialog.confirm(
         "Start a new blanket?",
         detail: detail,
