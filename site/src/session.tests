@@ -1,6 +1,6 @@
 import json
 import test_tabs
-import ./helpers { open_game, press_keys }
+import ./helpers { open_game, press_keys, tally, verdict }
 import ./rules/board { along }
 import ./rules/history { played }
 
@@ -24,6 +24,14 @@ test "New blanket asks first, even in a tab that slept through the moves" {
   tab.store(:local, "blanket", with_hat, is_heard: false)
   tab.click("New blanket")
   expect tab.stored(:local, "blanket") == with_hat and tab.is_visible("Unravel it")
+}
+
+test "a tab that slept through a move doesn't score a word on the square that it took" {
+  tab = open_game("HTEMABCDFGIJ")
+  tab.store(:local, "blanket", with_hat, is_heard: false)
+  press_keys(tab, "m enter")
+  expect verdict(tab) == "The blanket has changed in another tab, so that turn wasn't taken."
+  expect tally(tab) == "31 1 3" and tab.stored(:local, "blanket") == with_hat
 }
 
 const with_refused_move =
