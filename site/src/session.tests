@@ -43,7 +43,8 @@ test "whatever is saved, and whatever the player does short of saying yes, the s
   set_time_limit(240s)
   text: Text = each(with_hat, with_refused_move, from_later_release)
   tab = open_game("HTEMABCDFGIJ")
-  tab.store(:local, "blanket", text, is_heard: each(true, false))
+  is_heard = each(true, false)
+  tab.store(:local, "blanket", text, is_heard: is_heard)
   match each(Deed.all) {
     :reload => tab.reload()
     :stitch => press_keys(tab, "m enter")
@@ -52,4 +53,7 @@ test "whatever is saved, and whatever the player does short of saying yes, the s
   }
 
   expect tab.stored(:local, "blanket") is some(now) and now.starts_with(text[..text.size - 2])
+
+  // A turn is only ever taken in a game that the player was shown.
+  if not is_heard { expect tab.stored(:local, "blanket") == text }
 }
