@@ -59,12 +59,19 @@ pub fn carry_on() { take_turn(new_bag()) }
 
 pub fn fasten_off() { take_turn(:fasten_off) }
 
-fn take_turn(turn: Turn) {
+// Returns false, and takes no turn, if the saved game is no longer the one that was being shown.
+fn take_turn(turn: Turn) -> ignorable Bool {
   clear_draft()
   @draft = Draft(@draft.cursor)
+  shown = @saved.value
   @saved.read_again()
-  if @is_unreadable { return }
+  if @is_unreadable or @saved.value != shown {
+    @remark = "The blanket has changed in another tab, so that turn wasn't taken."
+    return false
+  }
+
   @saved.change(it => it.turns.push(turn))
+  true
 }
 
 pub fn clear_draft() {
@@ -74,7 +81,7 @@ pub fn clear_draft() {
 
 pub fn play() {
   :playable(played) = @verdict else return
-  take_turn(history.played(played.tiles, @yarn_in_use))
+  if not take_turn(history.played(played.tiles, @yarn_in_use)) { return }
   @remark = "{played.main_word().text()} scores {played.points()}."
   if played.loops_closed > 0 { celebrate(played.loops_closed) } else { show_word(played) }
 }
@@ -97,8 +104,7 @@ pub fn show_word(played: Move) {
 pub fn choose_yarn(number: Int) { @chosen_yarn = number }
 
 pub fn swap_rack() {
-  take_turn(:swap_rack)
-  @remark = "Your old tiles are at the bottom of the bag."
+  if take_turn(:swap_rack) { @remark = "Your old tiles are at the bottom of the bag." }
 }
 
 pub fn give_hint() {
