@@ -1,6 +1,6 @@
 import json
 import test_tabs
-import ./helpers { open_game, press_keys, tally, verdict }
+import ./helpers { open_game, press_keys, rack, tally, verdict }
 import ./rules/board { along }
 import ./rules/history { played }
 
@@ -56,4 +56,27 @@ test "whatever is saved, and whatever the player does short of saying yes, the s
 
   // A turn is only ever taken in a game that the player was shown.
   if not is_heard { expect tab.stored(:local, "blanket") == text }
+}
+
+// A browser that's killed loses its latest writes, which leaves `on_disk` as the save. Only what's
+// in :unsent is put back, a moment after the page opens.
+fn kill_and_reopen(tab: test_tabs.BrowserTab, on_disk: Text?) {
+  lasting = tab.stored_keys(:unsent).map(key => (key, tab.stored(:unsent, key)))
+  tab.store(:local, "blanket", on_disk, is_heard: false)
+  for (key, _) in lasting { tab.store(:unsent, key, none, is_heard: false) }
+  tab.reload()
+
+  // Nothing is put back over a newer write.
+  expect tab.stored_keys(:unsent) == []
+  for (key, text) in lasting { tab.store(:unsent, key, text) }
+}
+
+test "the latest moves outlast a browser that's killed" {
+  tab = open_game("HTEM")
+  on_disk = each(tab.stored(:local, "blanket"), none)
+  press_keys(tab, "h enter t enter")
+  kill_and_reopen(tab, on_disk)
+  expect tally(tab) == "35 1 0" and rack(tab) == "EM"
+  tab.reload()
+  expect tally(tab) == "35 1 0"
 }
