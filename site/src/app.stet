@@ -8,11 +8,16 @@ import ./hand_view { Hand }
 import ./session
 
 // These cover every handler and task, including any that's added later.
-claim before session.start_over() {
+claim before session.deal() {
   dialog.confirm returned true or session.has_work_to_lose returned false
 }
 
-claim never uses Storage.set except [session.start_over, session.take_turn]
+claim never uses Storage.set except [
+  session.start_over,
+  session.deal,
+  session.take_turn,
+  session.recover,
+]
 
 view Page() {
   <main class="dark" on.keydown={keys.press(event)}>

@@ -17,6 +17,16 @@ import ./viewpoint
 
 live saved = storage.slot("blanket", History {}, on.outside_change: clear_draft())
 
+// A browser that's killed can lose a minute of saves. This copy is put back if so, a moment after
+// the page opens. The save itself stays where every release looks for it.
+live spare = storage.slot(
+  "spare",
+  History {},
+  area: :unsent,
+  shows_notice: false,
+  on.outside_change: recover(),
+)
+
 pub live game = @saved.value.replay()
 pub live moves_left_out = @saved.value.move_count() - @game.moves.size
 
@@ -36,7 +46,8 @@ pub var remark = ""
 task deal_first_game {
   run while @saved.value.turns.is_empty() and not @is_unreadable
 
-  if not has_work_to_lose() { start_over() }
+  // This leaves the spare alone, since that may be about to come back.
+  if not has_work_to_lose() { deal() }
 }
 
 // This reads the save again, since a tab that was asleep hasn't heard what the others did.
@@ -45,7 +56,19 @@ pub fn has_work_to_lose() -> Bool {
   @is_unreadable or @saved.value.move_count() > 0
 }
 
+fn recover() {
+  @saved.read_again()
+  if @is_unreadable or not @saved.value.is_behind(@spare.value) { return }
+  clear_draft()
+  @saved.set(@spare.value)
+}
+
 pub fn start_over() {
+  @spare.set(History {})
+  deal()
+}
+
+fn deal() {
   @draft = Draft(first_corner)
   @remark = ""
   @chosen_yarn = none
@@ -71,6 +94,7 @@ fn take_turn(turn: Turn) -> ignorable Bool {
   }
 
   @saved.change(it => it.turns.push(turn))
+  @spare.set(@saved.value)
   true
 }
 

@@ -1,5 +1,5 @@
 import json
-import test_tabs
+import test_tabs { BrowserTab, open_tab }
 import ./helpers { open_game, press_keys, rack, tally, verdict }
 import ./rules/board { along }
 import ./rules/history { played }
@@ -60,7 +60,7 @@ test "whatever is saved, and whatever the player does short of saying yes, the s
 
 // A browser that's killed loses its latest writes, which leaves `on_disk` as the save. Only what's
 // in :unsent is put back, a moment after the page opens.
-fn kill_and_reopen(tab: test_tabs.BrowserTab, on_disk: Text?) {
+fn kill_and_reopen(tab: BrowserTab, on_disk: Text?) {
   lasting = tab.stored_keys(:unsent).map(key => (key, tab.stored(:unsent, key)))
   tab.store(:local, "blanket", on_disk, is_heard: false)
   for (key, _) in lasting { tab.store(:unsent, key, none, is_heard: false) }
@@ -79,4 +79,24 @@ test "the latest moves outlast a browser that's killed" {
   expect tally(tab) == "35 1 0" and rack(tab) == "EM"
   tab.reload()
   expect tally(tab) == "35 1 0"
+}
+
+test "what comes back after a crash never replaces another game, or one that can't be read" {
+  tab = open_game("HTEM")
+  text: Text = each(with_hat, from_later_release)
+  press_keys(tab, "m enter t enter")
+  kill_and_reopen(tab, text)
+  expect tab.stored(:local, "blanket") == text
+}
+
+test "a blanket that's unravelled isn't brought back by another tab, or by a crash" {
+  first = open_game("HTEM")
+  second = open_tab("/")
+  press_keys(first, "h enter")
+  first.click("New blanket")
+  first.click("Unravel it")
+  expect tally(second) == "0 0 73"
+  second.close()
+  kill_and_reopen(first, first.stored(:local, "blanket"))
+  expect tally(first) == "0 0 73"
 }
