@@ -101,3 +101,14 @@ test "a touch that's interrupted picks nothing, and the next tap works" {
   tab.finger_up()
   expect cursor(tab) == "A, in round 1."
 }
+
+const far_away = "right right right up up up up left up up up"
+
+test "after Home, the arrow keys go on from the start" {
+  tab = open_game("HTE")
+  press_keys(tab, "{far_away} home")
+  settle()
+  expect cursor(tab) == "an empty square, in round 0."
+  tab.press("left")
+  expect cursor(tab).ends_with("in round 1.")
+}
