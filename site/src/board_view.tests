@@ -112,3 +112,17 @@ test "after Home, the arrow keys go on from the start" {
   tab.press("left")
   expect cursor(tab).ends_with("in round 1.")
 }
+
+test "after any jump, the cursor is on the square that was jumped to, with no need for a click" {
+  set_time_limit(120s)
+  tab = open_game("HTE")
+  press_keys(tab, "h a t enter {far_away}")
+  (control, key, goal) = each(
+    (canvas, "home", "an empty square, in round 0."),
+    ("Back to the start", "enter", "an empty square, in round 0."),
+    ("HAT 31", "enter", "A, in round 1."),
+  )
+  settle()
+  tab.press_in(control, key)
+  expect cursor(tab) == goal
+}
