@@ -42,7 +42,7 @@ pub view Words() {
           <button
             class="plain"
             style.--hue={yarn.numbered(played.yarn).color.hue}
-            on.click={session.show_word(played)}
+            on.click={session.go_to_word(played)}
           >
             {played.main_word().text()}<small>" {played.points()}"</small>
           </button>

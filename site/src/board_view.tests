@@ -118,8 +118,8 @@ test "after any jump, the cursor is on the square that was jumped to, with no ne
   tab = open_game("HTE")
   press_keys(tab, "h a t enter {far_away}")
   (control, key, goal) = each(
-    (canvas, "home", "an empty square, in round 0."),
-    ("Back to the start", "enter", "an empty square, in round 0."),
+    (canvas, "home", "H, in round 0."),
+    ("Back to the start", "enter", "H, in round 0."),
     ("HAT 31", "enter", "A, in round 1."),
   )
   settle()

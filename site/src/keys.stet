@@ -3,7 +3,6 @@ import browser
 import widgets/shortcuts { Command }
 import ./disk/point { Point }
 import ./session
-import ./viewpoint
 
 pub type Action = play | take_back | clear | turn | left | right | up | down | go_home
 
@@ -59,6 +58,6 @@ fn run(action: Action) {
     :right => session.step(Point { x: 1.0 })
     :up => session.step(Point { y: -1.0 })
     :down => session.step(Point { y: 1.0 })
-    :go_home => viewpoint.glide_to(viewpoint.home)
+    :go_home => session.go_home()
   }
 }

@@ -120,9 +120,24 @@ fn celebrate(new_loops: Int) {
   blossom.open()
 }
 
-pub fn show_word(played: Move) {
+fn middle_of(played: Move) -> Square {
   tiles = played.main_word().tiles
-  viewpoint.glide_to(Spot { square: tiles[(tiles.size - 1) / 2].square })
+  tiles[(tiles.size - 1) / 2].square
+}
+
+fn show_word(played: Move) { viewpoint.glide_to(Spot { square: middle_of(played) }) }
+
+// These two take the cursor along, since the keyboard has no other quick way to bring it. It stays
+// with a word that's half laid.
+pub fn go_to_word(played: Move) {
+  square = middle_of(played)
+  if @draft.pinned.is_empty() { @draft.select(@game, square, rightward(square)) }
+  show_word(played)
+}
+
+pub fn go_home() {
+  if @draft.pinned.is_empty() { @draft = Draft(first_corner) }
+  viewpoint.glide_to(viewpoint.home)
 }
 
 pub fn choose_yarn(number: Int) { @chosen_yarn = number }

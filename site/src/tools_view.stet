@@ -4,7 +4,6 @@ import icons { Icon }
 import widgets/dialog
 import ./help_view { Help }
 import ./session
-import ./viewpoint
 
 pub fn start_over() {
   detail = "This one's words, score and yarns will be lost."
@@ -29,7 +28,7 @@ pub view Tools() {
 
   <Tool label="How to play" on.click={@is_helping = true}><b>"?"</b></Tool>
   <Tool label="New blanket" on.click={await start_over()}><Icon name={icons.sparkles}/></Tool>
-  <Tool label="Back to the start" on.click={viewpoint.glide_to(viewpoint.home)}>
+  <Tool label="Back to the start" on.click={session.go_home()}>
     <Icon name={icons.house}/>
   </Tool>
   <Tool label="Save a picture" on.click={await save_picture()}><Icon name={icons.camera}/></Tool>
