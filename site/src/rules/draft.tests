@@ -58,3 +58,12 @@ test "once a tile is pinned, the cursor keeps to its line" (usual: Side) {
   draft.select(game, farther.square, usual)
   expect draft.cursor == farther
 }
+
+test "four turns bring back a word whose first letter was changed" {
+  game = dealt("HTEM")
+  var draft = typed(game, "HATE")
+  draft.select(game, :center, 0)
+  _ = draft.spell(game, 'M')
+  for _ in 0..4 { draft.turn(game) }
+  expect draft.tiles(game) == along(east, "M.TE")
+}
