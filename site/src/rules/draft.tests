@@ -1,3 +1,4 @@
+import random
 import ./board { along, east }
 import ./game { dealt }
 
@@ -66,4 +67,26 @@ test "four turns bring back a word whose first letter was changed" {
   _ = draft.spell(game, 'M')
   for _ in 0..4 { draft.turn(game) }
   expect draft.tiles(game) == along(east, "M.TE")
+}
+
+test "in whatever order its tiles were dropped, a turned word reads the same on a new line" (
+  seed: Int,
+  side: Side,
+  usual: Side,
+) {
+  var rng = random.new(seed)
+  word = "ABCDEFG"[..2 + rng.below(6)]
+  game = dealt(word)
+  in_the_open = east.behind().behind().turned(1).ahead().ahead().turned(side)
+  laid = along(in_the_open, word)
+  var draft = Draft(east)
+  for tile in rng.sample(laid, laid.size) {
+    expect draft.pin_on(game, tile.letter - 'A', tile.square, usual)
+  }
+
+  draft.turn(game)
+  from = draft.pinned[0].at
+  spelled = if from.square == laid[0].square { word } else { word.bytes.reversed().utf8_lossy() }
+  expect draft.tiles(game) == along(from, spelled)
+  expect draft.tiles(game).count(tile => laid.has(tile)) == 1
 }
