@@ -38,8 +38,10 @@ pub fn Draft.is_untouched(self) -> Bool { self == Draft(@cursor) }
 pub fn Draft.holds(self, slot: Int) -> Bool { @pinned.any(pin => pin.slot == slot) }
 
 pub fn Draft.is_free(self, game: Game, square: Square) -> Bool {
-  not game.board.letters.has(square) and not @pinned.any(pin => pin.at.square == square)
+  not game.board.letters.has(square) and not @has_pin_on(square)
 }
+
+fn Draft.has_pin_on(self, square: Square) -> Bool { @pinned.any(pin => pin.at.square == square) }
 
 // Pins a tile on the first free square from the cursor.
 pub fn Draft.pin(edit self, game: Game, slot: Size) {
@@ -91,9 +93,28 @@ pub fn Draft.select(edit self, game: Game, square: Square, usual: Side) {
 
 // Swings the whole word a quarter turn to the right, around its first square.
 pub fn Draft.turn(edit self, game: Game) {
-  slots = @pinned.map(pin => pin.slot)
-  self = Draft(@start.turned(3))
-  for slot in slots { @pin(game, slot) }
+  line = @word_line()
+  first = line.first_where(step => step.square == @start.square or @has_pin_on(step.square))
+    else panic("the line passes through the start")
+
+  // Tiles can be laid in any order. Any that are off the line go last.
+  ordered =
+    @pinned.sorted_by(pin => line.find_where(step => step.square == pin.at.square) else line.size)
+  self = Draft(first.turned(3))
+  for pin in ordered { @pin(game, pin.slot) }
+}
+
+// Of the two lines through the start, the one that has more of the tiles.
+fn Draft.word_line(self) -> List<Heading> {
+  (faced, crossing) = (line_through(@start), line_through(@start.turned(3)))
+  if @pins_on(crossing) > @pins_on(faced) { crossing } else { faced }
+}
+
+fn Draft.pins_on(self, line: [Heading]) -> Int { line.count(step => @has_pin_on(step.square)) }
+
+fn line_through(middle: Heading) -> List<Heading> {
+  behind = line_ahead(middle.turned(2)).map(step => step.turned(2))
+  behind.reversed() + [middle] + line_ahead(middle)
 }
 
 // The heading that leads on from this square, if it's in line with the first pinned tile.
