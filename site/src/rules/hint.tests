@@ -1,6 +1,7 @@
 import ./bag
+import ./board { along }
 import ./draft
-import ./game { dealt }
+import ./game { dealt, first_corner }
 
 test "a hint closes a loop if it can" { expect suggest(dealt("QUIZHTE"), [])?.loops_closed == 1 }
 
@@ -30,4 +31,15 @@ test "in a whole game, every run is in the list, and there's a yarn for each ful
 
   at_full_corners = headings.count(it => it.corner().all(other => letters.has(other.square)))
   expect at_full_corners == 5 * (game.yarn_count() - 1)
+}
+
+const across_n_of_yarn = first_corner.around().ahead().ahead().turned(3)
+
+test "a hint adds to a long word, if that's the only move" {
+  var game = dealt("GETERINGC")
+  game.play(along(first_corner.corner()[2].behind(), "G"), 0)
+  game.play(along(across_n_of_yarn.behind(), "E.TERING"), 0)
+  only_move = along(across_n_of_yarn.behind().behind(), "C")
+  expect judge(game, only_move) is :playable(_)
+  expect suggest(game, [])?.tiles == only_move
 }
