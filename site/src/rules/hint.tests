@@ -43,3 +43,26 @@ test "a hint adds to a long word, if that's the only move" {
   expect judge(game, only_move) is :playable(_)
   expect suggest(game, [])?.tiles == only_move
 }
+
+test "whichever part of a word is on the blanket, the search finds the rest" (pick: u16) {
+  size = each(4..=10)
+  choices = lexicon.words.filter(word => word.size == size and word.has('N'))
+  word = choices[Int(pick) % choices.size]
+  n_at = word.bytes.find('N') else panic("it has an N")
+  var start = across_n_of_yarn
+  for _ in 0..n_at { start = start.behind() }
+  tiles = along(start, word)
+
+  for from in 0..=n_at {
+    for to in n_at + 1..=size {
+      part = tiles[from..n_at] + tiles[n_at + 1..to]
+      rest = tiles[..from] + tiles[to..]
+      var game = dealt((part + rest).map(tile => tile.letter).utf8_lossy())
+      game.play(part, 0) catch _ { continue }
+      if judge(game, rest) is :refused(_) { continue }
+
+      beside = openings(game.board.letters, []).filter(it => rest.any(tile => tile.square == it))
+      expect beside.flat_map(headings_from).any(heading => proposals(game, heading).has(rest))
+    }
+  }
+}
