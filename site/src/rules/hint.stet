@@ -13,9 +13,6 @@ import ./verdict { judge }
 // The search stops once it has a move on this many lines, which keeps it quick on a large board.
 const enough_lines = 24
 
-// How many squares a line is followed on each side of the one where it joins the crossword.
-const span = 8
-
 // A square of a line. It has a letter, or else some of the rack's letters would fit there.
 data Cell { square: Square, letter: u8?, fits: List<u8> }
 
@@ -41,18 +38,24 @@ fn openings(letters: Letters, look_first: [Square]) -> List<Square> {
 
 // The tiles for each word that reads along this heading, and covers its square.
 fn proposals(game: Game, heading: Heading) -> List<List<Tile>> {
-  var search = Search { cells: cells_around(game, heading), rack: game.rack }
-  for start in 1..=span {
+  before = cells_from(game, heading.turned(2))[1..].reversed()
+  var search = Search {
+    cells: before + cells_from(game, heading),
+    opening: before.size,
+    rack: game.rack,
+  }
+
+  for start in 1..=before.size {
     if search.cells[start - 1].letter is none { search.extend("", start) }
   }
 
   search.found
 }
 
-fn cells_around(game: Game, middle: Heading) -> List<Cell> {
-  var heading = middle, cells = List<Cell>()
-  for _ in 0..span { heading = heading.behind() }
-  for _ in 0..=2 * span {
+// The line goes on to the first empty square that the rack couldn't reach.
+fn cells_from(game: Game, start: Heading) -> List<Cell> {
+  var heading = start, cells = List<Cell>()
+  while cells.count(cell => cell.letter is none) <= game.rack.size {
     left = letters_ahead(game.board.letters, heading.turned(1)).reversed()
     right = letters_ahead(game.board.letters, heading.turned(3))
     is_alone = left.is_empty() and right.is_empty()
@@ -81,6 +84,8 @@ fn letters_ahead(letters: Letters, from: Heading) -> List<u8> {
 
 type Search {
   cells: List<Cell>,
+  // The cell that a word has to cover.
+  opening: Int,
   rack: List<u8>,
   laid: List<Tile> = [],
   found: List<List<Tile>> = [],
@@ -91,7 +96,7 @@ fn Search.extend(edit self, so_far: Str, at: Int) {
   if at == @cells.size or not lexicon.has_prefix(so_far) { return }
   cell = copy @cells[at]
   if cell.letter is some(letter) { return @extend("{so_far}{Char(letter)}", at + 1) }
-  if at > span and lexicon.has(so_far) { @found.push(@laid) }
+  if at > @opening and lexicon.has(so_far) { @found.push(@laid) }
 
   for letter in cell.fits {
     slot = @rack.find(letter) else continue
