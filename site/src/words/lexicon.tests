@@ -7,6 +7,11 @@ test "the list has common words in their usual forms" {
   }
 }
 
+test "it has everyday words that a rack could hold" {
+  everyday = "HAIR CHURCH CANCER FLIGHTS RHYTHMS FOURTHS RENTALS TWOS GOODBYE FITNESS CANOED TABLED"
+  expect everyday.words().list().filter(word => not has(word)) == []
+}
+
 test "it has no scraps or misspellings" {
   for text in ["", "A", "YAR N", "CROCHE", "RUNNED", "HOPEING", "ADMIT+", "yarn", "ZZZZ"] {
     expect not has(text)
