@@ -27,7 +27,11 @@ test "every word is two or more capitals, and can be found" {
 
 // A saved game is replayed through the rules, so it would lose any move whose word had left the
 // list. When you add a word, write each of its new forms here, and it can then never leave either.
-const added_words: List<Text> = []
+const added_words: List<Text> = [
+  "CANCER", "CANCERS", "CANOED", "CHURCH", "CHURCHES", "FITNESS", "FLIGHTS", "FOURTHS", "FROLICKED",
+  "GOODBYE", "GOODBYES", "HAIR", "HAIRS", "MIMICKED", "PANICKED", "PICNICKED", "REDOING", "RENTALS",
+  "RHYTHMS", "STOMACHS", "TABLED", "TABLING", "TWOS",
+]
 
 // How many of the first release's words begin with this letter, and a digest of them.
 fn first_words(initial: u8) -> (Int, Text) {

@@ -27,14 +27,16 @@ brunt brute bucket buddy budgie buffalo buffet buggy bugle builder bulb bulk bul
 bun bung bunk bunker bunny bureau burg burger burglar burial burl burlap burner burr burro bus bush
 bushel busker bustle butler butte buyer buzzer bylaw bypass byre byte byway cab cabal cabbage cabin
 cabinet cable cacao cactus cad caddie cadet cadre cafe cairn caliber calico caller cam camel cameo
-camera camper campus canal candle candy canine cannon canon canopy cant canvas canyon cape caper
+camera camper campus canal cancer candle candy canine cannon canon canopy cant canvas canyon cape
+caper
 capital capsule captain caption car carafe caramel carat caravan carb carbon card career carer carol
 carpet carrot carton cartoon carver cascade cashew casino cask casket caste castle cat catalog
 catcher catnip cavern cavity caw cay cedar ceiling celery cell cellar cello census cent century
 cereal chad chaff chai chain chair chalet chalk champ channel chapel chapter chard chariot charity
 chaser chasm checker cheek cheese cheetah chef chemist cherry cherub chest chi chick chicken chief
 chili chimney chimp chin chisel chit chive choice choir chopper chord chore chorus chow chub chum
-chump chunk chute cicada cider cigar cinch cinder cinema cipher circuit circus citizen citrus city
+chump chunk church chute cicada cider cigar cinch cinder cinema cipher circuit circus citizen citrus
+city
 civet clan class classic clause clay cleaner cleat clef cleft cleric clerk client cliff climate
 climax climber clinic clipper clique cloak clod closet closure cloth clove clover clown clue cluster
 coach coaster cob cobalt cobble cobra cobweb cocoa coconut cocoon cod coda coder coffee coffer
@@ -71,9 +73,11 @@ feeling feline fellow felon felony female femur fen fencer fender fennel fern fe
 fete fever fez fiance fiasco fiat fiber fibre fiction fiddler fief field fiend fiesta fife fifth
 fifty fig fighter filer filet filler filly fin final finale finch finder finery fink fir firefly
 first fisher fist five fixer fixture fjord flab flair flak flan flank flannel flask flat flaw flax
-flea fleck fleece fleet flier flint flipper floe flora florin florist flour flu flue fluid fluke
+flea fleck fleece fleet flier flight flint flipper floe flora florin florist flour flu flue fluid
+fluke
 flume flurry flute flux flyer foal fob foe folder folio folk folly font food footing fop foray fore
-forest format formula fort forte fortune forty forum fossil founder fount four fowl fox foyer frank
+forest format formula fort forte fortune forty forum fossil founder fount four fourth fowl fox foyer
+frank
 frat fraud freak freedom freezer frenzy fresco friar fridge friend frieze fright frill fringe frock
 frog frolic frond front fruit frump fryer fudge fugue funeral funk funnel fur furnace furrow fury
 fusion future gable gadget gaff gaffe gait gal gala galaxy gale gallery galley gallon gam gambit
@@ -82,12 +86,13 @@ gas gasket gasp gateway gator gauze gavel gazebo gazelle gazer gecko geek geezer
 general genie genius genre gent gerbil germ gesture geyser ghost ghoul giant gift gig gill gilt gin
 ginger giraffe girder girdle girl girth gist giver gizmo glacier glade gland glass glen glider
 glimmer glob globe gloom glory gloss glove glyph gnat gnome gnu goal goalie goat gob goblet goblin
-goby god goddess goer gold golem golfer gondola gong goo goon gopher gorge gorilla gorse gospel goth
+goby god goddess goer gold golem golfer gondola gong goo goodbye goon gopher gorge gorilla gorse
+gospel goth
 gourd gown grad grader grail grain gram grammar grandma grandpa granite granny grape graph grass
 grater grave gravel gravity gravy gray grebe green grey grid grief grime grinder grocer grocery
 groin grotto grouch grouse grout grove grower growth grudge gruel grump guava guest guild guile
 guilt guise guitar gulch gulf gull gullet gully gumbo gunner guppy guru gusset gutter guy gym gyro
-habit habitat hacker haft hag haiku haircut hajj hake hall hallway halo hamlet hammock hamster
+habit habitat hacker haft hag haiku hair haircut hajj hake hall hallway halo hamlet hammock hamster
 handbag handful hangar hanger hank harbor hare harem harmony harpy hart hash hat hatchet hater haven
 hay hazard haze hazel header heading healer health hearing hearse heart hearth heater heath heaven
 heifer height heir heist helium helix helm helmet helper hemp hen herald herb herder hermit heroine
@@ -164,7 +169,8 @@ radar radial radian radio radish radon raffia raft rafter rag raga raider railwa
 raja rajah ramp ranch rancher rand ranger rapier rapper raptor rarity rascal rash ratio ration raven
 ravine ray rayon razor reader reading reality realm realty reaper rebate rebus recap receipt recess
 recipe recital rector red redhead reed reef ref reflex refuge refusal regent regime region relic
-remedy removal renter rep replica reptile resin result retina retro rhea rhino rho rhubarb ribbon
+remedy removal rental renter rep replica reptile resin result retina retro rhea rhino rho rhubarb
+rhythm ribbon
 rice riddle rider ridge rifle rift rigor rill rim rime rind ringer rink ripple riser rite ritual
 river road roadie roan robber robe robin robot roc rocker rocket rod rodent rodeo roe rogue role
 roller rook rookie room rooster rose rosette roster rota roti rotor rouge rout router routine rover
@@ -214,7 +220,7 @@ tree trellis tremor trench tress triad trial tribe tribute trike trill trinket t
 troll trolley troop trooper trope trophy tropic trough troupe trout trove trowel truant truce truck
 trucker truism trumpet trunk truss truth tsar tsunami tub tuba tube tuber tuft tuition tulip tumbler
 tummy tumor tun tuna tundra tuner tunic tunnel turban turbine turbo tureen turf turkey turnip turret
-turtle tusk tutu tux tuxedo tweed twelve twenty twig twill twin twirl twister twit tycoon tyke
+turtle tusk tutu tux tuxedo tweed twelve twenty twig twill twin twirl twister twit two tycoon tyke
 typhoon typist typo tyrant tyre tyro udder uke ukulele ulcer ulna umber ump umpire uncle unicorn
 uniform union unison unit unity upkeep uproar upshot uptake urchin urn usage user usher utensil
 utility utopia vac vaccine vacuum vale valet valise valley valor valve vampire van vandal vane

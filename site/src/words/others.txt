@@ -16,7 +16,8 @@ best bests bets better between beware bey beyond bi biceps binary bionic bis bis
 biz bizarre blacks blah blat bled blew bliss blithe blown blues bluish bo bodily bogus boldly bony
 boric born borne both bought bound bovine boyish bravely bravo bred bridal briefly brio brittle
 broke broken brought brr brut brutal built bur burnt bus bused buses but by bye bygone cacti cagey
-calf calmly calves came camo can candid candor canned canning cannot canny cans cant capable careful
+calf calmly calves came camo can candid candor canned canning cannot canny canoed cans cant capable
+careful
 cargo casual cattle caught cee central cep ceramic certain cess chaos chaotic cheaply chess chez
 chic chid chiefly child children chose chosen chrome ciao circa cis civic civil clad clearly closely
 clothes clung coastal cogent coif coir coldly colds cols comical common compact complex concave
@@ -34,10 +35,12 @@ erst es ess est et etas eternal eth ethical ethnic ethos evenly ever every evide
 exactly except exodus exotic extinct extreme fa fab facial fain faintly fairly fairs fallen fame
 famed famous far farther fatal fats faux fava fave fay fe fearful fed federal feet fem fens fer
 feral fertile fervor fess fest festive fests fetal fetid fetus fey fez fiat fiats fickle fie fifteen
-filth finally finely finite fink firmly first firsts fiscal fishing fitful flab flatly flats fled
+filth finally finely finite fink firmly first firsts fiscal fishing fitful fitness flab flatly flats
+fled
 flew flight floral florid flown fluent flung focal foci fodder foist foliage fondly foolish for
 forbade foreign forever forgave forgo forgot formal former forth forward fought fourth fragile
-frantic freely freshly frigid fro from froze frozen frugal fully fun fungal fungi fungus furious
+frantic freely freshly frigid fro frolicked from froze frozen frugal fully fun fungal fungi fungus
+furious
 further futile gads gaga gaily galore gamy gaol garbage garish gas gases gassy gave gee geese gelt
 generic genial gently gentry genuine genus ghastly ghee ghostly gi girt git given gladly glam glass
 glasses glee glitz global glop go godly goes going gold golden golds gone gonna good goods gooey
@@ -62,7 +65,8 @@ loth loudly louse lows lox loyal loyalty lucid luckily lucre luff lug luna lunar
 lying lymph ma macho made madness magi magic magical main mainly mains maize major majors malice
 mana manful manga manic manna many marl massive matte mauve maximum may maybe mayhem mayo me meager
 meant media medical meekly meg mega meh men menial mental mere merely met meta mete mewl mi mice
-micro mid midair midday midst midway mien might mildly mimic mimics mindful mine mini minimal
+micro mid midair midday midst midway mien might mildly mimic mimicked mimics mindful mine mini
+minimal
 minimum minis mir mirth mis mistook mm mo mobile modal modern modest moil molten moly mon monarch
 mono moose mor morbid more morn morose mos most mostly mot motley mouse mown mu much mucus mud murk
 music musical must mutual my myrrh myself mystic mythic na naan nada nae naff nah naif naive naked
@@ -75,16 +79,19 @@ offs oft often ogee oh oho ohs oi oink ok oka okay olden ole oleo olio om oma om
 ongoing online only onto onward ooh oomph oops op opacity opaque ope openly optical opus or oral
 orally organic ornate ort orzo os other others ouch ought our ours out outdid outdo outdone outdoor
 outer outs outward ouzo ova ovate over overall overdo overdue overly overs overt ovine ovoid ow ox
-oxen oxygen oy pa pah paid painful pajamas pallid paltry panic panics pant pap papal partial partly
+oxen oxygen oy pa pah paid painful pajamas pallid paltry panic panicked panics pant pap papal
+partial partly
 passive past pax pe pec pee pelf pelvis penal pend pending pent pentagon people per percent perfect
-perhaps perp phat phew phlegm phony pht physics pi pica pied pinks pious pis pix placid plainly
+perhaps perp phat phew phlegm phony pht physics pi pica picnicked pied pinks pious pis pix placid
+plainly
 plait plat playful pleb pliant plied pliers plus po pock poetic poi pol polar poly pom poo poof pooh
 poorly popular pork porous postal potato potatoes potent pow pox prat precise prez primal primary
 prior privacy private privy prof prone proper proudly proven prudent pst public puce pupa pupae
 pupal purely purl purpose pus putrid qat qi qis qua quantum quasi quickly quietly quin quite quiz
 quizzed quizzes quoth rabid radiant radical radii radius ragged ragu rah raj raku rale ramen ran
 rancid random rang rant rapid rapidly rapids rapt rarely rashly rather rawly re readily real really
-reb rec recent reddish redid redness redo redoes redone redos reds redux reg regal regular reis rem
+reb rec recent reddish redid redness redo redoes redoing redone redos reds redux reg regal regular
+reis rem
 remade renal rental res ret retold rewrote rex rhos rhythm ria riches richly rick ridden rife right
 rightly rights rigid risen rive roach robust rode rotary rote roti rotten rotund roughly roux royal
 royals ruck rudd rudely rueful rugged rung rural rusk rustic rya sacred sadly sadness safely safes
@@ -98,7 +105,8 @@ slept slew slid slowly slub slung slunk slush sly slyer slyly smote smugly smut 
 snot snuck snugly so sober soccer social softly solace solar sold solely solemn soma somber some
 someday somehow someone sonic sordid sorely sores sought sown sox spatial special species sped spelt
 spent sphinx spilt spinal spiv spoilt spoke spoken sprang sprung spry spun sri staid stank static
-stead stellar sterile stet stole stolen stomach stood strewn strode strove struck strum strung stuck
+stead stellar sterile stet stole stolen stomach stomachs stood strewn strode strove struck strum
+strung stuck
 stung stunk stylish sublime subtly such sudden suds suede suet sugary sullen sumo sump sung sunk
 sunken sunlit super superb supple supreme surely surplus sushi suss swam sweetly sweets swept
 swiftly swollen swore sworn swot swum swung sync ta tabu tach tacit tae taj taken tams tao tapa tarp

@@ -146,7 +146,8 @@ stretch strew strip stripe stroke stroll strum strut stub stud study stuff stumb
 style sub subdue submit+ succeed suck sue suffer suffice suggest suit sulk sum summon sun sup supply
 support suppose surf surge surpass survey survive suspect suspend sustain swab swag swagger swallow
 swamp swap swarm swat sway sweat sweeten swell swerve swig swill swindle swipe swirl swish switch
-swivel swoon swoop sync tack tackle tag tail taint talk tally tame tamp tamper tan tangle tank tap
+swivel swoon swoop sync table tack tackle tag tail taint talk tally tame tamp tamper tan tangle tank
+tap
 tape taper tar target tarnish tarry task taste tat tattle tattoo taunt tax taxi team tease tee teem
 teeter temper tempt tend tender tense tent term terrify test testify tether text thank thatch thaw
 theme thicken thin thirst thrash thread thrill thrive throb thrum thud thumb thump thunder thwart
