@@ -2,7 +2,7 @@ import json
 import test_tabs { BrowserTab, open_tab }
 import ./helpers { open_game, press_keys, rack, tally, verdict }
 import ./rules/board { along }
-import ./rules/history { played }
+import ./rules/history { SavedTile, played }
 
 with test_tabs
 
@@ -99,4 +99,12 @@ test "a blanket that's unravelled isn't brought back by another tab, or by a cra
   second.close()
   kill_and_reopen(first, first.stored(:local, "blanket"))
   expect tally(first) == "0 0 73"
+}
+
+test "a save with a square that's impossibly far out doesn't stop the page" {
+  too_far = SavedTile { path: List.filled(100_000, 0), letter: 'H' }
+  tab = open_game("HTE", turns: [Turn.play([too_far], 0)])
+  tab.click("New blanket")
+  tab.click("Unravel it")
+  expect tally(tab) == "0 0 73"
 }
