@@ -1,5 +1,5 @@
 import json
-import test_tabs { BrowserTab, open_tab }
+import test_tabs { BrowserTab, css, open_tab }
 import ./helpers { open_game, press_keys, rack, tally, verdict }
 import ./rules/board { along }
 import ./rules/history { SavedTile, played }
@@ -107,4 +107,11 @@ test "a save with a square that's impossibly far out doesn't stop the page" {
   tab.click("New blanket")
   tab.click("Unravel it")
   expect tally(tab) == "0 0 73"
+}
+
+test "however far out a forged tile is, the page opens and says that something's wrong" {
+  set_time_limit(120s)
+  path = List.filled(each(1, 2_500, 2_501, 10_000), 0)
+  tab = open_game("HTE", turns: [Turn.play([SavedTile { path, letter: 'H' }], 0)])
+  expect tab.count(css(".left-out")) == 1
 }
