@@ -15,13 +15,19 @@ import ./rules/square { Square }
 import ./rules/verdict
 import ./viewpoint
 
-live saved = storage.slot("blanket", History {}, on.outside_change: clear_draft())
+live saved = storage.slot(
+  "blanket",
+  History {},
+  from_text: history.from_text,
+  on.outside_change: clear_draft(),
+)
 
 // A browser that's killed can lose a minute of saves. This copy is put back if so, a moment after
 // the page opens. The save itself stays where every release looks for it.
 live spare = storage.slot(
   "spare",
   History {},
+  from_text: history.from_text,
   area: :unsent,
   shows_notice: false,
   on.outside_change: recover(),

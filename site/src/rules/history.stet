@@ -17,6 +17,21 @@ pub History is Json
 
 data NoSuchSquare {}
 
+// A game has a tile in every round out to its farthest, so one that got this far wouldn't fit in
+// the 5 MB that a browser allows. A name that's much longer would overflow the stack.
+const farthest_round = 2500
+
+pub fn from_text(text: Str) -> History? {
+  history = try json.try_decode<History>(text)
+  for turn in history.turns {
+    if turn is :play(tiles, _) and tiles.any(tile => tile.path.size > farthest_round) {
+      return none
+    }
+  }
+
+  history
+}
+
 pub fn played(tiles: [Tile], yarn: Int) -> Turn {
   claim result is :play(saved, saved_yarn) and saved_yarn == yarn and are_saved_as(tiles, saved)
 
