@@ -103,6 +103,9 @@ pub fn Game.play(edit self, tiles: [Tile], yarn: Int) {
     }
   }
 
+  // The rack is refilled from the top of the bag, so the tiles that weren't played stay on it.
+  claim if succeeds { @bag == (old @bag)[min(tiles.size, (old @bag).size)..] }
+
   // A move earns one yarn for each corner that it closes, and is worked in one from before that.
   claim if succeeds { earns_its_yarns(old self, self) }
   claim if succeeds { 0 <= yarn <= (old @loops).size }
