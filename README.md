@@ -17,7 +17,7 @@ It's a web page written in Stet. Stet's pages are experimental, and this one has
 - **Swap** sends your rack to the bottom of the bag, and **Hint** lays out a move for you. Both are free.
 - A bag has 80 tiles. When they're gone you can keep going with another, or start afresh. The game is saved in your browser.
 
-The **?** button lists the keys and the two-letter words.
+Home, or a word in your list, takes you back there. The cursor comes too, unless a word is half laid. The **?** button lists the keys and the two-letter words.
 
 ## The rules that it keeps
 
@@ -34,15 +34,19 @@ The **?** button lists the keys and the two-letter words.
 - Every run is then a word.
 - Its yarn has been earned.
 
-The verdict behind **Stitch it** is proved to follow the same rule, and a move to lose or gain no tile. Which reason is given for a refusal is only tested.
+The verdict behind **Stitch it** is proved to follow the same rule, and a move to lose or gain no tile, and to draw from the top of the bag. Which reason is given for a refusal is only tested.
 
 **Closing a loop of words around a corner earns a new yarn color.** It's proved that the game counts each corner that has five letters exactly once, and no other corner. It's proved that a move earns exactly one yarn for each corner that it closes, that no other turn earns any, and that a move is worked in a yarn that the player had before it. To the proofs a yarn is a number. That the first 500 yarns' colors all differ is only tested.
 
-**No turn takes away a letter, a yarn or a move.** That's proved of every method that changes a game, including any that's added later. So is that a refused turn changes nothing, and that swapping, finishing and opening a bag change only the rack and the bag. **New blanket** replaces the whole game, and that it asks first is only tested.
+**No turn takes away a letter, a yarn or a move.** That's proved of every method that changes a game, including any that's added later. So is that a refused turn changes nothing, and that swapping, finishing and opening a bag change only the rack and the bag.
+
+**A blanket isn't replaced without asking.** It's proved of the whole page that a new game is dealt only after a yes to a question, or after a check has found nothing to lose. The compiler checks that only a new game, a turn and recovery from a crash write to storage. That the check is right, and that a turn only adds to the save, are only tested. A tab that has missed another's moves catches up, and drops the turn that it was about to take.
 
 **A saved game comes back as it was left.** A save is a list of turns that's played again through the rules, so a forged one can't break them. It's proved that a saved move which the rules accept is played again with the same letters, squares and yarn. The JSON, the browser's storage and the replay of a whole list are only tested.
 
-No proof compares one release with the next, so two tests do. One fails if any word leaves the list, and the other replays a long game from the first release. A stricter rule that this game happens to meet could get past both, but not past the proof that good moves are accepted, unless that claim were changed too. If a saved move is refused anyway, it stays in the save, and the page says how many are missing. A save that can't be read at all gives a new game.
+No proof compares one release with the next, so two tests do. One fails if any word leaves the list, and the other replays a long game from the first release. A stricter rule that this game happens to meet could get past both, but not past the proof that good moves are accepted, unless that claim were changed too. If a saved move is refused anyway, it stays in the save, and the page says how many are missing. Most moves after it will be refused too, since the rack is then different. A save that can't be read at all is left as it is, and the page says so and offers to start afresh.
+
+A browser that's killed can lose its last minute of saves, so each turn is also kept in a spare copy that outlasts that. It's proved that the spare is only judged the better one if it has every move of the save. Putting it back is only tested. So a crash just after **New blanket** can bring back the old blanket in place of the new one.
 
 ### Where the proofs stop
 
@@ -55,7 +59,8 @@ No proof compares one release with the next, so two tests do. One fails if any w
 - **A run may be read from either end.** A walk around a corner comes back a quarter turned, so there can be no across and down. A chain of stitches shows which way each word reads.
 - **A loop is the five squares of one corner.** A wider ring around an empty square earns nothing until its corners are filled.
 - **Each game starts with YARN, ROW and LOOP,** one square short of a loop, so that the first move can show what a loop is.
-- **The word list has about 22,000 words,** written for this game as stems and their regular endings. It hasn't been checked against a dictionary, and it lacks many long or rare words. To add one, put it in the right file in site/src/words, and its forms in `added_words` in lexicon.tests. Never remove one, since a saved game may use it.
+- **The word list has about 22,000 words,** written for this game as stems and their regular endings. It hasn't been checked against a dictionary, and it lacks some short words and most of eight letters or more, such as QUESTION. To add one, put it in the right file in site/src/words, and its forms in `added_words` in lexicon.tests. Never remove one, since a saved game may use it.
+- **Only turns are saved.** A reload puts a half-laid word back on the rack, and the newest yarn on the hook.
 - **The first 24 yarns have names.** Later ones are numbered dye lots, and some look much like earlier colors.
 
 ## The code

@@ -4,7 +4,7 @@ import random { Rng }
 const vowels = "AAAAAAAEEEEEEEEEEIIIIIIOOOOOOUUU"
 const consonants = "BBCCDDDFFGGHHJKLLLMMNNNNPPQRRRRRSSSSSTTTTTVWXYYZ"
 
-// The vowels are spread evenly through the bag, so that nobody is dealt a rack without one.
+// The vowels are spread evenly through the bag, so that the first rack has two to four.
 pub fn shuffled(seed: Int) -> Text {
   var rng = random.new(seed)
   mixed = spread(vowels, edit rng) + spread(consonants, edit rng)
