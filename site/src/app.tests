@@ -149,3 +149,21 @@ test "a word that uses the whole rack shows its bonus" {
   expect verdict(tab) == "MATTERED 15 + MO 4 + loop 20 + whole rack 30"
   expect tab.is_enabled("Stitch it for 69")
 }
+
+test "seven tiles make DAUGHTER through the opening A, but not DAUGHTRE" {
+  tab = open_game("DUGHTERABCFI")
+  press_keys(tab, "d a u g h t r e")
+  expect verdict(tab) == "DAUGHTRE isn't in the word list, from either end."
+  press_keys(tab, "escape d a u g h t e r")
+  expect verdict(tab) == "DAUGHTER 19 + DO 3 + loop 20 + whole rack 30"
+  tab.click("Stitch it for 72")
+  expect tally(tab) == "72 1 0"
+}
+
+test "a word that's built on another is accepted" {
+  tab = open_game("DYTIMEQABCFI")
+  press_keys(tab, "d a y t i m e")
+  expect verdict(tab) == "DAYTIME 23 + DO 3 + loop 20"
+  tab.click("Stitch it for 46")
+  expect tally(tab) == "46 1 0"
+}

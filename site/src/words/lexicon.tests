@@ -12,10 +12,21 @@ test "it has everyday words that a rack could hold" {
   expect everyday.words().list().filter(word => not has(word)) == []
 }
 
+fn lacking(sample: Str) -> List<Text> {
+  sample.words().list().map(word => word.upper_ascii()).filter(word => not has(word))
+}
+
+test "it has longer words, words that are built on others, and crochet's own" {
+  expect lacking("QUESTION QUESTIONS CROSSWORD MOUNTAIN CONSIDER CONSIDERS") == []
+  expect lacking("BRAVERY TENSION TREASON SENATOR DENIAL PICOT WORSTED ACRYLIC") == []
+}
+
 test "it has no scraps or misspellings" {
   for text in ["", "A", "YAR N", "CROCHE", "RUNNED", "HOPEING", "ADMIT+", "yarn", "ZZZZ"] {
     expect not has(text)
   }
+
+  expect not has("QUESTON") and not has("LONDON")
 }
 
 test "every word is two or more capitals, and can be found" {
