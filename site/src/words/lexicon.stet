@@ -8,6 +8,14 @@ const irregular_verbs: Str = embed "irregular_verbs.txt"
 const adjectives: Str = embed "adjectives.txt"
 const others: Str = embed "others.txt"
 
+const files: List<(Str, List<Str>)> = [
+  (nouns, ["S"]),
+  (verbs, ["S", "ED", "ING"]),
+  (irregular_verbs, ["S", "ING"]),
+  (adjectives, ["ER", "EST"]),
+  (others, []),
+]
+
 // Every word, in capitals and in order.
 pub const words: List<Text> = all_forms()
 
@@ -18,11 +26,7 @@ fn is_ascending(list: [Text]) -> Bool { list.is_sorted() }
 
 fn all_forms() -> List<Text> {
   var found = Set<Text>()
-  add_forms(edit found, nouns, ["S"])
-  add_forms(edit found, verbs, ["S", "ED", "ING"])
-  add_forms(edit found, irregular_verbs, ["S", "ING"])
-  add_forms(edit found, adjectives, ["ER", "EST"])
-  add_forms(edit found, others, [])
+  for (entries, endings) in files { add_forms(edit found, entries, endings) }
 
   var forms = List<Text>()
   for form in found { forms.push(form) }

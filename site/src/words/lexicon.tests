@@ -21,6 +21,31 @@ test "it has longer words, words that are built on others, and crochet's own" {
   expect lacking("BRAVERY TENSION TREASON SENATOR DENIAL PICOT WORSTED ACRYLIC") == []
 }
 
+// These were written by subject, without looking at the list.
+const by_subject: List<Text> = [
+  "kitchen saucepan colander cupboard breakfast broccoli chocolate sandwich lemonade casserole",
+  "bathroom mattress wardrobe curtains doorbell basement staircase furniture upstairs fireplace",
+  "elephant squirrel kangaroo antelope tortoise butterfly crocodile mosquito hedgehog goldfish",
+  "shoulder forehead eyelash kneecap skeleton headache medicine hospital allergy infection",
+  "teenager grandson relative neighbor marriage childhood nickname birthday ancestor stranger",
+  "engineer salesman mechanic plumbing employee colleague customer business invoice interview",
+  "airplane railroad motorway sidewalk passport suitcase vacation passenger ambulance tourism",
+  "football baseball referee champion marathon trombone audience festival orchestra sculpture",
+  "homework alphabet sentence triangle fraction geometry textbook professor semester knowledge",
+  "sunshine snowflake lightning blizzard volcanoes waterfall daffodil mushroom woodland seaside",
+  "election congress taxpayer evidence criminal democracy lawsuit politics sergeant president",
+  "computer keyboard download password software telephone internet printout wireless database",
+  "kindness jealousy patience sympathy happiness boredom sarcasm surprise optimism gratitude",
+  "beautiful dangerous careless friendly possible terrible ordinary harmless colorful confident",
+  "actually probably suddenly normally politely anywhere tomorrow yesterday meanwhile sometimes",
+  "remembered continuing describes discovered organizing complained imagining whispered decorates",
+  "unlocking unafraid rewritten overcook misplace disagree preheat outsmart underpaid nonsense",
+  "pocketed shouldered questioned pictured mirrored elbowing roaches knacks monarchs cargoes",
+  "picot worsted acrylic skein bobble popcorn treble slipknot amigurumi colorwork chenille cashmere",
+]
+
+test "on any subject, it has the words that come to mind" { expect lacking(each(by_subject)) == [] }
+
 test "it has no scraps or misspellings" {
   for text in ["", "A", "YAR N", "CROCHE", "RUNNED", "HOPEING", "ADMIT+", "yarn", "ZZZZ"] {
     expect not has(text)
@@ -37,17 +62,33 @@ test "every word is two or more capitals, and can be found" {
 }
 
 // A saved game is replayed through the rules, so it would lose any move whose word had left the
-// list. When you add a word, write each of its new forms here, and it can then never leave either.
+// list. These are in the files' first paragraphs, but weren't in the first release.
 const added_words: List<Text> = [
   "CANCER", "CANCERS", "CANOED", "CHURCH", "CHURCHES", "FITNESS", "FLIGHTS", "FOURTHS", "FROLICKED",
   "GOODBYE", "GOODBYES", "HAIR", "HAIRS", "MIMICKED", "PANICKED", "PICNICKED", "REDOING", "RENTALS",
   "RHYTHMS", "STOMACHS", "TABLED", "TABLING", "TWOS",
 ]
 
+// The words that come of each file's first few paragraphs. A release that adds words starts a new
+// paragraph, so that those of the earlier ones can still be told apart.
+fn words_from(paragraphs: Size) -> List<Text> {
+  var found = Set<Text>()
+  for (entries, endings) in files {
+    for at, paragraph in entries.split_text("\n\n").list() {
+      if at < paragraphs { add_forms(edit found, paragraph, endings) }
+    }
+  }
+
+  words.filter(word => found.has(word))
+}
+
+fn digest(list: [Text]) -> (Int, Text) {
+  (list.size, codec.hex(sha256.sha256(list.join(" "))[..6]))
+}
+
 // How many of the first release's words begin with this letter, and a digest of them.
 fn first_words(initial: u8) -> (Int, Text) {
-  found = words.filter(word => word[0] == initial and not added_words.has(word))
-  (found.size, codec.hex(sha256.sha256(found.join(" "))[..6]))
+  digest(words_from(1).filter(word => word[0] == initial and not added_words.has(word)))
 }
 
 test "no word that was added has left the list" {
@@ -55,7 +96,7 @@ test "no word that was added has left the list" {
 }
 
 // Never edit these rows. If one fails, then either a word has been lost, from a file or by a change
-// to the endings, or a new one isn't in `added_words` yet.
+// to the endings, or a new one has been put in an old paragraph.
 test first_words {
   'A' => (1011, "c139eae9675f")
   'B' => (1531, "5a58fa4bd503")
