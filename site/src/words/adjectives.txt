@@ -34,3 +34,24 @@ thick thin thorny tidy tight tinny tiny tipsy toasty tough trendy tricky trim tr
 tubby ugly vague vain vast vile wacky wan warm wary wavy waxy weak wealthy weary weedy weepy weird
 wet white wide wild wily windy wintry wiry wise wispy witty wobbly wonky woody woolly woozy wordy
 wormy worthy young yucky yummy zany zesty zippy
+
+achy antsy artsy arty balky barmy bawdy beastly bitty bleary blithe blond blotchy bonny boozy boxy
+brassy bratty bristly brittle broody buggy campy canny chancy chesty chintzy chirpy choosy clingy
+clumpy clunky cocky comely costly courtly crabby craggy crappy crinkly croaky crumbly crummy crunchy
+cutesy dinky dippy dishy ditsy ditzy dodgy dorky doughty doughy drafty draughty dressy drippy
+drizzly droopy fiddly flabby fleet fleshy flighty flinty flirty floury fluky folksy freaky friendly
+frizzy frowsy frumpy fusty gabby gamy gassy gauzy geeky ghastly ghostly giggly girly glitchy glitzy
+godly goodly grabby grisly gristly grizzly grotty grouchy grungy gunky hammy handsome horsy hunky
+jammy jiggly kinky kitschy klutzy knobbly knobby kooky leggy lengthy lippy loony lordly lusty malty
+marshy measly mingy mouldy mouthy muzzy nappy naughty newsy nubby paltry paunchy peaky peaty pebbly
+phony pimply pleasant plummy podgy porky portly potty pouty preachy preppy prickly princely prissy
+prosy punchy rangy raunchy ropy savvy scabby scanty scatty schmaltzy scraggly scraggy scrappy
+scratchy scrawny screechy screwy scrubby scruffy scummy scuzzy seamy seemly sexy shallow shapely
+sincere sketchy skimpy slangy sleazy slender slinky slippery slouchy sludgy smarmy smoggy smudgy
+smutty snaky snarky snazzy snide sniffy snippy snobby snoopy snooty snotty sparkly spiffy spindly
+splashy splotchy sprightly springy spunky squashy squat squeaky squiggly squirmy squishy stagy
+starchy stately staunch stealthy stodgy straggly streaky stretchy stringy stripy stroppy stumpy
+stupid supple swanky swarthy swirly tawdry teensy tender tetchy thirsty thrifty throaty timely
+tingly toothy touchy trashy trippy twangy tweedy twisty twitchy unfair unhappy unholy unkind
+unlikely unlucky unruly unsteady untidy unwary warty weeny weighty wheezy whiny wiggly wimpy woodsy
+worldly wriggly wrinkly yappy yeasty yellow zingy

@@ -9,3 +9,13 @@ shoe shoot shrink shut sing sink sit slay sleep slide sling slink slit smite spe
 spit split spread spring stand steal stick sting stink stride strike string strive swear sweep swim
 swing take teach tear tell think throw thrust tread unbend unwind uphold upset+ wake wear weep win
 wind wring write
+
+babysit+ backbite backslide bespeak bestride broadcast browbeat crosscut+ forbear forecast foretell
+forswear gainsay hamstring handwrite housesit+ joyride lipread miscast mishear mishit+ misspeak
+misspend outdraw outfight output+ outsell outshine outspend outthink overbear overbid+ overcast
+overcome overdraw overeat overfeed overfly overgrow overhang overhear overlay overlie overpay
+override overrun+ oversee oversell overshoot oversleep overspend overtake overthink overthrow
+overwrite prepay preset+ proofread rebind refreeze regrow rehang rehear reknit+ resend reshoot
+resit+ restring reweave sightsee simulcast spellbind sublet+ telecast typecast typeset+ typewrite
+unbind underbid+ undercut+ underfeed underlie underpay undersell undertake unfreeze unmake unstick
+waylay withdraw withhold withstand

@@ -239,3 +239,575 @@ wisp wit witch witness wizard woe wok womb wombat wonk wood wool worker workout 
 wrath wreath wren wretch wrinkle wrist writer writing wyrm yacht yak yam yard yarn yawl year yeast
 yen yeti yew yoga yogi yogurt yokel yolk youth yucca yule yurt zeal zealot zebra zebu zed zenith
 zephyr zest zeta zinc zinnia zip zipper zircon zit zither zodiac zombie zone zoo
+
+aardvark abacus abasement abatement abattoir abbess abdomen abduction abductor ablution abortion
+abrasion abrasive abscess absentee absolute absorber absurdity abundance abuser abutment acacia
+academic academy acceptor accession accessory accident accolade accordion accretion accrual accuracy
+accuser acetate achiever acidity acolyte acoustic acquirer acquittal acreage acrobat acronym
+acrostic acrylic activist activity actuality actuary actuator adapter adaption adaptor addiction
+addition additive addressee adenoid adherent adhesion adhesive adieu adjective adjunct adjuster
+adjutant admiral admirer admission admixture adopter adoption adornment adulterer adultery advantage
+advent adversary adversity advert adviser advisor advisory aeration aerial aerodrome aeroplane
+aerosol aesthete aesthetic affection affidavit affinity aftermath afternoon aggressor agitation
+agitator agnostic agreement aileron ailment airbase airbed airfare airfield airflow airframe airgun
+airhead airline airliner airlock airplane airship airspeed airstrip airwave albatross albino
+alchemist alcohol alcoholic alehouse algebra algorithm alignment alkali alkaloid allegory allegro
+allergen allergy alleyway alliance alligator allocator allotment allowance allusion almanac
+almshouse alphabet alpine altimeter altitude altruist amalgam amaryllis amateur ambiance ambience
+ambiguity ambition ambulance amendment amenity amethyst ammeter ammonite amnesiac amnesty ampere
+ampersand amphibian amphora amplifier amplitude ampoule amputee amusement anaconda anagram analgesic
+analog analogue analyst analyzer anarchist anatomist ancestor ancestry anchorage anchorite anchovy
+ancient android anecdote anemone aneurysm animation animator animosity annotator announcer annoyance
+annuity annulment anode anomaly anorak antacid anteater antelope anteroom anther anthill anthology
+antibody antidote antigen antipathy antiquity antonym apartment aperitif aperture aphorism apology
+apostate apostle apparatus appeaser appendage appendix appetiser appetite appetizer applecart applet
+appliance applicant applier applique appointee appraisal appraiser approval approver aptitude
+aquarium aqueduct aquifer arabesque arachnid arbiter arboretum arborist arbour archangel archduke
+archenemy archetype architect archivist archway arguer argument argyle armadillo armament armband
+armchair armhole armistice armlet armload armoire armorer armory armoury armrest arpeggio arranger
+arrowhead arsenal arsonist artefact artichoke artifact artifice artisan artiste artwork ascension
+ascetic ashram ashtray aside aspersion aspirant aspirator aspirin ass assailant assassin assembler
+assembly assertion assessor assignee assistant assurance asterisk asteroid asthmatic astronaut
+asymmetry atelier atheist atomizer atrocity attache attacker attendant attendee attention attitude
+attorney attractor aubergine audience audiobook auditor augury auntie austerity authority autocracy
+autocrat automaker automatic automaton autopilot autopsy auxiliary avalanche avenger aversion
+aviator avocation avocet avowal awakening axolotl ayatollah azimuth azure babbler bachelor backache
+backbeat backbiter backbone backdoor backdrop backhoe backing backlash backlight backrest backroom
+backseat backside backslash backstop backstory backswing backwater backyard bagful bagger bagpipe
+bagpiper baguette bailiff bailiwick bailout bakeshop balaclava balalaika balancer baler balladeer
+ballerina ballgame ballgown ballpark ballpoint ballroom baluster banality bandana bandanna bandolier
+bandsaw bandstand bandwagon bandwidth banger banister banknote bannister banquette banshee bantam
+banyan baobab baptism barbarian barbarity barbell barcode barfly barista baritone barkeep barkeeper
+barker barmaid barnacle barnyard barometer baroness baronet barony barracuda barrette barrio
+barrister barroom barstool bartender baseball baseboard baseline basement basher basilica basilisk
+bassinet bassist bassline bassoon baster bastion bathhouse bathmat bathrobe bathroom bathtub batik
+battalion battleax battler bayberry beachball beachgoer beachhead beanbag beanpole beanstalk bearing
+bearskin beating beatnik bedfellow bedpan bedpost bedroll bedsheet bedside bedsit bedsore bedspread
+bedspring bedstead bedtime beechnut beefcake beefsteak beekeeper beeline beeper beetroot beginner
+beginning begonia behavior behaviour behemoth behind beholder beige believer bellboy bellhop
+bellyful beltway bender benefice bequest berserker bestiary betrayal betrayer betrothal bettor
+beverage biathlon bicep bicyclist bidet bigamist bighead bighorn bight bigotry bigwig bilberry
+billboard billfold billhook billing billion billionth billy binary binding binocular binomial
+biochip biofuel biography biologist biopic biosphere biplane birdbath birdcage birdcall birder
+birdhouse birthday birthmark birthrate bisection bisector bisexual bishopric bisque bitcoin bittern
+bivalve blackbird blackhead blackjack blackout blacktop bladder blasphemy blaster blastoff bleacher
+bleeder blessing blinder blinker blizzard blockage blockhead blogger bloodbath bloodline bloomer
+blooper blotter blowback blowfly blowgun blowhard blowhole blowout blowpipe blowtorch blowup
+bluebell blueberry bluebird bluejay bluffer blusher boardroom boardwalk boaster boathouse boatload
+boatswain boatyard bobby bobtail bobwhite bodega bodkin bodyguard bodysuit boffin bogey bogie
+bohemian bolero bollard bolus bombing bombshell bonanza bonbon bonehead boob booby bookbag bookcase
+booker bookie booking bookmaker bookplate bookshop bookstall bookstore bookworm boombox boomer
+boomtown bootee bootlace boozer bordello borehole borough borrower borrowing borzoi bosun botanist
+bottler boucle boudoir bouillon boulevard boundary bounder bourbon boutique bovine bowlful bowline
+bowsprit bowstring bowtie boxcar boxful boxwood boyfriend boyhood bracelet braggart bragger
+brainstem brainwave bramble brasserie brassiere bratwurst bravo brawler brazier breadbox breadline
+breakage breakaway breakdown breakout breakup breather breeder brewery brewpub brickbat brickyard
+briefcase briefing brier brigade brigadier brigand brimful bringer brioche briquette brisket brocade
+brochure brogue broiler brokerage brolly bromide bronco broomstick brothel brouhaha bruiser brunet
+brunette brushfire brutality buccaneer bucketful buckeye buckler buckskin buffoon bugaboo bugbear
+bugler building buildup bulkhead bulldog bulldozer bulletin bullfight bullfinch bullfrog bullhead
+bullhorn bullock bullpen bullring bullseye bullwhip bulrush bulwark bumbag bumblebee bumbler bummer
+bumpkin bundler bungalow bungee bungler bunion bunkhouse bur burdock burgher burglary burgundy burka
+burlesque burnout burqa burrito bursar bursary busboy bushbaby busload busybody butchery buttercup
+butterfly butternut buttock butty buyback buyout buzzard buzzword bye byline byproduct bystander
+byword cabana cabaret cabbie cabby cabochon caboose cachet cacophony cadaver caddy cadence cadenza
+caesarean cafeteria caftan cagoule caiman cakewalk calabash calamity caldera calendar calfskin
+calibre caliper caliphate callback calling calliope callout callus calorie calypso calyx calzone
+camber camcorder camellia camisole campanile campfire campsite camshaft canape canary cancan
+candidacy candidate canister cannery cannibal cannonade canoeist cantata canteen canticle cantina
+canto canton cantor canvasser capacitor capacity capillary capitol capo capon caprice capstan
+capstone captaincy captive captivity captor capybara carabiner carapace caravel carbide carbine
+carbuncle carcass carcinoma carder cardigan cardinal cardsharp caregiver caret caretaker carhop
+caribou carillon carjacker carload carmaker carnation carnival carnivore caroler carousel carpenter
+carport carriage carrier carryall carryover cartel carter carthorse cartilage cartload cartouche
+cartridge carvery carving carwash casbah casebook caseload casement cashbox cashmere casing cassava
+casserole cassette cassock castanet castaway caster casting castoff castor casualty cataclysm
+catacomb catalpa catalyst catamaran catamount cataract catbird catchall catchment catchword
+catechism category caterer catfight cathedral catheter cathode catkin catsuit cattail cattery
+catwalk caucus cauldron causeway cavalcade cavalier caveat ceasefire celebrant celebrity celesta
+celibate cellist cellphone cemetery centaur centenary centime centipede centrist centurion ceramic
+ceremony certainty cervix cesarean cessation cesspit cesspool cetacean chaffinch chainsaw chairlift
+chaise chalice chamber chameleon chancel chancer chancery chandler changer chanter chanteuse chapati
+chapbook chaplain chaplet character charade charger charlatan charmer chasuble chateau chatroom
+chattel cheater checkbook checkbox checklist checkmark checkout checkroom checkup cheddar cheekbone
+chemical chemise chemistry chenille cheque cheroot chestnut chevron chewer chicane chickadee
+chickpea chieftain chiffon chignon chihuahua chilblain childhood chiller chimaera chimera chinstrap
+chintz chipmunk chipolata chipotle chipper chipset chiseler chloride chocolate choirboy choker
+chooser chopstick chorale chorister chorizo chowder chrysalis churl chutney ciabatta cigarette
+cigarillo circlet circular cistern citadel citation citrate citron cityscape civilian civility
+claimant clambake clampdown clamshell clanger clapboard clapper claret clarinet clarion classmate
+classroom clavicle cleanser cleanup clearance clearing cleavage cleaver clerkship cliche clicker
+clientele clincher clinician clinker clipboard clipping cloakroom cloche closeout closer closeup
+closing clothier clubhouse clunker coalfield coalition coalmine coastline coating coattail cobbler
+cochlea cockade cockatiel cockatoo cockerel cockle cockney cockpit cockroach cocktail codebook
+codeword codger codicil codpiece coed coffeepot cognac cognate coiffure coinage coiner colander
+coliseum collard collation colleague collector collier colliery collision colloid cologne colonel
+colonial colonist colonizer colonnade colophon colorant coloring colorist colorway colouring
+colourway columbine columnist combatant comber comeback comedian comedown comer comforter commander
+commando commenter committal committee committer commode commodity commodore common commoner
+commotion communion communist community commuter compactor compadre companion compiler complaint
+complex component composer composite compote computer comrade conceit concerto concierge conclave
+concord concourse concubine condenser condiment conductor conduit conferee confessor confidant
+conformer confusion conger conifer conjurer conjuror conqueror conquest consignee consonant
+constable constant consul consulate consumer contagion container contender continent continuum
+contrail contralto convent converter conveyer conveyor cookbook cookhouse cookout coolant cooper
+copilot coping copycat copyist coquette coracle cordial corduroy corkboard corker cormorant cornball
+corncob cornea cornfield cornflake cornice cornrow cornstalk corolla corollary corona coronary
+coroner coronet corporal corpuscle corrector corridor corsage corsair cortege cortex corvette
+cosigner cosmetic cosmology cosmonaut cosplayer costumer cosy coterie cotillion cottager cotter
+coulee councilor counselor countdown countess coupe coupler couplet coupling courgette courser
+courtesan courtesy courtier courtroom courtship courtyard couturier covenant coverall covering
+coverlet covey coward cowbell cowgirl cowhand cowherd cowhide cowlick cowling coworker cowpat
+cowpoke cowrie cowshed cowslip coxswain coypu crabapple crackdown crackpot crafter crampon cranberry
+cranium crankcase crasher craving crawdad creamer creamery creation creature creditor creeper
+cremation creole crescendo crescent crevasse crevice crewmate cricketer criminal crimper crinoline
+critter crocheter crocodile croft crofter croissant crooner cropper croquette crossbar crossbeam
+crossbow crosser crosshair crossing crossover crossroad crosswalk crosswind crossword crotch
+crotchet croupier crouton crowbar crozier crucible crucifix cruelty cruet cruller cruncher crusader
+crusher crybaby cubby cubbyhole cubist cuboid cucumber cufflink cuisine culprit cultist cultivar
+culvert cumquat cupboard cupid cupola cuppa curative curbside curbstone curiosity curlew curlicue
+currant currency curvature curveball custodian customer cutaway cutback cuticle cutie cutlass cutout
+cutthroat cutting cyanide cyberpunk cyborg cyclamen cyclist cyclotron cylinder cypher cypress
+czarina dabbler dacha dachshund daemon daffodil daiquiri dalliance dalmatian damask dampener
+damselfly damson dandelion daredevil darkroom darling darner dartboard darter dashboard dasher
+database dataset dateline daughter dauphin dawdler daybed daybook daytime dazzler deacon deaconess
+deadbeat deadbolt deadfall deadline dealing dearie deathbed deathblow deathtrap debacle debater
+debenture debugger debutante decadent decagon decanter decathlon deceiver deception decibel decider
+decision deckchair deckhand decoder decorator deduction deejay defaulter defeatist defection
+defector defence defendant defender defense deferment deferral deficit defiler deflector deformity
+defroster degreaser deicer deletion delicacy delimiter delirium deliverer delivery delusion
+demagogue demeanor demeanour demerit demesne demigod demijohn demister democracy democrat demotion
+denial denier denizen denture deodorant departure dependant dependent depiction depletion deponent
+deportee depositor depravity depressor derelict derrick derriere dervish descant deserter desertion
+designer desktop desperado despot destroyer detainee detection detective detector detention
+detergent deterrent detonator detractor detriment developer deviant deviation deviser devotee
+devotion devourer dewberry dewclaw dewdrop dewlap diabetic diagonal dialectic dialer diameter
+diaphragm diarist diaspora diatom diatribe dichotomy dickey dictation dictator dieter dietician
+dietitian diffuser digestion digestive dignitary dignity dilation dilemma dilution dimension dimmer
+dimwit dinar dinette dingbat dingo dinosaur diocese diorama dioxide dioxin diphthong diplomat dipole
+dipstick direction directive director directory dirham dirigible dirndl disaster disciple discovery
+dishcloth dishful dishpan dishrag dishtowel diskette dismissal disparity dispenser disposal
+disputant disrupter disruptor dissenter dissident distaff distiller district diuretic diversion
+diversity dividend divider diviner divinity division divisor divorcee docent docker dockside
+dockyard doctorate doctrine doddle doeskin dogcart dogfight doggie doggy doghouse dogsbody dogsled
+dogwood dollhouse dolmen domestic dominion donation doodad doodler doohickey doorbell doorframe
+doorjamb doorknob doormat doornail doorpost doorstep doorstop dormer dormitory dossier doubler
+doublet doubloon doubter doughnut dovecote dowager downbeat downdraft downer downfall downpipe
+downpour downside downspout downswing downtown downturn dowser doyen doyenne dozer drachma draftee
+drafter dragnet dragonfly dragster drainer drainpipe dramatist draper drapery draught drawback
+dreadlock dreamboat dreamland dredger dressing dribbler drier driller dripping driveway dromedary
+dropkick droplet dropout dropper dropping drover drowning drubbing druggist drugstore drumbeat
+drumhead drumlin drumroll drumstick drunk drunkard duality duchess duckbill duckling duckpond
+duelist duffel duffer duffle dugong dukedom dulcimer dullard dumbbell dumper dumpling dumpster
+dunghill duodenum duration dustbin dustcart dustcloth dustpan dweeb dweller dwelling dyestuff
+dynamic dyslexic earache earbud eardrum earflap earldom earlobe earmuff earphone earpiece earplug
+earthling earthwork earthworm earworm easement easterly easterner eatery eccentric echelon echidna
+ecologist economist ecosystem ecotype ecstasy edger edging edible edifice editorial education
+educator effector effigy effluent effusion eggbeater eggcup egghead eggnog eggplant eggshell egoist
+egotist eiderdown eighteen eightieth ejection ejector eland elastic election elective elector
+electrode electron elephant elevation elevator eleventh elision elitist ellipse elopement emanation
+embezzler embolism embosser embrasure emergency emetic emigrant emigre eminence emirate emissary
+emission emitter emollient emoticon empanada empath employee employer emporium empress emulation
+emulator emulsion enabler enactment enchanter enchilada enclave enclosure encoder encoding encomium
+endgame endive endnote endorphin endorser endowment endpaper endpoint enema energizer enforcer
+engraver engraving enhancer enjoyment enlarger enlistee enmity enormity enquirer enquiry enrollee
+enrolment ensemble ensign entente entourage entrant entreaty entryway envelope epaulet epaulette
+epee epicenter epicentre epicure epidemic epidural epigram epigraph epileptic epilog epilogue
+epiphany epistle epitaph epithet epitome epoxy epsilon equaliser equality equalizer equation equine
+equinox erasure erection eruption escalator escapade escapee escapist escargot escrow espresso
+essayist essential estimator estuary etcher etching eternity ethicist ethnicity etude etymology
+eulogy euphemism euphonium evacuee evader evaluator evasion evergreen eviction evildoer evocation
+evolution exaction examinee examiner excavator exception exchanger excision exciter exclusion
+exclusive excretion excursion execution executive executor exemplar exemption exerciser exertion
+exhibitor exigency existence exoplanet exorcism exorcist expander expanse expansion expat expediter
+expiry explainer expletive exploiter explorer explosion explosive exponent exporter exposure
+expulsion extender extension exterior extractor extreme extremist extremity extrovert extrusion
+eyeglass eyehole eyelash eyeliner eyepatch eyepiece eyesore eyespot eyrie fabulist facelift
+faceplate facial facility facing facsimile faction factoid factorial factotum faculty fader faerie
+failing fairing fairway fairyland fairytale fajita fakir falafel falconer fallacy fallback fallout
+falsehood falsetto falsity fanatic fanbase fanboy fancier fandango fandom fanfare fanlight fantail
+fantasia fantasist fanzine farce farewell farmhand farmhouse farmland farmstead farmyard farrier
+farthing fascia fascist fastball fastener fastening fatalist fatality fathead fattener fave favorite
+favourite feaster feedbag feeding feedlot fella feller feminist fencepost fennec ferrule ferryboat
+festival festivity fetcher fetish fetlock fetus fiancee fibber fibroid fibula fiefdom fielder
+fifteen fifteenth fiftieth figment figurine filament filbert filename filigree filing filling fillip
+filmmaker filmstrip filtrate finalist financier finding fingering fingertip finial finisher firearm
+fireball firebird firebox firebrand firebreak firebrick firebug firefight fireguard firehouse
+fireplace fireplug fireside firestorm firetrap firetruck firewall firework firing firmament
+firstborn fishbone fishbowl fishcake fishery fishhook fishnet fishpond fissure fistfight fistful
+fitment fitter fitting fixation fixative fixing flagon flagpole flagship flagstaff flagstone
+flamenco flamer flamingo flange flanker flapjack flapper flashback flashbulb flashcard flasher
+flashgun flatbed flatboat flatbread flatcar flatiron flatland flatmate flatterer flattop flatworm
+flautist flavoring fleabag fleabite fledgling fleshpot flintlock flipbook floater floodgate
+floorplan flophouse floret flosser flotation flotilla flowchart flowerbed flowerpot fluoride flutist
+flyover flypaper flypast flytrap flyweight flywheel foetus fogey foghorn fogy foible foldout
+folksong folktale follicle follower following fondant fondue foodie foodstuff football footbath
+footer footfall footgear foothill foothold footlight footpath footprint footrace footrest footstep
+footstool forager forearm forebear forecourt foredeck forefront forehand forehead foreigner foreleg
+forelimb forelock forename forenoon foresail foreshore foreskin forester foretaste foreword forger
+forgery forkful forklift formalist formality formation formatter forsythia fortieth fortnight
+fortress forwarder foundation foundling foundry fountain foursome fourteen foxglove foxhole foxhound
+fracas fraction fragrance frailty framer framework franc frappe fraudster freebie freehold freesia
+freestyle freeway freighter frequency fresher fretboard fretsaw friary fricassee friction frigate
+frippery frisson frittata frivolity frontage frontier frosting fruitcake fuchsia fugitive fulcrum
+fullback fuller fulmar fumbler fumigator funder funfair fungicide funicular furball furlong furrier
+fuselage fusilier fusillade fusspot futon futurist gabardine gaffer gaggle gaiter galleon gambler
+gamecock gamete gangplank gangster gangway gantry gaol gaoler garbanzo gardener gardenia gargoyle
+gasbag gasholder gaslight gastropod gateau gatefold gatehouse gatepost gatherer gathering gaucho
+gauntlet gazette gazetteer gazillion gearbox gearshift geisha gelatin gelding gemstone gendarme
+genealogy generator generic genocide genome genotype gentian gentile geode geography geologist
+geometry geranium gerbera germicide gerund getaway getter getup gewgaw gherkin ghetto giantess
+gibbet gibbon gigabit gigabyte gigawatt giggler gigolo gilder gimlet gimmick ginkgo girlhood
+giveaway giveback given gizzard gladiator glassful glazer glazier gleaner globule glossary glovebox
+glowworm glutton goalmouth goalpost goatee goatherd goatskin gobbler godfather godmother godparent
+godsend godson gofer goiter goitre goldfinch goldmine goldsmith gonad gondolier goner goober goodie
+goody goofball goosebump gorget gorgon goshawk gosling gossiper gouache goulash gourmand gourmet
+governess governor grabber gradation gradient grafter granary grandad grandaunt granddad grandee
+grandson granita grannie granola grantee grantor granule grapevine graphic grassland gratin grating
+gratuity graveside graveyard grazer greaser great greenback greenbelt greenhorn greenroom greenway
+greeter greeting gremlin grenade grenadier greyhound gridiron gridline grievance griffin grifter
+grille gripper grizzly grommet groomer grotesque grounder groundhog groundnut grouper groupie
+grouping growler grownup grubstake grumbler gryphon guarantor guaranty guardian guardrail guardroom
+gudgeon guerilla guerrilla guesser guidebook guideline guidepost guider guilder guildhall guillemot
+guinea guitarist gumball gumboot gumdrop gumshoe gunboat gunfight gunnysack gunrunner gunship
+gunshot gunsmith gunwale gurney gusher guzzler gymkhana gymnasium gymnast gyration gyroscope
+hacienda hackney hacksaw haddock haggler hailstone hailstorm hairball hairband hairbrush hairclip
+hairdo hairdryer hairgrip hairline hairnet hairpiece hairpin hairspray hairstyle halberd halfback
+halfpipe halftime halftone halfwit halibut halide halogen halter halyard hamburger handball handbell
+handbill handbook handbrake handcart handclap handgrip handgun handheld handhold handler handloom
+handmaid handoff handout handover handprint handrail handsaw handset handshake handstand hanging
+hangnail hangout hangover hangup hankering hankie hanky happening harasser harbinger hardback
+hardcover hardener hardhat hardliner hardship hardtop hardwood harebell haricot harlequin harlot
+harmonic harmonica harmonium harpist harridan harrier harvester hashtag hasp hassock hatband hatbox
+hatchback hatchery hatchling hatchway hatmaker hatpin hatred hatter hauler haulier haunch haversack
+hawker hawser hawthorn hayfield hayloft haymaker hayrick hayride hayseed haystack hazelnut headache
+headband headboard headcount headdress headlamp headland headlight headliner headlock headphone
+headpiece headrest headset headship headstand headstone headwater headwind headword hearer heartache
+heartbeat hearthrug heartland heathen heather heatwave heckler hectare hedgehog hedgerow hedonist
+heiress heirloom helipad heliport hellcat hellhole hellion helping helpline helpmate hemline hemlock
+henhouse heptagon herbalist herbicide herbivore heresy heretic heritage hermitage hernia herring
+hewer hexagram hibachi hibiscus hickey hickory hideaway hideout hiding hierarchy highball highboy
+highchair highland highness hijab hijacker hijacking hillock hillside hilltop hindrance hipbone
+hippie hippy hipster hireling hirer histamine histogram historian hoagie hoarder hoarding hoaxer
+hobbyist hobgoblin hobnail hoedown hogshead holdall holding holdout holdover holdup hollyhock
+holocaust hologram homage homebody homeboy homebuyer homeland homemaker homeopath homeowner homepage
+homeroom hometown homicide homily hominid homograph homonym homophone honcho honeybee honeydew
+honeypot honoree honorific hoodlum hoodoo hoofbeat hookah hookup hookworm hooligan hoopoe hooray
+hooter hopeful hormone hornbeam hornbill hornpipe horoscope horsebox horsefly horseshoe horsetail
+hosanna hosepipe hospice hospital hostage hostelry hostess hostility hostler hotbed hotcake hotdog
+hotelier hothead hothouse hotline hotplate hotpot hotshot hotspot hourglass houseboat housecoat
+housefly household housemaid housemate housetop howitzer huckster hugger humanist humanity humanoid
+humidor hummock humorist humpback hundredth huntress hurdler hurler hurray hurricane hussar hustler
+hyacinth hydrangea hydrant hydrofoil hydroxide hygienist hymnbook hyperbola hyperlink hypnotist
+hypocrisy hypocrite iceboat icebox icecap icepack icepick idealist identity ideogram ideologue
+ideology idiocy idolater igniter ignition ignoramus illness illusion imaginary imam imbalance
+imbecile imbroglio imitation imitator immersion immigrant immortal immunity impasse impeller
+implosion importer imposter impostor improver impurity inanity incentive inception incidence
+incident incision incisor inclusion incomer incubator incubus incumbent incurable incursion
+indecency indemnity indexer indicator inducer inductee induction inductor industry inequity infamy
+infection inference inferior inferno infidel infield infielder infinity infirmary infirmity infix
+inflow informant informer infuser infusion ingenue inhalant inhaler inheritor inhibitor iniquity
+initiator injection injector injustice inkblot inkjet inkling inkpad inkpot inkstand inkwell inning
+innkeeper innocent innovator innuendo inpatient inquest inquirer inquiry inrush insanity inseam
+insertion insider insignia insole insomniac inspector installer instep instinct insulator insurance
+insurer insurgent intaglio integral intellect intensity intention intercom interior interlude
+internee internist interplay interval intestine intimacy intranet introvert intruder intrusion
+intuition invader invective invention inventor inverse inversion inverter investor invitee iodide
+ionizer irritant islander isobar isolator isomer isotope isthmus iteration itinerant itinerary
+jacaranda jackass jackboot jackdaw jackpot jacquard jailbird jailbreak jailhouse jailor jalapeno
+jalousie jambalaya jamboree jammer janitor javelin jawbone jawline jaybird jaywalker jealousy
+jellybean jellyroll jenny jerboa jerrycan jetliner jetpack jeweler jeweller jihad jihadist jitterbug
+jobber jockstrap jonquil jotter jotting jouster joyrider joystick jubilee judgement judgment
+judiciary jugful juggler jugular juicer jujube jukebox julep jumbo jumpsuit junction juncture
+juniper junket junkie junkyard jurist juvenile kaftan kangaroo kart kasbah kayaker keelboat keepsake
+kerchief kerfuffle kestrel keycard keyhole keynote keyring keystone keystroke kickback kickboxer
+kickoff kickstand kidder kiddie kiddo kiddy kidnapper killdeer killing killjoy kilobyte kilogram
+kilometer kilometre kiloton kilowatt kindness kingpin kingship kinkajou kinship kitbag klaxon klutz
+knapsack kneeler kneepad knockdown knockoff knockout knothole korma kumquat labeler laborer labourer
+laburnum labyrinth lacemaker lacewing lacing lacuna ladybird ladyship laggard lakeside lambskin
+lamppost lamprey lampshade lancer lancet landau lander landfall landfill landform landing landlady
+landline landlord landmark landmass landmine landowner landslide landslip language lanyard lapdog
+lapidary lapwing larceny larkspur lasagna lasagne lashing latchkey latecomer latency latitude latke
+latrine laugher launcher launchpad launderer laundress laureate lavatory lawgiver lawmaker lawnmower
+lawsuit laxative layabout layaway layette layoff layover layperson layup leadoff leaker leaning
+leaper leaseback leasehold leaver leaving lecher lectern lecturer leftist leftover lefty legality
+legate legation legging legionary legwarmer leitmotif lemming lemonade leotard leper lessee lessor
+letdown letterbox letup leveler leveller leviathan lexicon liability liaison libation liberal
+liberator libertine libido librarian libretto licensee licensor licking lido lifebelt lifeboat
+lifebuoy lifecycle lifeguard lifeline lifer lifesaver lifespan lifestyle lifetime liftoff ligament
+ligature lightbulb lightship likeness liking limeade limerick limestone limiter limousine linchpin
+linden lineage linguist liniment linkage linkup linocut lioness lipstick liqueur listener listing
+literal litigant litigator litterbug liverwort livery living loach loanword lobbyist lobotomy
+locality location locator lockdown locknut lockout locksmith lockup locum lodestar lodestone lodging
+logarithm logbook loggia logician logjam loincloth loiterer lollipop longboat longbow longhorn
+longhouse longing longitude longship loofah lookalike lookbook looker lookout looper loophole looter
+lopper loquat lordship lorgnette lorikeet loris lotto lounger lovebird loveseat lowland lowlife
+loyalist loyalty lozenge lubber lubricant lugger luminary lummox lunacy lunatic lunchbox luncheon
+lunchroom lunchtime lungful lupin lupine lurcher lurker lyceum lychee lychgate lynching lynchpin
+lyrebird lyricist macadamia macaque macaron macaroon machete machinist mackerel madhouse madrasa
+madrigal maelstrom maestro magazine magician magnate magneto magnifier magnitude magnolia magnum
+maharaja maharajah mahogany mailbag mailer mailing mailroom mailshot mainframe mainland mainsail
+mainstay majesty majorette majority makeover makeup making malady malamute malaprop mallard mallow
+mammogram manatee mandala mandarin mandible mandolin mandrake mandrel mandrill mangrove manhole
+manhunt manifesto manifold manikin mannequin mannerism mansard manta mantilla mantrap mapmaker
+mapper mapping maraca marathon marauder marbler marcher margarine margarita marigold marimba mariner
+markdown marketer marking markup marmalade marmoset marquee marquess marquis marquise marriage
+marshland marsupial martin martinet martini mascara masher masochist masque masseur masseuse massif
+masthead mastiff mastodon matador matchbook matchbox matcher matchup material matinee mattock
+mattress maturity mausoleum mauve maven maverick maxi mayday mayfly mayoress maypole mealtime
+mealworm meanie meatball mechanic mechanism medalist medallion medallist meddler mediator medicine
+medlar meerkat meetup megabit megabyte megahit megalith megaphone megapixel megastar megastore
+megaton megawatt melanoma melodrama meltdown membrane memento memoir memorial menagerie menorah
+mentality mercenary merchant merger meridian meringue merlin mesquite messenger messiah metalhead
+metaphor meteorite meteoroid metronome mezzanine mezzo microbe microbus microchip microcosm
+microfilm microgram micron midden midi midland midline midpoint midriff midsize midterm midtown
+migraine migrant migration mileage milepost milestone milieu militant military militia milker
+milkmaid milkshake milksop milligram milliner millionth millipede millpond millrace millstone mimosa
+minaret mincer minder mindset minefield miniature minibar minibike minibus minicab minim minimum
+miniskirt ministry minivan minority minster minstrel miscreant misdeed misgiving misnomer missal
+missile missive misstep mistral mistress mistrial mixtape mnemonic mobile mobster moccasin mocker
+mockery mocktail mockup modal modeler modeller moderator modernist modifier modulator mojito molding
+molecule molehill moleskin molester mollusc mollusk momma monarchy monastery moneybag moneybox
+mongoose mongrel moniker monocle monograph monolith monologue monoplane monopoly monorail monotone
+monoxide monsignor montage monthly monument moocher moonbeam moonrise moonscape moonshot moonstone
+moorhen mooring moorland moped moppet moraine moralist morality morass morgue morn moron morpheme
+mortality mortgagee mortician mortuary motivator motorbike motorboat motorcade motorcar motorhome
+motorist motorway moulding mountain mounting mourner mousepad mouser mousetrap moustache mouthful
+mouthwash movement moviegoer mudflap mudflat mudguard mudpack mudpie mudroom mudslide muezzin
+muffler mufti mugful mugging mugshot mulberry mullah mullion multipack multiple multiplex multitude
+mumbler mummer muncher munchkin muralist murderer murderess musical musician musing musketeer
+muskmelon muskrat mustache mustang mutation mutineer mynah mystic mystique mythology naan nabob
+nacelle nagger naiad nailbrush nameplate namesake nanogram nanometer napper nappy narcotic narration
+narrative narrator national nativity natural naturist naught nautilus navigator nay naysayer
+nearside necessity neckband necklace neckline necktie nectarine negation negative negligee nematode
+neologism neonate neophyte nestling netbook networker neurotic neutral neutrino neutron newborn
+newcomer newel newlywed newsagent newsboy newscast newsfeed newsflash newsgroup newshound newspaper
+newsreel newsroom newsstand newton nibbler nicety nightcap nightclub nightgown nighthawk nightie
+nightjar nightmare nightspot nihilist nimbus nineteen ninetieth ninny nipper nipple nitpicker
+nitrate nitrite nitwit nobody nocturne nodule noggin nominee nonagon nonentity nonprofit nonsmoker
+northerly nosebag nosebleed nosegay nostril nostrum notable notary notation notebook notecard
+notelet notepad nothing nought novelette novelist novella novelty novena novitiate nub nude nudist
+nuisance numbskull numeral numerator numskull nunnery nursemaid nurturer nutcase nuthatch nutrient
+nutshell nutter oarlock oast oatcake obelisk obituary objection objective objector oblation oblique
+oboist obscenity obscurity observer obsession obstacle obverse ocarina occultist occupancy occupant
+occupier oculist oddball oddment odometer odyssey offcut offence offender offense offering offertory
+official offshoot ogress oilcan oilcloth oiler oilfield oilseed oilskin ointment oldie oleander
+omelette omicron omission omnibus omnivore onesie onlooker onslaught operand operation operative
+operator operetta opiate opossum opponent opposite oppressor optician optimist optimizer orangery
+orangutan oration oratorio oratory orbital orbiter orchestra ordering orderly ordinal ordinance
+ordinate organelle organiser organism organist organizer orgasm orgy orifice original orthodoxy
+osteopath ottoman ouster outback outboard outbreak outburst outcast outcrop outfall outfield
+outfitter outflow outgoing outgrowth outhouse outlander outlay outlier outlook outrider outrigger
+outsider outtake ovation ovenbird overall overbite overcoat overdraft overhead overlord overpass
+overseer overshoe oversight overtone overture overview oviduct ovule owlet oxcart oxidant oxidizer
+oxtail oxymoron pacemaker pachyderm pacifier pacifist packager packhorse paddler paddock paean
+paella pageant pageboy pailful paintbox painting pairing paisley paladin palazzo palisade palmist
+palomino palsy pamphlet panacea panama pancreas pandemic panelist panellist panini pannier panoply
+panorama panpipe pantheon pantie pantomime pantsuit panty papacy paperback paperboy paperclip
+parable parabola paradigm paradise paradox paragon paragraph parakeet paralegal paralytic paramedic
+parameter paramour parapet parasite parasol parchment parfait paring parkland parkway parlour
+parolee parquet parser parsonage particle parting partisan partita partridge partygoer pasha
+passbook passcode passenger passer passerine passkey passport password pastiche pastille pastime
+pastoral patchwork patella pathogen pathology pathway patriot patroller patroness paunch pauper
+pavement pavilion paving pavlova pawl pawnshop pawpaw payback paycheck payday payload paymaster
+payphone payroll payslip paywall peacenik peahen peapod pec pectoral pedagogue pedalo pedant peddler
+pedestal pedicure pedigree pediment pedlar pedometer peeling peeper peephole peepshow peerage
+peeress peewee pegboard pelmet pelvis penance penchant pendulum peninsula penis penlight pennant
+pennon pensioner pentagon pentagram penthouse penumbra peplum pepperoni peptide peregrine perennial
+performer perfumer perfumery pergola perimeter periphery periscope perjurer perjury peroxide perp
+persimmon persona personage perusal pessimist pesticide petticoat petunia phalanx pharaoh pharmacy
+pheasant phenotype pheromone phial philtre phonebook phoney phony phosphate phosphor photocell
+physical physician physicist physio physique piazza picador piccolo pickax pickaxe pickerel picketer
+picking picnicker picot pictogram pidgin piecrust piercing piggybank pigpen pigskin pigtail
+pikestaff pilaster pilchard pileup piling pillbox pillion pimento pimpernel pinafore pinata pinball
+pincher pincushion pineapple pinecone pinhead pinhole pinkie pinky pinnacle pinprick pinstripe pinup
+pinwheel pipeline pipit pippin pipsqueak piranha pirogue pistachio pitfall pithead pittance pizzeria
+placebo placemat placement placenta placer placket plaintiff planer plantain planting plasterer
+plateful platelet platen platform platitude platoon platypus playback playbill playbook playboy
+playdate playgoer playgroup playhouse playlet playlist playmate playoff playpen playroom playsuit
+plaything playtime pleading pleaser plebeian plectrum plenary plenum plodder plosive plotter plucker
+plughole plugin plunderer plunger plurality plus plutocrat poacher pock pocketful podcaster poetess
+pogrom polarity poleax polecat polemic polestar polisher politico polity pollack polliwog pollock
+pollster pollutant polluter polyester polyglot polygraph polymath polymer pomade pomander pomelo
+pompadour pompon pontiff pontoon ponytail poolroom poolside poorhouse popgun popinjay poplar poplin
+popover poppadom popper populace populist popup porcelain porcupine porker porpoise portable portent
+portfolio porthole portico portrait portrayal poseur positive positron possessor possible postbag
+postbox postcard postcode posterior postern postie posting posy potbelly potboiler potency potentate
+potential potholder pothook potluck potpie potpourri potsherd potshot potty pouf pouffe poultice
+pounder pourer powerboat practical praline prankster pratfall preacher preamble precedent precept
+precinct precipice precursor predator predictor prefab prefect pregnancy prelate prelim prelude
+premier premium prenup prepper prequel presbyter preschool presence presenter preserver president
+presser pressing pretence pretender pretense pretext priestess primary primate primitive primrose
+primula princess principal principle printing printout prior prioress priority prisoner private
+privateer privation privet privy procedure processor proctor procurer prodigal prodigy producer
+profanity professor profiler profusion projector prolapse prolog prologue promo promoter promotion
+prompter pronghorn pronoun propeller property prophecy proponent proposal proposer protector protege
+protester protestor protocol proton protozoan provider province proviso provost prowler pruner
+psalter pseudonym psyche psychic psycho ptarmigan publican publicist publisher pueblo puffball
+puffer pugilist pullback puller pullet pullout pullover pulsation punchbag punchbowl puncher
+punchline punisher punnet punster punter puppeteer purchaser purgative purifier puritan purser
+pursuer pursuit purveyor purview pushbike pushcart pushchair pusher pushover pushpin pushup pussycat
+pustule putdown puzzler quadrant quadratic quadrille quadruped quagmire quahog qualifier quandary
+quango quantity quarterly quartile quarto quatrain quayside quencher quibbler quickie quicksand
+quickstep quiff quilter quin quintet quisling quitter quizzer quoit quokka quorum quotation quotient
+racecar racehorse racetrack raceway racist racketeer raconteur racoon racquet radiation radiator
+radical ragbag ragdoll raglan ragout railcar railhead railing raincloud raincoat raindrop rainfall
+rainmaker rainstorm raiser rambler ramekin rampart ranking ranter rapist rapture rarebit raspberry
+raster ratepayer rating rational rationale rattan rattler rattrap ravager raver raving reactant
+reaction reactor readout reagent realist reamer rearguard reasoner rebellion rebirth rebuttal
+receiver reception receptor recession recipient reckoning recliner recluse recorder recording
+recovery recruiter rectangle rectifier rectory rectum recycler redaction redbreast redcap redcoat
+redeemer redoubt redshift reducer reduction redwood reefer refectory referent referral refiner
+refinery reflector reformer reformist refresher refugee regatta regency regicide regimen registrar
+registry regular regulator rehearsal rejection rejoinder relation relative relaxant relief reliquary
+reminder remission remnant remote remover renderer rendering rendition renegade renewable renewal
+renovator repairer repast repayment repeater repellent repertory reporter reprisal reprobate reproof
+republic repulsion requester requiem requisite resale rescuer reseller reservist reservoir residence
+residency resident residual residue resistor resonance resonator responder response restorer
+restraint restroom retailer retainer retardant retention reticule retinue retiree retrial retrieval
+retriever returnee reunion reveler reveller revelry revenue reverend reverie reversal reversion
+reviewer revision revival revolver revue rhapsody rheostat rhizome rhombus rhymer ribcage rickshaw
+ridgeline riding rigger rightist rigmarole rigour ringlet ringside ringtone rioter ripcord ripoff
+ripper ripsaw riptide rising risotto rissole rivalry riverbank riverbed riverboat riverside riveter
+rivulet roach roadblock roadhouse roadmap roadshow roadside roadster roadway roadwork roamer roaster
+robbery rockery rockfall roebuck rollback rollout rollover romantic romper rondo roofer rooftop
+rookery roomer roomful roommate rootstock rosary rosebud rosebush rosehip rosewood rostrum rotary
+rotation rotator rotter rotunda rouble roughneck roulade roundel rounder roundup roundworm roving
+rowan rowboat rowdy rowlock royalist rubbing rubdown ruble rucksack ruckus ruction rudiment ruffian
+ruling rumbling ruminant runabout runaround runaway rundown runnel runoff runtime rusher rustic
+rustler rutabaga sabbath saboteur sachem sackful sacrament sacrilege sacristy saddlebag saddler
+saddlery sadist safehouse sailboard sailboat sailing sailplane salesgirl salesroom salient saltbox
+saltine salver salvia samosa samovar sampan sampling sanctuary sanctum sandbank sandbar sander
+sandlot sandpiper sandpit sandstone sandstorm sanitizer sapling sapper sapphire sarcasm sarcoma
+satellite satirist satsuma saucepan savanna savannah saveloy saving saviour savory savoury sawhorse
+sawmill sawyer saxophone scabbard scalawag scallion scallywag scalpel scalper scammer scandal
+scapula scarcity scarecrow scavenger scenario scepter sceptic sceptre scheduler schematic schemer
+scherzo schism schmuck schnauzer schnitzel schoolbag schoolboy schoolday schooner scientist scimitar
+scintilla scoffer scofflaw scolding sconce scoopful scorcher scorecard scoreline scorpion scoundrel
+scourer scow scrambler scrapbook scrapheap scraping scrapper scrapyard scratcher screamer screed
+screener screening screwball scribbler scrim scrimmage scripture scrivener scrollbar scrooge scrotum
+scrounger scrubber scruff scrunchie sculler scullery sculptor seabird seaboard seacoast seafarer
+seafloor seafront seahorse sealant sealer sealskin seance seaplane seaport searcher seascape
+seashell seashore seaside seasoning seatback seatbelt seatmate seawall seaway secession seconder
+secretary secretion security sedation sedative sediment seducer seduction seedbed seeder seedling
+seedpod seizure selection selector selfie selloff sellout selvage selvedge semester semicolon
+semifinal seminar seminary semitone senator sendoff senora senorita sensation sensei sentiment
+sentinel sepal separator septet septum sepulcher sepulchre sequencer sequoia seraglio seraph
+sergeant serial serration serviette serving servo setback settler seventeen severance severity
+sexist sextant sextuplet sexuality shading shah shakedown shakeout shakeup shallot shallow shamrock
+shandy shaper sharer sharpener shaving shawlette shearer shearling shebang shedder sheepdog
+sheepfold sheepskin sheikh shekel sherbet shifter shilling shinbone shindig shiner shipload shipmate
+shipment shipowner shipper shipyard shirker shirttail shocker shockwave shoebox shoelace shoemaker
+shoeshine shoetree shogun shooting shootout shopfront shorebird shoreline shortage shortcake
+shortcut shortener shortfall shorthorn shortstop shortwave shorty shotgun shouter shovelful showdown
+showgirl showing showoff showpiece showplace showroom shredder shrike shrubbery shuffler shutdown
+shutoff shutout shyster sibilant sickbay sickbed sickness sickroom sidearm sidebar sideboard
+sideburn sidecar sidekick sidelight sideshow sidewalk sidewall siding sifter sighting sightline
+sightseer signaler signaller signatory signature signboard signer signifier signing silencer
+silicate silicone silkworm simpleton simulator singalong singlet singleton singsong singular
+sinkhole sirloin sirocco sitting situation sixpence sixteen sixteenth sixtieth sizzler skeleton
+skeptic sketcher sketchpad skillset skimmer skinflint skinhead skittle skivvy skullcap skycap
+skydiver skylight skyway slacker slammer slanderer slapshot slasher sleazebag sleepover sleight
+slicker slideshow slimmer slingback slinger slingshot slipcase slipcover slipknot slippage slipup
+slipway slowcoach slowdown slowpoke slub slugfest sluggard slugger slumlord slurry slushy smacker
+smarty smasher smashup smelter smidge smidgen smidgeon smiley smithy smoothie smuggler snakebite
+snakeskin snapper snapshot snatcher sneezer sniffer snifter snippet snood snooper snorer snorkeler
+snowbank snowbird snowcap snowdrift snowdrop snowfall snowfield snowflake snowline snowshoe
+snowstorm snowsuit snuffbox snuffer soaker soapbox sobriquet social socialist socialite sociopath
+softball softcover softener softie softwood softy soiree solarium solenoid solicitor soliloquy
+solitaire solitude soloist solstice solute solution solvent sombrero somebody sommelier songbird
+songbook songster sonogram soother sophist sophistry sophomore soporific sorcerer sorceress sorority
+sorter souffle soulmate soundbite sounding sourdough sourpuss southerly southpaw souvenir sovereign
+soybean spacebar spaceport spacer spaceship spacesuit spacewalk spacing spadeful spammer spaniel
+spanking spanner sparkler sparkplug specialty specific specifier specimen spectacle spectator
+specter spectre spectrum speculum speedboat speeder speedster speedup speedway speller spelling
+spender sperm spheroid sphincter spillage spillover spillway spinet spinnaker spinneret spinney
+spinoff spinster spiritual spitball spitfire spittoon spiv splicer spline splitter spoke sponger
+spoonbill spoonful sporran spotter sprayer spreader springbok springer sprinkler sprinter spritzer
+sprocket spyglass spyhole spymaster squadron squatter squeaker squealer squeezer squib squirter
+stabbing stableboy stacker staffer stagehand staging stainer staircase stairway stairwell stakeout
+stalker stallion stalwart stamen stanchion standard standing standoff standout standpipe stapler
+stargazer starlet starling starship startup statement stateroom stationer statistic statuette
+stature statute stealer steamboat steamship stemmer stenciler stepdad stepmom stepper stepson
+steroid stevedore stickler stickpin stickup stiffener stiletto stilt stimulant stingray stinker
+stipend stirrer stirrup stitcher stockade stockinet stocking stockist stockpot stockroom stockyard
+stoker stoner stopcock stopgap stoplight stopover stoppage stopwatch storeroom storey storybook
+storyline stovepipe stovetop stowaway straggler strainer stranger strangler stratagem strategy
+streaker streambed streamer streetcar strength stressor stretcher striation stricture stringer
+stripling stripper striver stroller strongbox strudel strumpet stuffer stuffing stunner stupidity
+sturgeon stutterer stylist subclass subclause subeditor subfloor subfolder subgenre subgroup subhead
+submarine submitter subplot subscript subsidy substance substrate subsystem subtext subtlety
+subtopic subtotal subtype subunit successor succulent suckling sufferer sugarplum suicide suitcase
+sulfate sulfide sulphate sulphide sultana sultanate summation sunbather sunbed sunblock sunbonnet
+sunburst sundeck sundress sundry sunflower sunhat sunlamp sunroof sunroom sunscreen sunshade sunspot
+suntrap supercar superior supernova superset superstar supplier supporter supremo surfboard surfeit
+surplice surplus surrogate surtax surveyor survival survivor suspender suspicion swain swansong
+swatter swearword sweatband sweatshop sweatsuit swede sweeper sweeping sweetener sweetie sweetmeat
+sweetpea swelling swimsuit swindler swineherd swinger swingset switcher swordtail sycamore sycophant
+syllable syllabus syllogism symmetry sympathy symphony symposium synagogue synapse syndrome synergy
+synonym synth synthetic syphon tabard tableau tableland tablemat tabletop tabloid tabulator tackler
+tactic tactician tadpole tagger tagine tagline tailback tailbone tailcoat tailfin taillight
+tailpiece tailpipe tailspin tailwind takeaway takedown takeoff takeout takeover taking talisman
+talkie tamarind tamarisk tambour tampon tanager tangent tangerine tankard tankful tannery tantrum
+tapestry tapeworm tapper taproom taproot tarantula tarpaulin tarsier tartlet taskbar tasting tattler
+tattooist taunter taupe tautology taverna taxicab taximeter taxiway taxonomy taxpayer teabag teacake
+teaching teahouse teakettle teammate teamster teardrop tearoom teasel teashop teaspoon teatime
+techie technique teenager teether telecom telegram telepath telephoto teleplay telethon telltale
+temblor template tempter temptress tenancy tendency tendril tenement tenner tenon tenpin tensor
+tentacle tequila terabyte teraflop terminal termite terrapin terrarium terrine territory terrorist
+testament testator testicle testimony textbook thatcher theocracy theology theorist therapist
+thermal thermos thesaurus thespian thickener thickness thighbone thingy thinner thirteen thirtieth
+thorax thousand thrasher threesome thresher threshold thriller throwaway throwback thrower thruster
+thruway thumbnail thumbtack thumper thyroid tickler tiddler tidemark tideway tieback tiebreak tiepin
+tightrope tightwad tigress tiki tiler timeframe timeline timeout timepiece timescale timeshare
+timeslot timestamp timing tincture tinderbox tinkerer tinsmith tipi tipoff tipper tippet tippler
+tipster titbit toadstool toastie tobacco toddler toecap toehold toenail toiler toiletry tolerance
+tollbooth tollgate tollhouse tollway tombola tombstone tomogram tonality tonnage tonsure toolbar
+toolbox toolkit toolmaker toolshed toothache toothpick topcoat topiary topknot topology topping
+topsail topside topsoil toque toreador tormentor torrent torte tortilla tortoise torturer tosser
+tossup totality touchdown touchline touchpad toughener toughie tourer tourney towbar towelette
+towline townhouse townie township towpath towrope toymaker toyshop tracery trachea tracing trackball
+trackpad tracksuit trackway tradeoff tradition tragedian trailhead trainee trainload traitor tramcar
+tramline tramway tranche transept transient transom trapdoor trapeze trapezium trapezoid trashcan
+traveler traveller traversal travesty trawler treachery treadmill treasurer treasury treatise
+treatment treehouse treeline treetop trefoil trekker trencher trestle triangle triathlon tribunal
+tribune tributary trickster tricolor tricolour tricycle trident trier trilby trillion trilobite
+trilogy trimaran trimester trimmer trimming trinity triplet tripper tripwire trireme troika trombone
+troopship trotter trouncing trouper trouser trousseau truckload truffle trumpeter truncheon trustee
+tryout tryst tsarina tubful tuffet tugboat tumour tumult tuneup tuning turbofan turbojet turboprop
+turbot turncoat turner turning turnkey turnoff turnout turnover turnpike turnstile turntable tussock
+tutorial tween tweeter twelfth twentieth twerp twirler twosome typeface tyranny ultimatum umbrella
+umlaut underarm undercoat underdog undergrad underlay underling underpass underside undertone
+undertow underwire undoing unguent unicycle unifier unionist unitard universal universe unknown
+untruth upbeat upcharge updater updraft upheaval upholder upland uplink uploader upper uppercut
+upright uprising upside upsilon upstart upstroke upsurge upswing uptick urbanite urethra urinal
+urologist username usherette usurer usurper utterance uvula vacancy vagabond vagary vagina vagrant
+valance valence valentine validator valuable valuation valuer vanguard vantage vaper vaporizer
+vapour variable variance variation varietal varlet varmint varsity vasectomy vaulter vegetable
+veggie veld velocity velodrome velour vendetta ventricle verandah verbena verifier verity vernier
+verruca vertical vesicle vestibule vestige vestment vestry viaduct vibration vibrato vibrator
+vicarage viceroy vicinity vicuna videodisc viewing viewpoint vigilante vignette villager villainy
+vineyard vintner violation violator violinist violist virago virgin virtuoso visage viscosity
+viscount vise visionary visitant visual vlogger vocalist vocation vocative voicemail voiceover
+volcano voucher voyager voyeur vulgarity vulva wagtail waistband waistcoat waistline waitlist wakeup
+walkabout walkout walkover wallchart walleye wanderer wannabe warbler wardrobe wardroom warhead
+warhorse warlock warlord warmer warmonger warmup warpath warplane warranty warship warthog washbag
+washbasin washboard washbowl washcloth washout washroom washstand washtub wasteland waster wastrel
+watchband watchdog watchword waterbed waterbird waterfall waterhole waterline watermill watershed
+waterside waterway wattage wattle waveband waveform wavelet waxwing waxwork wayfarer waypoint
+wayside weakling weakness webcam webcast webinar weblog webmaster webpage weeder weekender weekly
+weeknight weenie weeper weigher weighting weirdo welcomer wellhead wellie welly westerly western
+westerner wetland wetsuit whacker whaleboat whammy wheelbase wheeler wheelie whetstone whiner
+whinger whiplash whippet whipping whirligig whirlpool whirlwind whiskey whisperer whistler whit
+whitecap whitener whiteout whodunit whoopee whopper widgeon widower wielder wiener wigeon wildcard
+wildfire windbag windbreak windchill winder windfall windlass windpipe windsock windstorm windup
+wineglass winemaker wineskin winger wingspan wingtip winning wipeout wiseacre wishbone wishlist
+wisteria wold wolfhound wolverine womanizer woodblock woodchuck woodcock woodcut woodland woodlot
+woodpile woodshed woodwind woodworm wooer woofer woolen woollen woolly wordbook wording wordsmith
+workbag workbench workbook workbox workday workflow workforce workgroup workhorse workhouse working
+workload workmate workplace workroom worksheet workshop worksite workspace worktable worktop
+workweek worldview wormhole worrier worrywart worshiper worsted wort wrangler wrapping wrecker
+wrestler wright wringer wristband writ writeup wrongdoer wuss wussy xylophone yahoo yardage yardarm
+yardstick yarmulke yarnover yea yearbook yearling yearning yeller yeshiva yesterday yob yodeler
+yodeller yoghurt youngster yuppie zapper zee zeppelin zester ziggurat zillion zinger zipline
+zookeeper zoologist zucchini

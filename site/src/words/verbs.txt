@@ -169,3 +169,232 @@ whisper whistle whiten whittle whoop widen wield wiggle will wilt wince winch wi
 wish wither wobble wolf wonder woo woof word work worm worry worsen worship wound wow wrangle wrap
 wreak wreck wrench wrest wrestle wriggle wrinkle wrong yak yank yap yaw yawn yearn yell yelp yield
 yip yodel yoke yowl zag zap zero zest zig zigzag+ zing zip zone zoom
+
+aah abdicate abduct abominate abrade abridge abscond abseil absent absolve abstain abstract accede
+accent access acclaim acclimate accompany accord accost account accredit accrue accustom acquaint
+acquiesce acquit+ action activate actuate addict addle adjoin adjourn admonish adsorb adulate
+adventure advertise advocate aerate affiliate affix afflict affront aggravate aggregate aggrieve
+agonise agonize airbrush airdrop+ airlift airmail alias alienate alight alleviate allocate alloy
+allure alternate ambush amortise amortize amp amputate analyse annex annotate announce anodise
+anodize ante antedate antique apologise apologize appal+ appall appertain apportion appraise
+apprehend apprise approach arbitrate archive armor armour arraign array ascertain ascribe asphalt
+aspirate assail assemble assent associate assort assuage astonish astound atomise atomize atrophy
+attire attribute attune auction audition augment author authorise authorize autograph automate baby
+backcomb backdate backfill backfire backhand backlog+ backpack backpedal backpedal+ backspace
+backstab+ backtrack badge badger badmouth balloon ballot bamboozle bandage bandy bankroll bankrupt
+banquet baptise baptize barb barbecue barf barrack barrage barrel barrel+ barricade bartend batten
+baulk bay bayonet beard beatify beautify bedazzle bedeck bedevil bedevil+ beef beetle befriend
+befuddle beggar begrudge behead behoove belabor beleaguer belittle belly bellyache bemoan bemuse
+bench benchmark benefit+ bequeath berate bereave berth beseech besiege besmirch best bestir+ betroth
+better bevel+ bewail bewilder bewitch bicycle bifurcate billet billow bird birdie birth blabber
+black blackball blacken blacklist blackmail blanket blaspheme blather blazon blemish blindfold
+blindside blip blob blockade blood bloody blossom blubber bludgeon blue blueprint bluster bobble
+bobsled+ bombard boogie bookend bookmark boomerang bootleg+ bootstrap+ booze bottom boycott bracket
+brain brainwash brandish brazen breakfast breast breeze brick bridle brighten brine broadside broker
+bronze brook brunch brutalise brutalize bucket buddy buffet bugle bulk bulldoze bum bung bunk bunker
+burgeon burgle burnish bus butcher buttress bypass cable cadge calcify calculate calibrate calve
+campaign cancel+ candy cannon canonise canonize canoodle canopy cant canvass caper capsize captain
+caption captivate caravan carbonate card careen career carjack carol carol+ carom carouse carpet
+carpool cartoon cartwheel cascade cashier castigate castrate catalog catalogue catalyse catalyze
+catapult catcall catnap+ cauterise cauterize cavil cavil+ cavort caw celebrate censure chaff chagrin
+challenge champ champion channel channel+ chaperon chaperone charter chasten chastise chauffeur
+cheapen checker checkmate chicken chirrup chisel chisel+ chitchat+ chock chorus chow christen chrome
+chronicle chuff chunk cinch cipher circulate clamber clamor clamour classify clerk climax clobber
+cloister closet clown clue cluster coagulate coalesce coarsen coauthor cobble cocoon codify coexist
+cogitate cohabit cohost coif collapse collar collate collude colonise colonize colorise colorize
+combust commence commend commingle commune compact compere complain complete compost compound
+compress comprise conceive conclude concoct concrete concuss condense condition condole condone
+configure conflate conflict confound confront congeal congest conjoin conjugate conk connive connote
+conscript conserve consider consign consort conspire constrain constrict construct construe contest
+continue contort contour contract contrast contrive converge converse convince convoke convoy
+convulse cooperate coppice copyedit copyright cord cordon corkscrew corner corral+ correlate corrode
+corrugate corset cosh cosign cosplay cosset cost costar+ costume cotton couch counsel counsel+
+counter courier cozy cradle crate crater crayon craze crease cremate creosote crib crick crimson
+cripple crisp criticise criticize critique crook crucify crumb crusade crust cudgel culminate
+cultivate culture curate curry curtail curtain curtsey curtsy cushion customise customize daydream
+deadhead deadlock deadpan+ debar+ debark debase debauch debit debone debrief decamp decease decimate
+decipher declaim declutter decompose decorate decouple decoy decrease decrement decrypt dedicate
+deed defame defang defecate defect defile defog+ defoliate defraud defray defund degrade degrease
+dehydrate deice deify deject delegate delimit delineate delist delouse deluge demarcate demean
+demist demo demob+ demolish demonise demonize denigrate denounce denude deodorise deodorize deplane
+deplete deplore deposit deprave deprecate depress depute deputise deputize derange descale describe
+descry desecrate deselect desiccate designate desist desolate despatch despoil destine determine
+dethrone detonate detox detoxify detract devastate deviate devil devil+ devolve diagnose diagram+
+dial+ dialogue diaper dicker diddle digitise digitize dignify digress dim diminish dimple disabuse
+disagree disallow disappear disarray disavow disband disbar+ disburse discharge disclaim disclose
+discolor discolour discomfit discount discourse discover discredit disdain disembark disengage
+disfavor disfigure disgorge disgrace disguise dishevel dishevel+ dishonor dishonour disinfect
+disinter+ disjoin disjoint dislocate dislodge dismantle dismember dismount disorder disorient
+disparage dispatch dispense disperse dispirit displace displease disprove disquiet disregard disrobe
+dissect dissemble dissent dissipate dissolve dissuade distance distend distill distract distress
+distrust disunite divest divine divulge divvy dizzy doctor document dodder dogleg+ doll dollop dome
+domicile dominate domineer doodle dope doss dovetail dowel downgrade download downplay downshift
+downsize dragoon dramatise dramatize drivel drivel+ drowse drudge duel+ duet+ dumb dumbfound dummy
+duplicate dwarf dynamite earmark earth eavesdrop+ eclipse economise economize edify efface effect
+ejaculate elaborate elapse electrify elicit eliminate elongate elucidate emaciate emanate embalm
+embattle embellish embezzle embitter emblazon embolden emboss embroider embroil emcee emigrate
+empathise empathize emphasise emphasize empower emulsify enamel enamel+ enamor enamour encamp
+encipher encircle encompass encore encounter encourage encroach encrust encrypt encumber endanger
+endeavor endeavour energise energize enervate enfeeble enfold engender engineer engorge engross
+enjoin enlighten enliven enmesh ennoble enquire enrapture enrol+ ensconce enshrine enshroud enslave
+ensnare entangle entertain enthral+ enthrall enthrone enthuse entomb entrance entrap+ entreat
+entrench entrust enumerate enunciate envelop envisage envision epitomise epitomize equal+ equalise
+equalize eradicate escalate eschew espouse essay establish estimate estrange eulogise eulogize
+euthanise euthanize evacuate evaluate evaporate evidence excavate excerpt exchange excise excoriate
+excrete exculpate execrate exemplify exercise exfoliate exhort exhume exonerate exorcise exorcize
+expatiate expedite expense expiate explicate expound expunge expurgate extirpate extort extradite
+extricate extrude eyeball fabricate facet factor falsify famish fantasise fantasize farrow fart
+fascinate fashion fate father fathom fatigue feather feature federate feminise feminize ferret
+fertilise fertilize festoon fete fetter finagle finalise finalize finesse firebomb fishtail fixate
+flatline flavour flaw fleck fledge fleece fleet flounder flour flourish fluctuate flummox flurry
+fluster flute fob focus+ foment fondle footnote foray foreclose forest forestall forewarn forfeit
+formalise formalize format+ formulate fornicate fortify forward fossilise fossilize founder fox
+foxtrot+ frack fracture fragment franchise frank frazzle freak freckle freelance freeload freewheel
+freight frequent freshen friend frighten frill fringe fritter frizz frizzle frog frogmarch front
+fruit frustrate fuel+ fulfil+ fulminate fumigate function fundraise funnel funnel+ furlough furrow
+further gabble gallivant galumph galvanise galvanize gambol gambol+ gap garage garb garland garner
+garnish garrison garrote gas gatecrash gazump generate gentrify genuflect germinate gestate gesture
+ghost gibber gig girdle gladden glamorise glamorize glimmer glitch glom gloop glorify glory glove
+glower goose gown graduate grain granulate graph grass gratify gravel gravel+ gravitate gray green
+grey griddle grime grizzle gross grouch grouse grout grovel+ grudge guarantee guest guffaw gull
+gutter habituate hallmark hallow handcraft handcuff handicap+ handpick hanker harangue harbor
+harbour hardwire harken harmonise harmonize harpoon harrow harrumph haw hazard haze headbutt
+headhunt headline hearken hearten hector heighten helm hemstitch henna henpeck herald hesitate
+hibernate hiccup hiccup+ highjack highlight hightail hitchhike hobnob+ hogtie holiday holster homer
+homestead honeycomb honeymoon hoodwink hoop hoover horn horrify horse horsewhip+ hotfoot hotwire
+hulk hull humanise humanize humidify humiliate humour hump hunker husband hybridise hybridize
+hydrate hyphenate hypnotise hypnotize idealise idealize identify idolise idolize illumine image
+imbed+ immigrate immolate immunise immunize immure impeach imperil imperil+ impinge implant
+implement implicate implode importune impound imprison improvise impugn impute incense incise
+increase increment incubate inculcate indemnify indenture index indicate indict indispose induct
+inebriate infatuate infill inflame inflect influence infringe infuriate ingrain inhibit initial
+initial+ initiate innovate inoculate input+ inscribe insinuate instal+ instance instigate instil+
+instill institute instruct insulate integrate intensify interact intercede intercept interest
+interface interfere interject interlace interlink interlock intermix intern interpose interpret
+interrupt intersect intervene interview intimate intone intrigue introduce intrude intubate intuit
+inundate inure invalid inveigh inveigle inventory invoice iodise iodize ionise ionize irradiate
+irrigate irritate italicise italicize itemise itemize jacket jackknife jag jape jaunt jaywalk
+jettison jewel jewel+ jimmy jinx jitter jockey joggle joint jolly josh journal journey juice
+julienne juxtapose kayak keen kennel kennel+ kerb keyboard kibitz kickstart kidnap+ kink kip kite
+kneecap+ kneel knell knife knight knuckle kowtow kvetch label+ labour lacerate lacquer lactate
+ladder ladle lambast lambaste lame laminate lampoon lance landscape languish lark laser lasso lathe
+launder leaflet league leapfrog+ leather leaven lecture leech leg legalise legalize legislate
+lengthen letter level+ lever leverage levitate liaise libel+ liberate licence limber lionise lionize
+lip liquefy liquidate liquidise liquidize litigate localise localize lollop lollygag+ lubricate
+lumber lunch luxuriate lynch macerate machine magnetise magnetize mainline maintain major malign
+malinger malt manacle mandate maneuver manhandle manicure manifest manoeuvre mantle manure maraud
+marble marinade marinate marshal marshal+ martyr marvel+ masticate mat maximise maximize medal
+medal+ mediate medicate meditate memorise memorize mentor mesmerise mesmerize message meter
+microwave midwife mildew militate minimise minimize minister minor minute misapply misbehave
+miscarry miscount miscue misdial misdirect misfile misfire misgovern misguide mishandle misinform
+misjudge mislabel mismanage mismatch misname misplace misplay misprint misquote misreport misrule
+misspell misstate mistime mistreat mistrust mistype miter mitigate mitre mobilise mobilize model+
+moderate modernise modernize modulate moisten molder molest mollify monetise monetize monitor monkey
+monogram+ mooch moonlight moonwalk moralise moralize mortar mortgage mortify mortise mosey mosh
+mothball mother motion motivate motor motorise motorize mottle moulder mouse muddy multiply
+multitask mummify muscle mushroom mutilate mutiny mystify nark natter nauseate navigate neaten neck
+needle negotiate neighbor neighbour nerve nettle network neuter nickname niggle nitpick nobble nock
+nominate nonplus+ noodle normalise normalize nosedive notarise notarize notate nuance nullify
+obfuscate objectify obligate obstruct obtrude obviate occasion occlude officiate offload ooh
+optimise optimize option orate organise organize orientate originate ornament orphan oscillate
+ossify ostracise ostracize out outclass outface outfit+ outflank outfox outgun+ outlaw outline
+outmatch outnumber outpace outplay outpoint outrace outrage outrank outreach outscore outshout
+outsmart outsource outstay outstrip+ outvote outweigh overact overarch overawe overbook overcloud
+overcook overcrowd overdose overdress overexert overfill overfish overflow overhaul overheat overjoy
+overload overlook overplay overpower overprice overprint overrate overreach overreact overrule
+overstaff overstate overstay overstep+ overstock overstuff overtax overtire overturn overuse
+overvalue overwater overwhelm overwork ovulate oxidise oxidize oxygenate package padlock paginate
+palliate palm palpate palpitate pancake pander panel panel+ panhandle parachute parallel paralyse
+paralyze parboil parcel parcel+ parent parlay parley parody parole parrot partition partner pasture
+patronise patronize pattern pearl pebble pedal+ pee penalise penalize pencil pencil+ pend penetrate
+pension people pepper perceive percolate perfect perforate perfume perjure permeate permute
+persecute persevere personify perspire persuade pertain perturb pervade pervert peter petition
+petrify photobomb photocopy phrase picket picture piddle piggyback pigment pill pillage pillory
+pillow pimp pinion pink pinpoint pioneer pip pipette pirate pirouette pitchfork pixelate placard
+placate plague plateau playact pleasure plight plink pluralise pluralize pocket pockmark podcast
+polarise polarize poleaxe pollard pollinate pony poo pooh pootle populate port portage portend
+portion position postdate postmark postpone postulate posture pothole potter pouch powwow practice
+practise prate prattle preclude precook predate predicate preempt preexist prefigure prefix preheat
+prejudge prejudice preload premiere premise preoccupy preordain preorder prepend preplan+ prerecord
+presage prescribe preselect preserve preside presoak pressure prettify prewash prickle prise
+privatise privatize privilege proclaim procreate profane profess proffer profile profiteer program+
+progress prohibit project promenade pronounce proof propagate prophesy propound prorate proscribe
+prosecute prospect prostrate prototype protract protrude provision publicise publicize puke pulsate
+pulverise pulverize pummel+ puncture pupate purchase puree purloin purport purpose purse purvey
+pussyfoot putrefy putter quadruple quail quantify quantise quantize quarrel+ quarry quarter queen
+question quieten quintuple quirk rabbit racket radio rag railroad rampage ramrod+ randomise
+randomize rankle ransack rappel+ rarefy ratchet ration ravel+ ravish ray razor razz reacquire
+readjust readmit+ reaffirm realign realise reanimate reappear reapply reappoint rearrange reassert
+reassess reassign reassure reattach reawaken rebalance rebase rebate reblock rebook rebrand recap+
+recapture receipt recess recharge recheck recode recognise recognize recollect recolor recombine
+recommend recommit+ recompile recompose recompute reconcile reconfirm reconnect reconquer reconvene
+reconvert recopy recoup recreate recross rectify recuse redact redden redefine redeliver redeploy
+redesign redevelop redial redial+ redirect redline redouble redound redraft redress reeducate
+reelect reemerge reenact reengage reenlist reenter reexamine refactor referee reference refile
+refinance refinish refloat refocus refold reforest reformat+ reframe refuel+ refurbish refurnish
+regale regiment register regress regroup regulate rehab+ rehash rehearse rehire rehome rehouse
+rehydrate reignite reimagine reimburse reinforce reinsert reinstall reinstate reinsure reinvent
+reinvest reissue reiterate rejig+ rekindle relabel relabel+ relapse relaunch relearn relegate
+relight reline relocate remainder remand remap+ remarry remaster rematch remedy remember reminisce
+remodel remodel+ remold remould remount renege renounce renovate renumber reoccupy reoccur+ reoffend
+reorient repack repackage repaint repave rephrase replant replenish replicate repossess repost
+repot+ reprehend represent repress reprieve reprimand reprint reprise reproach reprocess reproduce
+reprogram+ reprove republish repudiate repulse repurpose repute requite reroute rescale rescan+
+rescind reseal research reseat reseed reselect resemble resettle reshape reshuffle resonate resound
+resource respawn respire respray restate restitch restock restrain restrict restyle resubmit+ result
+resupply resurface resurrect retaliate retarget retch retest retie retitle retool retouch retract
+retrain retread retrench retrieve retrofit+ retune retweet retype reunify revalue revel+ revenge
+reverence revile revisit revivify rewire reword rezone rice rick ricochet riddle ridicule right
+riposte rival+ rocket rollick romance rook rosin roster rouge rough roughen roust rubbish ruche ruck
+ruminate rumor rumour rupture sabotage sacrifice safeguard salivate salve sanctify sanction sandbag+
+sandblast sandpaper sandwich sanitise sanitize sashay satiate satirise satirize saturate savage
+savour scaffold scallop scant scapegoat scarf scarify scarper scat scavenge schedule schlep+
+schmooze school scissor scotch scourge scrabble scramble scribble scrimp script scrounge scrum
+scrunch scruple scull sculpt sculpture scupper scythe seclude second secrete section seduce seesaw
+segment segregate segue semaphore sensitise sensitize sentence separate sequence sequester serenade
+serialise serialize sermonise sermonize serrate service shack shackle shaft sham shamble shampoo
+shanghai shank sheathe sheet shepherd shill shim shimmy shin shingle shinny shipwreck shoal shoehorn
+shoplift shore shortlist shoulder shovel+ showboat showcase shrill shrimp shrivel shrivel+ shutter
+shuttle sideline sidestep+ sideswipe sidetrack signal+ signify signpost silver simper simplify
+simulate siphon situate skedaddle skewer skipper skirmish skitter skive skunk skydive skyjack
+skylark skyrocket slacken slag slalom slander slather slaughter slaver slay sledge sleepwalk sleet
+sleeve sleigh sleuth slight sliver slobber slough sluice smarten smolder smooch smoosh smoulder
+snaffle snicker sniffle snigger snivel snivel+ snog snooker snorkel snorkel+ snowball snowboard
+snowplow snuffle sober socialise socialize sod sojourn solace solder soldier solemnise solemnize
+solicit solidify sorrow soup source souse spackle spade spangle spasm spatter spearhead speck
+speckle spectate speculate speechify spiff spindle spiral+ spirit splatter splint splinter splodge
+splosh splotch splurge splutter sponge spoof spotlight sprinkle spritz spruce sputter squabble
+squander squeegee squelch squiggle squire squirrel squirrel+ stabilise stabilize stable stagnate
+stalemate stampede stanch starch stargaze station staunch stave steamroll steel stencil stencil+
+sterilise sterilize steward stiff stimulate stint stipple stipulate stockpile stonewall stopper
+straddle strafe straggle straiten strangle stratify striate strobe strop structure struggle stucco
+stultify stupefy stutter stylise stylize stymie subdivide subject subjugate sublease sublimate
+submerge submerse suborn subpoena subscribe subside subsidise subsidize subsist subsume subtitle
+subtract subvert succor succour succumb sucker suckle suction suffix suffocate suffuse sugar
+sugarcoat sully summarise summarize summer summit summons sunbathe sunburn sunder suntan+ supersede
+supersize supervise supplant suppress suppurate surcharge surface surmise surmount surname surprise
+surrender surround suss suture swaddle swan swank swatch swathe swelter swivel+ swoosh swot
+symbolise symbolize synch syncopate syndicate syringe tabulate tailgate tailor tango tantalise
+tantalize tariff tassel tassel+ tauten teethe telegraph telephone teleport telescope televise temp
+temporise temporize tenant tenderise tenderize tension terminate terrace terrorise terrorize texture
+theorise theorize threaten thresh throng throttle thwack ticket tide tier timber timetable tinge
+tinsel tipple titillate titivate titter toady toboggan tog tolerate tomahawk tongue tootle topstitch
+torch torque torture total+ toughen towel+ trademark traduce traipse trammel transact transcend
+transfer+ transfix transform transfuse translate transmit+ transmute transpire transport transpose
+travail travel+ traverse treadle treasure treble tree trellis trench trespass triage trial trial+
+trisect troll trounce trowel truant trumpet truncate tube tunnel tunnel+ turf tweeze twig twill
+tyrannise tyrannize ulcerate ululate umpire unbalance unblock unbuckle unburden unbutton unchain
+uncheck unclasp unclench unclip+ uncloak uncouple uncross undelete underline undermine underpin+
+underplay underrate underuse undock undress undulate unfasten unfetter unfollow unfriend unhand
+unhinge unhitch unhorse uninstall unionise unionize unknot+ unlatch unlearn unlink unloose unmute
+unnerve unpeg+ unravel+ unsaddle unscrew unsettle unshackle unsheathe unsnap+ unspool unstitch
+unstop+ unstrap+ untangle untuck untwist upbraid upchuck upcycle upholster upraise upscale upstage
+upturn upvote urbanise urbanize urinate utilise utilize vacation vaccinate vacillate vacuum valet
+validate vandalise vandalize vanquish vape vaporise vaporize variegate vaunt vector vegetate veneer
+venerate ventilate venture verbalise verbalize verse victimise victimize video videotape vilify
+vindicate visualise visualize vitalise vitalize vitiate vitrify vivisect vlog vocalise vocalize
+volley volunteer vomit vouchsafe vroom vulcanise vulcanize waffle waitress wallpaper wangle
+warehouse warrant wassail watermark waterski weaponise weaponize weasel weather weekend weight welt
+whale wham wheedle whelp whiffle whinge whipstitch whirr whitelist whitewash whizz wholesale whomp
+whoosh widow wimp windmill windsurf wine winkle winnow winter wiretap+ wise wisecrack witness
+womanise womanize worship+ wrack wreathe writhe yacht yack yammer yellow yodel+ zipper zonk
