@@ -59,7 +59,8 @@ A browser that's killed can lose its last minute of saves, so each turn is also 
 - **A run may be read from either end.** A walk around a corner comes back a quarter turned, so there can be no across and down. A chain of stitches shows which way each word reads.
 - **A loop is the five squares of one corner.** A wider ring around an empty square earns nothing until its corners are filled.
 - **Each game starts with YARN, ROW and LOOP,** one square short of a loop, so that the first move can show what a loop is.
-- **The word list has about 22,000 words,** written for this game as stems and their regular endings. It hasn't been checked against a dictionary, and it lacks some short words and most of eight letters or more, such as QUESTION. To add one, put it in the right file in site/src/words, and its forms in `added_words` in lexicon.tests. Never remove one, since a saved game may use it.
+- **The word list has about 51,000 words,** written for this game as stems and their regular endings. It aims at the words of up to nine letters that an ordinary adult knows, with their regular forms, and crochet's own. It accepted 197 of a fresh sample of 200 everyday eight-letter words, or 98.5%, and the other three were then added. The sample had the same author as the list, so a player may find more gaps. The list hasn't been checked against a dictionary. It has few technical or rare words, few stems of ten letters or more, and not every British spelling. Names, abbreviations and slurs are meant to be left out.
+- **To add words,** start a new paragraph in the right files in site/src/words, and add a row to `released_words` in lexicon.tests. Never remove one, since a saved game may use it.
 - **Only turns are saved.** A reload puts a half-laid word back on the rack, and the newest yarn on the hook.
 - **The first 24 yarns have names.** Later ones are numbered dye lots, and some look much like earlier colors.
 

@@ -55,7 +55,7 @@ test "it has no scraps or misspellings" {
 }
 
 test "every word is two or more capitals, and can be found" {
-  expect words.size > 20_000
+  expect words.size > 50_000
   for word in words {
     expect word.size >= 2 and word.bytes.all(letter => letter is 'A'..='Z') and has(word)
   }
@@ -124,4 +124,15 @@ test first_words {
   'X' => (5, "2979246ae1cd")
   'Y' => (133, "4af8a8716dd4")
   'Z' => (95, "aac7cf9a7d23")
+}
+
+// Add a row here for each new paragraph, and never edit one.
+fn released_words(paragraphs: Size) -> (Int, Text) { digest(words_from(paragraphs)) }
+
+test released_words {
+  2 => (51594, "b715f37c60d6")
+}
+
+test "the two-letter words, which players learn by heart, are those of the first release" {
+  expect words.filter(word => word.size == 2) == words_from(1).filter(word => word.size == 2)
 }

@@ -272,27 +272,27 @@ asymmetry atelier atheist atomizer atrocity attache attacker attendant attendee 
 attorney attractor aubergine audience audiobook auditor augury auntie austerity authority autocracy
 autocrat automaker automatic automaton autopilot autopsy auxiliary avalanche avenger aversion
 aviator avocation avocet avowal awakening axolotl ayatollah azimuth azure babbler bachelor backache
-backbeat backbiter backbone backdoor backdrop backhoe backing backlash backlight backrest backroom
-backseat backside backslash backstop backstory backswing backwater backyard bagful bagger bagpipe
-bagpiper baguette bailiff bailiwick bailout bakeshop balaclava balalaika balancer baler balladeer
-ballerina ballgame ballgown ballpark ballpoint ballroom baluster banality bandana bandanna bandolier
-bandsaw bandstand bandwagon bandwidth banger banister banknote bannister banquette banshee bantam
-banyan baobab baptism barbarian barbarity barbell barcode barfly barista baritone barkeep barkeeper
-barker barmaid barnacle barnyard barometer baroness baronet barony barracuda barrette barrio
-barrister barroom barstool bartender baseball baseboard baseline basement basher basilica basilisk
-bassinet bassist bassline bassoon baster bastion bathhouse bathmat bathrobe bathroom bathtub batik
-battalion battleax battler bayberry beachball beachgoer beachhead beanbag beanpole beanstalk bearing
-bearskin beating beatnik bedfellow bedpan bedpost bedroll bedsheet bedside bedsit bedsore bedspread
-bedspring bedstead bedtime beechnut beefcake beefsteak beekeeper beeline beeper beetroot beginner
-beginning begonia behavior behaviour behemoth behind beholder beige believer bellboy bellhop
-bellyful beltway bender benefice bequest berserker bestiary betrayal betrayer betrothal bettor
-beverage biathlon bicep bicyclist bidet bigamist bighead bighorn bight bigotry bigwig bilberry
-billboard billfold billhook billing billion billionth billy binary binding binocular binomial
-biochip biofuel biography biologist biopic biosphere biplane birdbath birdcage birdcall birder
-birdhouse birthday birthmark birthrate bisection bisector bisexual bishopric bisque bitcoin bittern
-bivalve blackbird blackhead blackjack blackout blacktop bladder blasphemy blaster blastoff bleacher
-bleeder blessing blinder blinker blizzard blockage blockhead blogger bloodbath bloodline bloomer
-blooper blotter blowback blowfly blowgun blowhard blowhole blowout blowpipe blowtorch blowup
+backbeat backbiter backbone backdoor backdrop backhoe backing backlash backlight backrest backroad
+backroom backseat backside backslash backstop backstory backswing backwater backyard bagful bagger
+bagpipe bagpiper baguette bailiff bailiwick bailout bakeshop balaclava balalaika balancer baler
+balladeer ballerina ballgame ballgown ballpark ballpoint ballroom baluster banality bandana bandanna
+bandolier bandsaw bandstand bandwagon bandwidth banger banister banknote bannister banquette banshee
+bantam banyan baobab baptism barbarian barbarity barbell barcode barfly barista baritone barkeep
+barkeeper barker barmaid barnacle barnyard barometer baroness baronet barony barracuda barrette
+barrio barrister barroom barstool bartender baseball baseboard baseline basement basher basilica
+basilisk bassinet bassist bassline bassoon baster bastion bathhouse bathmat bathrobe bathroom
+bathtub batik battalion battleax battler bayberry beachball beachgoer beachhead beanbag beanpole
+beanstalk bearing bearskin beating beatnik bedfellow bedpan bedpost bedroll bedsheet bedside bedsit
+bedsore bedspread bedspring bedstead bedtime beechnut beefcake beefsteak beekeeper beeline beeper
+beetroot beginner beginning begonia behavior behaviour behemoth behind beholder beige believer
+bellboy bellhop bellyful beltway bender benefice bequest berserker bestiary betrayal betrayer
+betrothal bettor beverage biathlon bicep bicyclist bidet bigamist bighead bighorn bight bigotry
+bigwig bilberry billboard billfold billhook billing billion billionth billy binary binding binocular
+binomial biochip biofuel biography biologist biopic biosphere biplane birdbath birdcage birdcall
+birder birdhouse birthday birthmark birthrate bisection bisector bisexual bishopric bisque bitcoin
+bittern bivalve blackbird blackhead blackjack blackout blacktop bladder blasphemy blaster blastoff
+bleacher bleeder blessing blinder blinker blizzard blockage blockhead blogger bloodbath bloodline
+bloomer blooper blotter blowback blowfly blowgun blowhard blowhole blowout blowpipe blowtorch blowup
 bluebell blueberry bluebird bluejay bluffer blusher boardroom boardwalk boaster boathouse boatload
 boatswain boatyard bobby bobtail bobwhite bodega bodkin bodyguard bodysuit boffin bogey bogie
 bohemian bolero bollard bolus bombing bombshell bonanza bonbon bonehead boob booby bookbag bookcase
@@ -577,36 +577,36 @@ mouthwash movement moviegoer mudflap mudflat mudguard mudpack mudpie mudroom mud
 muffler mufti mugful mugging mugshot mulberry mullah mullion multipack multiple multiplex multitude
 mumbler mummer muncher munchkin muralist murderer murderess musical musician musing musketeer
 muskmelon muskrat mustache mustang mutation mutineer mynah mystic mystique mythology naan nabob
-nacelle nagger naiad nailbrush nameplate namesake nanogram nanometer napper nappy narcotic narration
-narrative narrator national nativity natural naturist naught nautilus navigator nay naysayer
-nearside necessity neckband necklace neckline necktie nectarine negation negative negligee nematode
-neologism neonate neophyte nestling netbook networker neurotic neutral neutrino neutron newborn
-newcomer newel newlywed newsagent newsboy newscast newsfeed newsflash newsgroup newshound newspaper
-newsreel newsroom newsstand newton nibbler nicety nightcap nightclub nightgown nighthawk nightie
-nightjar nightmare nightspot nihilist nimbus nineteen ninetieth ninny nipper nipple nitpicker
-nitrate nitrite nitwit nobody nocturne nodule noggin nominee nonagon nonentity nonprofit nonsmoker
-northerly nosebag nosebleed nosegay nostril nostrum notable notary notation notebook notecard
-notelet notepad nothing nought novelette novelist novella novelty novena novitiate nub nude nudist
-nuisance numbskull numeral numerator numskull nunnery nursemaid nurturer nutcase nuthatch nutrient
-nutshell nutter oarlock oast oatcake obelisk obituary objection objective objector oblation oblique
-oboist obscenity obscurity observer obsession obstacle obverse ocarina occultist occupancy occupant
-occupier oculist oddball oddment odometer odyssey offcut offence offender offense offering offertory
-official offshoot ogress oilcan oilcloth oiler oilfield oilseed oilskin ointment oldie oleander
-omelette omicron omission omnibus omnivore onesie onlooker onslaught operand operation operative
-operator operetta opiate opossum opponent opposite oppressor optician optimist optimizer orangery
-orangutan oration oratorio oratory orbital orbiter orchestra ordering orderly ordinal ordinance
-ordinate organelle organiser organism organist organizer orgasm orgy orifice original orthodoxy
-osteopath ottoman ouster outback outboard outbreak outburst outcast outcrop outfall outfield
-outfitter outflow outgoing outgrowth outhouse outlander outlay outlier outlook outrider outrigger
-outsider outtake ovation ovenbird overall overbite overcoat overdraft overhead overlord overpass
-overseer overshoe oversight overtone overture overview oviduct ovule owlet oxcart oxidant oxidizer
-oxtail oxymoron pacemaker pachyderm pacifier pacifist packager packhorse paddler paddock paean
-paella pageant pageboy pailful paintbox painting pairing paisley paladin palazzo palisade palmist
-palomino palsy pamphlet panacea panama pancreas pandemic panelist panellist panini pannier panoply
-panorama panpipe pantheon pantie pantomime pantsuit panty papacy paperback paperboy paperclip
-parable parabola paradigm paradise paradox paragon paragraph parakeet paralegal paralytic paramedic
-parameter paramour parapet parasite parasol parchment parfait paring parkland parkway parlour
-parolee parquet parser parsonage particle parting partisan partita partridge partygoer pasha
+nacelle nagger naiad nailbrush nameplate namesake nanogram nanometer napper nappy naptime narcotic
+narration narrative narrator national nativity natural naturist naught nautilus navigator nay
+naysayer nearside necessity neckband necklace neckline necktie nectarine negation negative negligee
+nematode neologism neonate neophyte nestling netbook networker neurotic neutral neutrino neutron
+newborn newcomer newel newlywed newsagent newsboy newscast newsfeed newsflash newsgroup newshound
+newspaper newsreel newsroom newsstand newton nibbler nicety nightcap nightclub nightgown nighthawk
+nightie nightjar nightmare nightspot nihilist nimbus nineteen ninetieth ninny nipper nipple
+nitpicker nitrate nitrite nitwit nobody nocturne nodule noggin nominee nonagon nonentity nonprofit
+nonsmoker northerly nosebag nosebleed nosegay nostril nostrum notable notary notation notebook
+notecard notelet notepad nothing nought novelette novelist novella novelty novena novitiate nub nude
+nudist nuisance numbskull numeral numerator numskull nunnery nursemaid nurturer nutcase nuthatch
+nutrient nutshell nutter oarlock oast oatcake obelisk obituary objection objective objector oblation
+oblique oboist obscenity obscurity observer obsession obstacle obverse ocarina occultist occupancy
+occupant occupier oculist oddball oddment odometer odyssey offcut offence offender offense offering
+offertory official offshoot ogress oilcan oilcloth oiler oilfield oilseed oilskin ointment oldie
+oleander omelette omicron omission omnibus omnivore onesie onlooker onslaught operand operation
+operative operator operetta opiate opossum opponent opposite oppressor optician optimist optimizer
+orangery orangutan oration oratorio oratory orbital orbiter orchestra ordering orderly ordinal
+ordinance ordinate organelle organiser organism organist organizer orgasm orgy orifice original
+orthodoxy osteopath ottoman ouster outback outboard outbreak outburst outcast outcrop outfall
+outfield outfitter outflow outgoing outgrowth outhouse outlander outlay outlier outlook outrider
+outrigger outsider outtake ovation ovenbird overall overbite overcoat overdraft overhead overlord
+overpass overseer overshoe oversight overtone overture overview oviduct ovule owlet oxcart oxidant
+oxidizer oxtail oxymoron pacemaker pachyderm pacifier pacifist packager packhorse paddler paddock
+paean paella pageant pageboy pailful paintbox painting pairing paisley paladin palazzo palisade
+palmist palomino palsy pamphlet panacea panama pancreas pandemic panelist panellist panini pannier
+panoply panorama panpipe pantheon pantie pantomime pantsuit panty papacy paperback paperboy
+paperclip parable parabola paradigm paradise paradox paragon paragraph parakeet paralegal paralytic
+paramedic parameter paramour parapet parasite parasol parchment parfait paring parkland parkway
+parlour parolee parquet parser parsonage particle parting partisan partita partridge partygoer pasha
 passbook passcode passenger passer passerine passkey passport password pastiche pastille pastime
 pastoral patchwork patella pathogen pathology pathway patriot patroller patroness paunch pauper
 pavement pavilion paving pavlova pawl pawnshop pawpaw payback paycheck payday payload paymaster

@@ -530,11 +530,11 @@ properly prophetic propriety prosaic prosody prostate protean protozoa provable 
 provident prowess proximal proximate proximity prudence prudently prudery prudish prudishly
 prurience prurient pseudo psoriasis psst psych psyched psyching psychoses psychosis psychotic psychs
 puberty pubescent pubic publicity publicly puckish puerile puffiness pulmonary punctual pungency
-pungent pungently punitive purebred pureness purgatory purism purplish purposely pursuance pursuant
-pushback pushiness putative putsch pyjamas pyramidal pyrite pyrites pyromania pyrrhic quackery
-quaintly quaky quanta quartzite quavery queasily queenly querulous queueing quickfire quicklime
-quickness quiescent quietness quietude quinine quinoa quivery quixotic quizzical quizzing quotable
-quotidian rabbinic rabidly rabies racial racially racily racism radially radiance radiantly
+pungent pungently punitive puppetry purebred pureness purgatory purism purplish purposely pursuance
+pursuant pushback pushiness putative putsch pyjamas pyramidal pyrite pyrites pyromania pyrrhic
+quackery quaintly quaky quanta quartzite quavery queasily queenly querulous queueing quickfire
+quicklime quickness quiescent quietness quietude quinine quinoa quivery quixotic quizzical quizzing
+quotable quotidian rabbinic rabidly rabies racial racially racily racism radially radiance radiantly
 radically radicchio radiology radium raffish raggedly raggedy ragtag ragtime ragweed ragwort
 raillery raiment rainless rainproof rainwater rainwear rakish rakishly ramie rampant rampantly
 rancor rancorous rancour randomly rapacious rapacity rapeseed rapidity rapport raptly rapturous
