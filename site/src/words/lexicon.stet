@@ -19,10 +19,10 @@ const files: List<(Str, List<Str>)> = [
 // Every word, in capitals and in order.
 pub const words: List<Text> = all_forms()
 
-// The build works this out, and the proof that `has` misses no word rests on it.
-const is_in_order: Bool = is_ascending(words)
-
-fn is_ascending(list: [Text]) -> Bool { list.is_sorted() }
+// The build checks the order, and the proof that `has` misses no word rests on it. The list is too
+// long for a proof to read, so that goes by this type.
+type InOrder = List<Text> where it.is_sorted()
+const in_order: InOrder = words
 
 fn all_forms() -> List<Text> {
   var found = Set<Text>()
@@ -48,7 +48,7 @@ fn first_from(text: Str) -> Text? { words.get(words.partition_point(word => word
 pub fn has(text: Str) -> Bool {
   claim result == words.has(text)
 
-  prove is_in_order
+  prove in_order == words
   proof search_misses_nothing(words, text)
   first_from(text) == text
 }
@@ -56,6 +56,6 @@ pub fn has(text: Str) -> Bool {
 pub fn has_prefix(text: Str) -> Bool { first_from(text) is some(word) and word.starts_with(text) }
 
 proof fn search_misses_nothing(list: [Text], text: Str) {
-  require is_ascending(list)
+  require list.is_sorted()
   claim (list.get(list.partition_point(word => word < text)) == text) == list.has(text)
 }
