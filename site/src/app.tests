@@ -2,7 +2,7 @@ import test_tabs { css, open_tab }
 import ./helpers { open_game, press_keys, rack, tally, verdict }
 import ./rules/board { along }
 import ./rules/game { first_corner }
-import ./rules/history { played }
+import ./rules/history { Turn, played }
 
 with test_tabs
 
@@ -109,18 +109,27 @@ test "the page says when a save can't be read, and gives a new game once that's 
   expect rack(tab).size == 7 and tally(tab) == "0 0 73" and tab.count(css(".left-out")) == 0
 }
 
-test "the page says when a saved move is refused, and keeps it in the save" {
-  tab = open_game("VHT", turns: [played(along(first_corner, "V"), 0)])
-  notice = "This blanket is missing 1 saved move that the rules don't allow."
-  expect tab.is_visible(notice) and tally(tab) == "0 0 0"
-  tab.click("New blanket")
-  tab.click("Cancel")
+test "a save with a refused move is locked, until the player agrees to start afresh" {
+  tab = open_game("VHTEMABCDFGI", turns: [played(along(first_corner, "V"), 0)])
+  save = tab.stored(:local, "blanket")
   press_keys(tab, "h enter")
+  expect tally(tab) == "0 0 5" and tab.stored(:local, "blanket") == save
+  expect tab.is_visible("This blanket is missing 1 saved move that the rules don't allow.")
+  expect tab.has_text(css(".left-out"), "The save has been left as it is.")
+  expect tab.has_text(css(".left-out"), "a reload may bring it back.")
+  tab.click("Start afresh")
+  tab.click("Cancel")
   tab.reload()
-  expect tab.is_visible(notice) and tally(tab) == "28 1 0"
-  tab.click("New blanket")
+  expect tally(tab) == "0 0 5" and tab.stored(:local, "blanket") == save
+  tab.click("Start afresh")
   tab.click("Unravel it")
-  expect tab.count(css(".left-out")) == 0
+  expect tally(tab) == "0 0 73" and rack(tab).size == 7 and tab.count(css(".left-out")) == 0
+}
+
+test "a refused turn that isn't a move locks nothing" {
+  tab = open_game("HTEM", turns: [Turn.swap_rack])
+  press_keys(tab, "h enter")
+  expect tally(tab) == "28 1 0" and tab.count(css(".left-out")) == 0
 }
 
 test "every kind of turn outlasts a reload, and none is called missing" {
