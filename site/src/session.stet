@@ -40,6 +40,8 @@ pub live moves_left_out = @saved.value.move_count() - @game.moves.size
 pub live is_unreadable = @saved.is_unreadable
 
 pub var draft = Draft(first_corner)
+tested claim if @moves_left_out > 0 or @is_unreadable { @draft.pinned.is_empty() }
+
 pub live verdict = verdict.judge(@game, @draft.tiles(@game))
 
 // Unless the player picks another, the newest yarn is the one on the hook.

@@ -1,6 +1,8 @@
 import json
 import test_tabs { BrowserTab, css, open_tab }
-import ./helpers { open_game, press_keys, rack, tally, verdict }
+import ./helpers {
+  at_first, canvas, click_at, open_game, point_at, press_keys, rack, tally, verdict,
+}
 import ./rules/board { along }
 import ./rules/history { SavedTile, played }
 
@@ -58,6 +60,52 @@ test "whatever is saved, and whatever the player does short of saying yes, the s
   if not is_heard { expect tab.stored(:local, "blanket") == text }
 }
 
+// In the last of these, the rack is empty, so a new bag is the turn that would come next.
+const lockable: List<List<Turn>> = [
+  [:open_bag("HTEMABCDFGIJ"), played(along(first_corner, "C"), 0)],
+  [:open_bag("HTE"), played(along(first_corner, "H"), 0), played(along(first_corner, "T"), 0)],
+  [:open_bag("HTE"), played(along(first_corner, "H"), 7), :fasten_off],
+]
+
+test "no key or button adds to a save that has a refused move" {
+  set_time_limit(240s)
+  text = json.encode(History { turns: each(lockable) })
+  tab = open_game("HTEMABCDFGIJ")
+  tab.store(:local, "blanket", text)
+  if each(true, false) { tab.reload() }
+  click_at(tab, at_first(:center))
+  press_keys(tab, "h enter t enter space e backspace escape")
+  for label in ["Lay H", "Lay T", "Hint", "Swap", "Finish", "Fasten off"] {
+    if tab.is_visible(label) { tab.click(label) }
+  }
+
+  if tab.is_visible("Keep ruffling with a new bag") { tab.click("Keep ruffling with a new bag") }
+  expect tab.stored(:local, "blanket") == text
+}
+
+type Underway = half_laid | dragging | finishing
+
+test "nor does a turn that was under way when the lock came" {
+  set_time_limit(120s)
+  tab = open_game("HTE")
+  underway = each(Underway.all)
+  match underway {
+    :half_laid => tab.press("h")
+    :dragging => {
+      tab.point_at("Lay H", 10, 10)
+      tab.pointer_down()
+      point_at(tab, at_first(:center))
+    }
+    :finishing => tab.click("Finish")
+  }
+
+  text = json.encode(History { turns: [:open_bag("HTE"), played(along(first_corner, "E"), 7)] })
+  tab.store(:local, "blanket", text, is_heard: each(true, false))
+  if underway == :dragging { tab.pointer_up() }
+  if underway == :finishing { tab.click("Fasten off") } else { tab.press_in(canvas, "enter") }
+  expect tab.stored(:local, "blanket") == text
+}
+
 // A browser that's killed loses its latest writes, which leaves `on_disk` as the save. Only what's
 // in :unsent is put back, a moment after the page opens.
 fn kill_and_reopen(tab: BrowserTab, on_disk: Text?) {
@@ -87,6 +135,14 @@ test "what comes back after a crash never replaces another game, or one that can
   press_keys(tab, "m enter t enter")
   kill_and_reopen(tab, text)
   expect tab.stored(:local, "blanket") == text
+}
+
+test "a spare copy adds nothing to a save that has a refused move" {
+  tab = open_game("HTE")
+  tab.store(:local, "blanket", with_refused_move)
+  tab.store(:unsent, "spare", with_refused_move.replace("0]}]}", `0]},"swap_rack"]}`))
+  kill_and_reopen(tab, with_refused_move)
+  expect tab.stored(:local, "blanket") == with_refused_move
 }
 
 test "a blanket that's unravelled isn't brought back by another tab, or by a crash" {
