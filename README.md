@@ -44,7 +44,9 @@ The verdict behind **Stitch it** is proved to follow the same rule, and a move t
 
 **A saved game comes back as it was left.** A save is a list of turns that's played again through the rules, so a forged one can't break them. It's proved that a saved move which the rules accept is played again with the same letters, squares and yarn. The JSON, the browser's storage and the replay of a whole list are only tested.
 
-No proof compares one release with the next, so two tests do. One fails if any word leaves the list, and the other replays a long game from the first release. A stricter rule that this game happens to meet could get past both, but not past the proof that good moves are accepted, unless that claim were changed too. If a saved move is refused anyway, it stays in the save, and the page says how many are missing. Most moves after it will be refused too, since the rack is then different. A save that can't be read at all is left as it is, and the page says so and offers to start afresh.
+No proof compares one release with the next, so two tests do. One fails if any word leaves the list, and the other replays a long game from the first release. A stricter rule that this game happens to meet could get past both, but not past the proof that good moves are accepted, unless that claim were changed too.
+
+**Nothing is added to a save that has a refused move, or that can't be read.** A later release may have written it, so the blanket is locked. It's drawn and scored without the refused moves, and can be dragged about and saved as a picture, but no tile can be laid and no turn taken. The page says what's wrong and offers to start afresh. The lock goes once the save has no refused move, and a refused turn that isn't a move locks nothing. It's proved of the whole page that a turn is saved only after a check has found no lock. That the check is right, that no tile can be laid, and that recovery from a crash adds nothing to such a save are only tested.
 
 A browser that's killed can lose its last minute of saves, so each turn is also kept in a spare copy that outlasts that. It's proved that the spare is only judged the better one if it has every move of the save. Putting it back is only tested. So a crash just after **New blanket** can bring back the old blanket in place of the new one.
 

@@ -12,10 +12,12 @@ claim before session.deal() {
   dialog.confirm returned true or session.has_work_to_lose returned false
 }
 
+claim before session.add_turn(_) { session.is_locked_now returned false }
+
 claim never uses Storage.set except [
   session.start_over,
   session.deal,
-  session.take_turn,
+  session.add_turn,
   session.recover,
 ]
 

@@ -1,8 +1,9 @@
-import test_tabs { css, open_tab }
+import json
+import test_tabs { css, open_tab, wait }
 import ./helpers { open_game, press_keys, rack, tally, verdict }
 import ./rules/board { along }
 import ./rules/game { first_corner }
-import ./rules/history { Turn, played }
+import ./rules/history { History, Turn, played }
 
 with test_tabs
 
@@ -124,6 +125,20 @@ test "a save with a refused move is locked, until the player agrees to start afr
   tab.click("Start afresh")
   tab.click("Unravel it")
   expect tally(tab) == "0 0 73" and rack(tab).size == 7 and tab.count(css(".left-out")) == 0
+}
+
+test "a locked blanket is still shown and saved as a picture, and unlocks with its save" {
+  (h, v) = (played(along(first_corner, "H"), 0), played(along(first_corner, "V"), 0))
+  tab = open_game("HTEM", turns: [h, v, v])
+  expect tally(tab) == "28 1 0" and tab.texts(css(".words li")) == ["HA 28"]
+  expect tab.is_visible("This blanket is missing 2 saved moves that the rules don't allow.")
+  expect tab.has_text(css(".left-out"), "a reload may bring them back.")
+  tab.click("Save a picture")
+  wait(1s)
+  expect tab.downloads().size == 1
+  tab.store(:local, "blanket", json.encode(History { turns: [:open_bag("HTEM"), h] }))
+  press_keys(tab, "t enter")
+  expect tab.count(css(".left-out")) == 0 and tally(tab) == "35 1 0"
 }
 
 test "a refused turn that isn't a move locks nothing" {

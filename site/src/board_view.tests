@@ -3,7 +3,8 @@ import ./helpers {
   at_first, canvas, click_at, color_at, open_game, pixel, point_at, press_keys, rack, settle,
   verdict,
 }
-import ./rules/board { east }
+import ./rules/board { along, east }
+import ./rules/history { Turn, played }
 
 with test_tabs
 
@@ -41,8 +42,8 @@ test "a click picks a square, another turns the word, and one on a pinned tile t
   expect cursor(tab) != faced
 }
 
-test "a drag brings a letter to the middle, and doesn't pick it" {
-  tab = open_game("ET")
+test "a drag brings a letter to the middle, and doesn't pick it, even if the blanket is locked" {
+  tab = open_game("ET", turns: each(List<Turn>(), [played(along(east, "V"), 0)]))
   expect not is_cream(color_at(tab, above_letter))
   point_at(tab, at_first(east.around().behind().square))
   tab.pointer_down()

@@ -9,13 +9,8 @@ import ./tools_view
 
 pub view Hand() {
   <section class="hand" aria-label="Your move">
-    if session.moves_left_out > 0 {
-      <p class="left-out" role="alert">
-        "This blanket is missing {session.moves_left_out.with_noun("saved move", "saved moves")} that the rules don't allow."
-      </p>
-    }
-    if session.is_unreadable {
-      <Unreadable/>
+    if session.is_locked {
+      <Locked/>
     } else if session.game.is_finished() {
       <Finale/>
     } else {
@@ -26,10 +21,20 @@ pub view Hand() {
   </section>
 }
 
-view Unreadable() {
+view Locked() {
   <p class="left-out" role="alert">
-    "Your saved blanket can't be read, so it's been left as it is. "
-    "If a newer version of this page saved it, a reload may bring it back."
+    if session.is_unreadable {
+      "Your saved blanket can't be read, so it's been left as it is. "
+      "If a newer version of this page saved it, a reload may bring it back."
+    } else {
+      missing = session.moves_left_out
+      them = if missing == 1 { "it" } else { "them" }
+      <b>
+        "This blanket is missing {missing.with_noun("saved move", "saved moves")} that the rules don't allow."
+      </b>
+      " The save has been left as it is. "
+      "If a newer version of this page allows {them}, a reload may bring {them} back."
+    }
   </p>
   <button on.click={await tools_view.start_over()}>"Start afresh"</button>
 }

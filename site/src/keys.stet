@@ -25,7 +25,7 @@ pub fn press(event: KeyEvent) {
     event.prevent_default()
     session.spell(letter)
   } else {
-    run(@listener.press(event, commands) else return)
+    run(action_of(event) else return)
   }
 
   focus_board()
@@ -42,6 +42,8 @@ pub fn follow_click(event: PointerEvent) {
 }
 
 pub fn focus_board() { document.element("canvas#board").focus(prevent_scroll: true) }
+
+fn action_of(event: KeyEvent) -> Action? { @listener.press(event, commands) }
 
 fn letter_of(event: KeyEvent) -> u8? {
   if event.ctrl or event.meta or event.alt { return none }

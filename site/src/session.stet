@@ -35,14 +35,17 @@ live spare = storage.slot(
 
 pub live game = @saved.value.replay()
 pub live moves_left_out = @saved.value.move_count() - @game.moves.size
-
-// A save that can't be read may be a later release's, so it's left alone until the player says.
 pub live is_unreadable = @saved.is_unreadable
 
-pub var draft = Draft(first_corner)
-tested claim if @moves_left_out > 0 or @is_unreadable { @draft.pinned.is_empty() }
+// A save that can't be read, or has a move that's refused, may be a later release's. So it's left
+// alone until the player says.
+pub live is_locked = @is_unreadable or @moves_left_out > 0
 
+pub var draft = Draft(first_corner)
 pub live verdict = verdict.judge(@game, @draft.tiles(@game))
+
+// No tile is ever laid on a locked blanket.
+tested claim if @moves_left_out > 0 or @is_unreadable { @draft.pinned.is_empty() }
 
 // Unless the player picks another, the newest yarn is the one on the hook.
 var chosen_yarn: Int? = none
@@ -58,6 +61,13 @@ task deal_first_game {
   if not has_work_to_lose() { deal() }
 }
 
+// A save that turns unreadable isn't heard as an outside change.
+task unpick_when_locked {
+  run while @is_locked
+
+  clear_draft()
+}
+
 // This reads the save again, since a tab that was asleep hasn't heard what the others did.
 pub fn has_work_to_lose() -> Bool {
   @saved.read_again()
@@ -66,7 +76,7 @@ pub fn has_work_to_lose() -> Bool {
 
 fn recover() {
   @saved.read_again()
-  if @is_unreadable or not @saved.value.is_behind(@spare.value) { return }
+  if @is_locked or not @saved.value.is_behind(@spare.value) { return }
   clear_draft()
   @saved.set(@spare.value)
 }
@@ -90,20 +100,28 @@ pub fn carry_on() { take_turn(new_bag()) }
 
 pub fn fasten_off() { take_turn(:fasten_off) }
 
-// Returns false, and takes no turn, if the saved game is no longer the one that was being shown.
+// Returns false, and takes no turn, if the save is locked or is no longer the one that was shown.
 fn take_turn(turn: Turn) -> ignorable Bool {
   clear_draft()
   @draft = Draft(@draft.cursor)
   shown = @saved.value
-  @saved.read_again()
-  if @is_unreadable or @saved.value != shown {
+  if is_locked_now() or @saved.value != shown {
     @remark = "The blanket has changed in another tab, so that turn wasn't taken."
     return false
   }
 
+  add_turn(turn)
+  true
+}
+
+fn is_locked_now() -> Bool {
+  @saved.read_again()
+  @is_locked
+}
+
+fn add_turn(turn: Turn) {
   @saved.change(it => it.turns.push(turn))
   @spare.set(@saved.value)
-  true
 }
 
 pub fn clear_draft() {
@@ -155,6 +173,7 @@ pub fn swap_rack() {
 }
 
 pub fn give_hint() {
+  if @is_locked { return }
   in_view = viewpoint.camera.squares().sorted_by(((_, frame)) => -frame.scale())
   hinted = hint.suggest(@game, in_view.map(((square, _)) => square)) else {
     @remark = "These tiles don't make a word anywhere on the blanket."
@@ -188,17 +207,20 @@ pub fn turn() {
 }
 
 pub fn pin(slot: Size) {
+  if @is_locked { return }
   @draft.pin(@game, slot)
   show_cursor()
 }
 
 pub fn pin_on(slot: Size, square: Square) {
+  if @is_locked { return }
   is_pinned = @draft.pin_on(@game, slot, square, rightward(square))
   @remark = if is_pinned { "" } else { "That square already has a letter." }
   viewpoint.keep_in_view(Spot { square })
 }
 
 pub fn spell(letter: u8) {
+  if @is_locked { return }
   is_found = @draft.spell(@game, letter)
   show_cursor()
   if not is_found { @remark = "There's no {Char(letter)} left on your rack." }

@@ -99,7 +99,8 @@ test "nor does a turn that was under way when the lock came" {
     :finishing => tab.click("Finish")
   }
 
-  text = json.encode(History { turns: [:open_bag("HTE"), played(along(first_corner, "E"), 7)] })
+  refused = json.encode(History { turns: [:open_bag("HTE"), played(along(first_corner, "E"), 7)] })
+  text: Text = each(refused, from_later_release)
   tab.store(:local, "blanket", text, is_heard: each(true, false))
   if underway == :dragging { tab.pointer_up() }
   if underway == :finishing { tab.click("Fasten off") } else { tab.press_in(canvas, "enter") }
