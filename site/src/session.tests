@@ -158,6 +158,36 @@ test "a blanket that's unravelled isn't brought back by another tab, or by a cra
   expect tally(first) == "0 0 73"
 }
 
+fn unravel(tab: BrowserTab) {
+  tab.click("New blanket")
+  if tab.is_visible("Unravel it") { tab.click("Unravel it") }
+}
+
+fn play_a_hint(tab: BrowserTab) {
+  tab.click("Hint")
+  tab.press("enter")
+}
+
+fn showing(tab: BrowserTab) -> Text {
+  "{tally(tab)} {rack(tab)} {tab.texts(css(".words li")).size}"
+}
+
+test "a new blanket outlasts a crash that brings back the one that was unravelled" {
+  set_time_limit(120s)
+  tab = open_game("HTEM")
+  press_keys(tab, "h enter")
+  on_disk = tab.stored(:local, "blanket")
+  unravel(tab)
+  moves = each(2, 0)
+  for _ in 0..moves { play_a_hint(tab) }
+  latest = showing(tab)
+  expect latest.ends_with(" {moves}") and latest.starts_with("0 0 73") == (moves == 0)
+  kill_and_reopen(tab, on_disk)
+  expect showing(tab) == latest
+  tab.reload()
+  expect showing(tab) == latest
+}
+
 test "a save with a square that's impossibly far out doesn't stop the page" {
   too_far = SavedTile { path: List.filled(100_000, 0), letter: 'H' }
   tab = open_game("HTE", turns: [Turn.play([too_far], 0)])
