@@ -4,7 +4,7 @@ import ./helpers {
   at_first, canvas, click_at, open_game, point_at, press_keys, rack, tally, verdict,
 }
 import ./rules/board { along }
-import ./rules/history { SavedTile, played }
+import ./rules/history { Bag, SavedTile, played }
 
 with test_tabs
 
@@ -186,6 +186,78 @@ test "a new blanket outlasts a crash that brings back the one that was unravelle
   expect showing(tab) == latest
   tab.reload()
   expect showing(tab) == latest
+}
+
+type Step = move | swap | afresh
+
+const sessions: List<List<Step>> = [
+  [:swap, :move, :afresh, :move, :afresh, :swap],
+  [:afresh, :afresh],
+  [:afresh, :move, :afresh, :afresh, :move],
+]
+
+test "however many writes a crash takes, the latest blanket comes back with all its turns" {
+  set_time_limit(240s)
+  (first, steps) = each(
+    (with_hat, sessions[0]),
+    (with_refused_move, sessions[1]),
+    (from_later_release, sessions[2]),
+  )
+  tab = open_game("HTEMABCDFGIJ")
+  tab.store(:local, "blanket", first)
+  var earlier: List<Text?> = [none]
+  for step in steps {
+    earlier.push(tab.stored(:local, "blanket"))
+    match step {
+      :move => play_a_hint(tab)
+      :swap => tab.click("Swap")
+      :afresh => unravel(tab)
+    }
+  }
+
+  latest = tab.stored(:local, "blanket")
+  for on_disk in earlier.reversed() {
+    kill_and_reopen(tab, on_disk)
+    expect tab.stored(:local, "blanket") == latest
+  }
+}
+
+test "the new blanket comes back even if the spare was never lost" {
+  set_time_limit(120s)
+  tab = open_game("HTEM")
+  if each(true, false) { press_keys(tab, "h enter") }
+  on_disk = tab.stored(:local, "blanket")
+  unravel(tab)
+  latest = tab.stored(:local, "blanket")
+  tab.store(:local, "blanket", on_disk, is_heard: false)
+  tab.reload()
+  expect tab.stored(:local, "blanket") == latest
+}
+
+fn saved_game(bag: Bag, words: [Str]) -> Text {
+  moves = words.map(word => played(along(first_corner, word), 0))
+  json.encode(History { turns: [Turn.open_bag(bag)] + moves })
+}
+
+test "giving up one blanket doesn't give up another, however like it" {
+  set_time_limit(120s)
+  tab = open_game("HTEM")
+  press_keys(tab, "h enter")
+  unravel(tab)
+  tab.store(:local, "blanket", from_later_release)
+  unravel(tab)
+  play_a_hint(tab)
+  for text in [
+    with_hat,
+    saved_game("HTEM", ["M"]),
+    saved_game("HTEM", ["H", "..T"]),
+    saved_game("HTEM", ["H", "V"]),
+    from_later_release.replace(`"pass"`, `"pass","pass"`),
+  ] {
+    kill_and_reopen(tab, text)
+    tab.reload()
+    expect tab.stored(:local, "blanket") == text
+  }
 }
 
 test "a save with a square that's impossibly far out doesn't stop the page" {
