@@ -11,16 +11,15 @@ import ./rules/heading { Heading, Side }
 import ./rules/hint
 import ./rules/history { History, Turn }
 import ./rules/move { Move }
+import ./rules/recovery { Unravelled }
 import ./rules/square { Square }
 import ./rules/verdict
 import ./viewpoint
 
-live saved = storage.slot(
-  "blanket",
-  History {},
-  from_text: history.from_text,
-  on.outside_change: clear_draft(),
-)
+const save_key = "blanket"
+
+live saved =
+  storage.slot(save_key, History {}, from_text: history.from_text, on.outside_change: clear_draft())
 
 // A browser that's killed can lose a minute of saves. This copy is put back if so, a moment after
 // the page opens. The save itself stays where every release looks for it.
@@ -28,6 +27,14 @@ live spare = storage.slot(
   "spare",
   History {},
   from_text: history.from_text,
+  area: :unsent,
+  shows_notice: false,
+  on.outside_change: recover(),
+)
+
+live unravelled = storage.slot(
+  "unravelled",
+  Unravelled {},
   area: :unsent,
   shows_notice: false,
   on.outside_change: recover(),
@@ -74,16 +81,37 @@ pub fn has_work_to_lose() -> Bool {
   @is_unreadable or @saved.value.move_count() > 0
 }
 
+// The spare may be in place already. It's then no reason to replace a game that was just dealt.
+task recover_on_opening {
+  if has_work_to_lose() or is_unravelled() { recover() }
+}
+
 fn recover() {
   @saved.read_again()
-  if @is_locked or not @saved.value.is_behind(@spare.value) { return }
+  if not recovery.should_restore(@spare.value, @saved.value, @is_locked, is_unravelled()) { return }
   clear_draft()
   @saved.set(@spare.value)
 }
 
+fn is_unravelled() -> Bool {
+  save_digests().last() is some(latest) and @unravelled.value.digests.has(latest)
+}
+
+// A digest of each form that the save has had, ending with the one that it has now.
+fn save_digests() -> List<Text> {
+  var digests = recovery.digests_of(@saved.value)
+  if @is_unreadable and Storage.get(:local, save_key) is some(text) {
+    digests.push(recovery.digest_of_unreadable(text))
+  }
+
+  digests
+}
+
 pub fn start_over() {
-  @spare.set(History {})
+  given_up = save_digests()
   deal()
+  @spare.set(@saved.value)
+  @unravelled.change(it => it.digests.extend(given_up))
 }
 
 fn deal() {

@@ -64,19 +64,6 @@ pub fn History.replay(self) -> Game {
 // If the replayed game has fewer moves than this, the others were refused.
 pub fn History.move_count(self) -> Int { @turns.count(turn => turn is :play(_, _)) }
 
-// Whether the other has more than this one does, and could take its place.
-pub fn History.is_behind(self, other: History) -> Bool {
-  // Each move would still be there, after the same turns.
-  claim if result {
-    every at, turn in @turns {
-      if turn is :play(_, _) { @turns[..at + 1].is_prefix_of(other.turns) }
-    }
-  }
-
-  if @move_count() == 0 and other.move_count() > 0 { return true }
-  @turns.size < other.turns.size and other.turns[..@turns.size] == @turns
-}
-
 fn take_turn(edit game: Game, turn: Turn) {
   claim keeps_work(old game, game)
   claim if fails { identical(game, old game) }
