@@ -28,6 +28,16 @@ test "New blanket asks first, even in a tab that slept through the moves" {
   expect tab.stored(:local, "blanket") == with_hat and tab.is_visible("Unravel it")
 }
 
+test "a yes doesn't unravel a blanket that another tab saved unseen while the question was open" {
+  tab = open_game("HTEM")
+  press_keys(tab, "h enter")
+  tab.click("New blanket")
+  tab.store(:local, "blanket", with_hat, is_heard: false)
+  tab.click("Unravel it")
+  expect tab.stored(:local, "blanket") == with_hat and tally(tab) == "31 1 3"
+  expect verdict(tab) == "The blanket has changed in another tab, so it wasn't unravelled."
+}
+
 test "a tab that slept through a move doesn't score a word on the square that it took" {
   tab = open_game("HTEMABCDFGIJ")
   tab.store(:local, "blanket", with_hat, is_heard: false)
