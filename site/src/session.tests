@@ -51,6 +51,19 @@ const with_refused_move =
 
 type Deed = reload | stitch | swap | new_blanket
 
+test "whatever was asked about, a yes replaces no other save that the tab hasn't shown" {
+  set_time_limit(120s)
+  saves: List<Text> = [with_hat, with_refused_move, from_later_release]
+  asked_about = each(saves)
+  unseen = each(saves.filter(text => text != asked_about))
+  tab = open_game("HTEM")
+  tab.store(:local, "blanket", asked_about)
+  tab.click("New blanket")
+  tab.store(:local, "blanket", unseen, is_heard: false)
+  tab.click("Unravel it")
+  expect tab.stored(:local, "blanket") == unseen
+}
+
 test "whatever is saved, and whatever the player does short of saying yes, the save only grows" {
   set_time_limit(240s)
   text: Text = each(with_hat, with_refused_move, from_later_release)
