@@ -40,7 +40,7 @@ The verdict behind **Stitch it** is proved to follow the same rule, and a move t
 
 **No turn takes away a letter, a yarn or a move.** That's proved of every method that changes a game, including any that's added later. So is that a refused turn changes nothing, and that swapping, finishing and opening a bag change only the rack and the bag.
 
-**A blanket isn't replaced without asking.** It's proved of the whole page that a new game is dealt only after a yes to a question, or after a check has found nothing to lose. The compiler checks that only a new game, a turn and recovery from a crash write to storage. That the check is right, and that a turn only adds to the save, are only tested. A tab that has missed another's moves catches up, and drops the turn that it was about to take.
+**A blanket isn't replaced without asking.** It's proved of the whole page that a new game is dealt only after a yes to a question, or after a check has found nothing to lose. The compiler checks that only a new game, a turn and recovery from a crash write to storage. That the check is right, and that a turn only adds to the save, are only tested. A tab that has missed another's moves catches up, and drops the turn or the fresh start that it was about to make.
 
 **A saved game comes back as it was left.** A save is a list of turns that's played again through the rules, so a forged one can't break them. It's proved that a saved move which the rules accept is played again with the same letters, squares and yarn. The JSON, the browser's storage and the replay of a whole list are only tested.
 

@@ -108,6 +108,13 @@ fn save_digests() -> List<Text> {
 }
 
 pub fn start_over() {
+  shown = (@saved.value, @is_unreadable)
+  @saved.read_again()
+  if (@saved.value, @is_unreadable) != shown {
+    @remark = "The blanket has changed in another tab, so it wasn't unravelled."
+    return
+  }
+
   given_up = save_digests()
   deal()
   @spare.set(@saved.value)
