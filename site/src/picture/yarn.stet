@@ -65,4 +65,11 @@ test "each yarn is a new color, with a new name" {
   expect Set.of(yarns.map(yarn => yarn.name)).size == 500
 }
 
+test "the first 60 yarns have names, and dye lots begin after them" {
+  expect List
+    .filled_by(60, number => numbered(number).name)
+    .all(it => not it.starts_with("Dye lot"))
+  expect numbered(60).name == "Dye lot 61"
+}
+
 expect [1, 3, 5, 7].map(round => stripe(round, 3).hue) == [38.0, 184.0, oatmeal.hue, 38.0]
