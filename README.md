@@ -36,7 +36,7 @@ Home, or a word in your list, takes you back there. The cursor comes too, unless
 
 The verdict behind **Stitch it** is proved to follow the same rule, and a move to lose or gain no tile, and to draw from the top of the bag. Which reason is given for a refusal is only tested.
 
-**Closing a loop of words around a corner earns a new yarn color.** It's proved that the game counts each corner that has five letters exactly once, and no other corner. It's proved that a move earns exactly one yarn for each corner that it closes, that no other turn earns any, and that a move is worked in a yarn that the player had before it. To the proofs a yarn is a number. That the first 500 yarns' colors all differ is only tested.
+**Closing a loop of words around a corner earns a new yarn color.** It's proved that the game counts each corner that has five letters exactly once, and no other corner. It's proved that a move earns exactly one yarn for each corner that it closes, that no other turn earns any, and that a move is worked in a yarn that the player had before it. To the proofs a yarn is a number. That the first 60 yarns' colors are plainly different, and that no two of the first 500 are the same, are only tested.
 
 **No turn takes away a letter, a yarn or a move.** That's proved of every method that changes a game, including any that's added later. So is that a refused turn changes nothing, and that swapping, finishing and opening a bag change only the rack and the bag.
 
@@ -67,7 +67,7 @@ No proof compares one release with the next, so two tests do. One fails if any w
 - **The word list has about 51,000 words,** written for this game as stems and their regular endings. It aims at the words of up to nine letters that an ordinary adult knows, with their regular forms, and crochet's own. It accepted 197 of a fresh sample of 200 everyday eight-letter words, or 98.5%, and the other three were then added. The sample had the same author as the list, so a player may find more gaps. The list hasn't been checked against a dictionary. It has few technical or rare words, few stems of ten letters or more, and not every British spelling. Names, abbreviations and slurs are meant to be left out.
 - **To add words,** start a new paragraph in the right files in site/src/words, and add a row to `released_words` in lexicon.tests. Never remove one, since a saved game may use it.
 - **Only turns are saved.** A reload puts a half-laid word back on the rack, and the newest yarn on the hook.
-- **The first 24 yarns have names.** Later ones are numbered dye lots, and some look much like earlier colors.
+- **The first 60 yarns have names,** and every two are at least 15 apart in CIE Lab. Numbered dye lots begin at 61, and some of those look much like earlier colors.
 
 ## The code
 

@@ -39,6 +39,42 @@ const named = [
   Yarn { name: "Fuchsia", color: hsl(312, 68, 50) },
   Yarn { name: "Clover", color: hsl(132, 50, 44) },
   Yarn { name: "Midnight", color: hsl(208, 62, 27) },
+  Yarn { name: "Primrose", color: hsl(54, 79, 70) },
+  Yarn { name: "Bilberry", color: hsl(273, 49, 29) },
+  Yarn { name: "Verdigris", color: hsl(161, 31, 45) },
+  Yarn { name: "Rosewood", color: hsl(350, 28, 50) },
+  Yarn { name: "Cornflower", color: hsl(222, 77, 70) },
+  Yarn { name: "Bracken", color: hsl(44, 61, 34) },
+  Yarn { name: "Orchid", color: hsl(294, 52, 70) },
+  Yarn { name: "Fern", color: hsl(112, 30, 58) },
+  Yarn { name: "Brick", color: hsl(8, 68, 38) },
+  Yarn { name: "Duck egg", color: hsl(180, 41, 72) },
+  Yarn { name: "Mulberry", color: hsl(328, 64, 43) },
+  Yarn { name: "Olive", color: hsl(70, 45, 27) },
+  Yarn { name: "Blush", color: hsl(350, 70, 78) },
+  Yarn { name: "Cobalt", color: hsl(222, 88, 41) },
+  Yarn { name: "Honey", color: hsl(41, 56, 54) },
+  Yarn { name: "Heather", color: hsl(290, 20, 56) },
+  Yarn { name: "Emerald", color: hsl(156, 87, 32) },
+  Yarn { name: "Poppy", color: hsl(6, 84, 52) },
+  Yarn { name: "Pewter", color: hsl(206, 12, 64) },
+  Yarn { name: "Pistachio", color: hsl(88, 48, 74) },
+  Yarn { name: "Violet", color: hsl(267, 62, 50) },
+  Yarn { name: "Cinnamon", color: hsl(24, 46, 50) },
+  Yarn { name: "Juniper", color: hsl(178, 41, 23) },
+  Yarn { name: "Peony", color: hsl(340, 81, 58) },
+  Yarn { name: "Sage", color: hsl(95, 14, 51) },
+  Yarn { name: "Buttercup", color: hsl(50, 88, 55) },
+  Yarn { name: "Plum", color: hsl(322, 29, 33) },
+  Yarn { name: "Lagoon", color: hsl(186, 68, 54) },
+  Yarn { name: "Walnut", color: hsl(27, 22, 32) },
+  Yarn { name: "Wisteria", color: hsl(264, 41, 79) },
+  Yarn { name: "Ivy", color: hsl(112, 52, 27) },
+  Yarn { name: "Iris", color: hsl(250, 67, 63) },
+  Yarn { name: "Lichen", color: hsl(63, 32, 54) },
+  Yarn { name: "Dusk", color: hsl(240, 24, 52) },
+  Yarn { name: "Spearmint", color: hsl(141, 63, 72) },
+  Yarn { name: "Apple", color: hsl(105, 60, 56) },
 ]
 
 pub fn numbered(number: Int) -> Yarn {
@@ -66,9 +102,7 @@ test "each yarn is a new color, with a new name" {
 }
 
 test "the first 60 yarns have names, and dye lots begin after them" {
-  expect List
-    .filled_by(60, number => numbered(number).name)
-    .all(it => not it.starts_with("Dye lot"))
+  expect not numbered(each(0..60)).name.starts_with("Dye lot")
   expect numbered(60).name == "Dye lot 61"
 }
 
