@@ -48,10 +48,11 @@ No proof compares one release with the next, so two tests do. One fails if any w
 
 **Nothing is added to a save that has a refused move, or that can't be read.** A later release may have written it, so the blanket is locked. It's drawn and scored without the refused moves, and can be dragged about and saved as a picture, but no tile can be laid and no turn taken. The page says what's wrong and offers to start afresh. The lock goes once the save has no refused move, and a refused turn that isn't a move locks nothing. It's proved of the whole page that a turn is saved only after a check has found no lock. That the check is right, that no tile can be laid, and that recovery from a crash adds nothing to such a save are only tested.
 
-**A crash costs no move that wasn't given up.** A browser that's killed can lose its last minute of saves, so the game is also kept in a spare copy that outlasts that. The save that's left may be an earlier one of this blanket, or of one that has since been unravelled, so the page also keeps a digest of each save that the player gives up. It's proved that the spare is judged the better one if the save was given up, or is an unlocked, earlier save of the same blanket. It's also proved that otherwise it's judged so only if the save isn't locked, and the spare has all its moves. Telling which saves were given up, and putting the spare back, are only tested.
+**Recovery from a crash replaces no move that wasn't given up.** A browser that's killed can lose its last minute of saves, so the game is also kept in a spare copy that outlasts that. The save that's left may be an earlier one of this blanket, or of one that has since been unravelled, so the page also keeps a digest of each save that the player gives up. It's proved that the spare is judged the better one if the save was given up, or is an unlocked, earlier save of the same blanket. It's also proved that otherwise it's judged so only if the save isn't locked, and the spare has all its moves. Telling which saves were given up, and putting the spare back, are only tested.
 
 - The digests take about 20 bytes for each turn of an unravelled blanket, and are never cleared.
 - If the save that's left has a move of some other game, or can't be read and isn't the very text that was given up, it stays. The next turn or fresh start then replaces the spare.
+- A locked save doesn't get the spare's later turns until a page accepts all its moves.
 
 ### Where the proofs stop
 
@@ -73,7 +74,7 @@ No proof compares one release with the next, so two tests do. One fails if any w
 
 | In site/src | What's there |
 |-|-|
-| rules/ | The surface (start at square.stet and heading.stet), the board and the game, with their claims |
+| rules/ | The surface (start at square.stet and heading.stet), the board, the game, its save and its recovery, with their claims |
 | rules/saves/ | A game that an earlier release saved, which the tests replay. Don't edit it |
 | words/ | The word list |
 | disk/ | The geometry of the Poincaré disk, and the camera |

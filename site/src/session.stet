@@ -32,6 +32,7 @@ live spare = storage.slot(
   on.outside_change: recover(),
 )
 
+// This has a slot of its own, since a release that didn't know it would drop it from the spare.
 live unravelled = storage.slot(
   "unravelled",
   Unravelled {},
@@ -81,7 +82,8 @@ pub fn has_work_to_lose() -> Bool {
   @is_unreadable or @saved.value.move_count() > 0
 }
 
-// The spare may be in place already. It's then no reason to replace a game that was just dealt.
+// If the spare was never lost, nothing is heard of it. A game that has no move and wasn't given up
+// is left, since it may have been dealt after the spare was written.
 task recover_on_opening {
   if has_work_to_lose() or is_unravelled() { recover() }
 }
