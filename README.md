@@ -19,6 +19,16 @@ It's a web page written in Stet. Stet's pages are experimental, and this one has
 
 Home, or a word in your list, takes you back there. The cursor comes too, unless a word is half laid. The **?** button lists the keys and the two-letter words.
 
+## Playing Granny
+
+**Play Granny** replaces the blanket with a match, and asks first as **New blanket** does. Every other new game is solo.
+
+- You share one bag of 80. You get the top seven tiles and go first, and she gets the next seven. **Swap** costs the turn, and once the bag is empty **Pass** takes its place. There's no Hint, Finish or new bag.
+- Of every legal move, she plays the best within her limit: 15 points for Gentle, 30 for Keen and none for Sharp. If all are over it she plays the lowest, and with no move she swaps or passes.
+- Whoever lays a corner's fifth letter gets its 20 points and its yarn. You both have Madder, and neither may work in a yarn that the other earned. She uses her newest.
+- The match ends when a move empties a rack and the bag, or after four turns in a row without a move. Each of you then loses the value of your own tiles, even below zero.
+- A match is saved as a solo game is. If any of its saved turns is refused, it's locked, and she takes no turn either.
+
 ## The rules that it keeps
 
 **Exactly five squares meet at each corner.** It's proved that a walk around any corner, however far out, visits five different squares and ends where it began. That those five are drawn meeting at one point is only tested.
@@ -53,6 +63,10 @@ No proof compares one release with the next, so two tests do. One fails if any w
 - The digests take about 20 bytes for each turn of an unravelled blanket, and are never cleared.
 - If the save that's left has a move of some other game, or can't be read and isn't the very text that was given up, it stays. The next turn or fresh start then replaces the spare.
 - A locked save doesn't get the spare's later turns until a page accepts all its moves.
+
+**In a match, turns strictly alternate, and no tile is lost, doubled or played from the other's rack.**
+
+**Granny's tiles are hidden until the match ends, and she never goes by yours or the bag's.**
 
 ### Where the proofs stop
 
