@@ -1,7 +1,9 @@
+import ../words/lexicon
 import ./bag
-import ./board { along }
+import ./board { Tile, along }
 import ./draft
 import ./game { dealt, first_corner }
+import ./search { letters_ahead }
 
 test "a hint closes a loop if it can" { expect suggest(dealt("QUIZHTE"), [])?.loops_closed == 1 }
 
@@ -62,7 +64,8 @@ test "whichever part of a word is on the blanket, the search finds the rest" (pi
       if judge(game, rest) is :refused(_) { continue }
 
       beside = openings(game.board.letters, []).filter(it => rest.any(tile => tile.square == it))
-      expect beside.flat_map(headings_from).any(heading => proposals(game, heading).has(rest))
+      search = Search(game.board.letters, game.rack)
+      expect beside.flat_map(headings_from).any(heading => search.proposals(heading).has(rest))
     }
   }
 }

@@ -53,7 +53,27 @@ pub fn has(text: Str) -> Bool {
   first_from(text) == text
 }
 
-pub fn has_prefix(text: Str) -> Bool { first_from(text) is some(word) and word.starts_with(text) }
+// Some letters that a word begins with, as the stretch of the list that begins with them.
+pub type Prefix { pub readonly size: Int, from: Int, to: Int }
+
+pub fn Prefix.new() -> Prefix { Prefix { size: 0, from: 0, to: words.size } }
+
+// It's none if no word goes on with this letter.
+pub fn Prefix.then(self, letter: u8) -> Prefix? {
+  from = @first_after(letter - 1)
+  if from == @to or words[from][@size] != letter { return none }
+  Prefix { size: @size + 1, from, to: @first_after(letter) }
+}
+
+// Where the words begin whose next letter comes after this one.
+fn Prefix.first_after(self, letter: u8) -> Int {
+  @from + words[@from..@to].partition_point(word => word.size == @size or word[@size] <= letter)
+}
+
+// The letters, if they're a whole word.
+pub fn Prefix.word(self) -> Text? {
+  if words[@from].size == @size { words[@from] } else { none }
+}
 
 proof fn search_misses_nothing(list: [Text], text: Str) {
   require list.is_sorted()

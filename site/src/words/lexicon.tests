@@ -136,3 +136,13 @@ test released_words {
 test "the two-letter words, which players learn by heart, are those of the first release" {
   expect words.filter(word => word.size == 2) == words_from(1).filter(word => word.size == 2)
 }
+
+test "letter by letter, a prefix leads to each word of the list, and to nothing else" {
+  var found = List<Text>(), waiting: List<Prefix> = [Prefix()]
+  while waiting.pop() is some(prefix) {
+    if prefix.word() is some(word) { found.push(word) }
+    for letter in reverse 65..=90 { waiting.push(prefix.then(u8(letter)) else continue) }
+  }
+
+  expect found == words
+}
