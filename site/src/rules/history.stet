@@ -3,9 +3,8 @@
 import json { Json }
 import ./board { Tile }
 import ./game { Game, is_good_move, keeps_work }
-import ./square { Square }
+import ./square { Square, leads_to, path_to }
 
-// `path` has a place for each round from the center out to the tile's square.
 pub data SavedTile { path: List<Int>, letter: u8 }
 
 pub type Bag = Text where it.bytes.all(letter => letter is 'A'..='Z')
@@ -42,13 +41,6 @@ pub spec fn are_saved_as(tiles: [Tile], saved: [SavedTile]) -> Bool {
   saved.size == tiles.size and every i, tile in tiles {
     saved[i].letter == tile.letter and leads_to(saved[i].path, tile.square)
   }
-}
-
-spec fn leads_to(path: [Int], square: Square) -> Bool {
-  :worked(stitch) = square else return path.size == 0
-  path.size > 0
-    and path[path.size - 1] == stitch.place
-    and leads_to(path[..path.size - 1], stitch.into)
 }
 
 // A turn that the rules refuse is left out of the game, though it stays in the history.
@@ -94,15 +86,6 @@ fn restored(saved: [SavedTile]) -> List<Tile> {
   }
 
   saved.map(it => Tile { square: square_at(it.path), letter: it.letter })
-}
-
-fn path_to(square: Square) -> List<Int> {
-  claim leads_to(result, square)
-
-  :worked(stitch) = square else return []
-  var path = path_to(stitch.into)
-  path.push(stitch.place)
-  path
 }
 
 fn square_at(path: [Int]) -> Square {

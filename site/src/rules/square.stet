@@ -55,6 +55,23 @@ pub fn Square.previous(self) -> Square {
   into.child(into.kind().increase - 1)
 }
 
+// A path has a place for each round from the center out to the square.
+pub fn path_to(square: Square) -> List<Int> {
+  claim leads_to(result, square)
+
+  :worked(stitch) = square else return []
+  var path = path_to(stitch.into)
+  path.push(stitch.place)
+  path
+}
+
+pub spec fn leads_to(path: [Int], square: Square) -> Bool {
+  :worked(stitch) = square else return path.size == 0
+  path.size > 0
+    and path[path.size - 1] == stitch.place
+    and leads_to(path[..path.size - 1], stitch.into)
+}
+
 // The same as `round`, in numbers that have no limit.
 pub spec fn depth(square: Square) -> Int {
   claim result >= 0
