@@ -83,7 +83,7 @@ pub spec fn is_good_move(game: Game, tiles: [Tile], yarn: Int) -> Bool {
     and 0 <= yarn <= game.loops.size
 }
 
-spec fn are_among(letters: [u8], rack: [u8]) -> Bool {
+pub spec fn are_among(letters: [u8], rack: [u8]) -> Bool {
   every letter: u8 { letters.count_of(letter) <= rack.count_of(letter) }
 }
 
@@ -198,4 +198,12 @@ pub fn Game.open_bag(edit self, tiles: [u8]) {
 
   if not @is_finished() { fail NotAllowed.still_playing }
   @deal(tiles)
+}
+
+// The same blanket and bag, as the holder of another rack would play them.
+pub fn Game.with_rack(self, rack: [u8]) -> Game {
+  require rack.size == min(rack_size, rack.size + @bag.size)
+  claim identical(result, Game { ..self, rack })
+
+  Game { ..self, rack }
 }
