@@ -3,18 +3,34 @@
 import json { Json }
 import ./board { Tile }
 import ./game { Game, is_good_move, keeps_work }
+import ./granny { Level }
+import ./matches { Match, Player, is_fair_move }
 import ./square { Square, leads_to, path_to }
 
 pub data SavedTile { path: List<Int>, letter: u8 }
 
 pub type Bag = Text where it.bytes.all(letter => letter is 'A'..='Z')
 
-pub type Turn = open_bag(Bag) | play(tiles: List<SavedTile>, yarn: Int) | swap_rack | fasten_off
+// A match has none of a solo game's turns, so a release from before matches can't read one.
+pub type Turn =
+  | open_bag(Bag)
+  | play(tiles: List<SavedTile>, yarn: Int)
+  | swap_rack
+  | fasten_off
+  | open_match(level: Level, bag: Bag)
+  | match_play(by: Player, tiles: List<SavedTile>, yarn: Int)
+  | match_swap(by: Player)
+  | match_pass(by: Player)
+
+fn Turn.is_solo(self) -> Bool {
+  self is :open_bag(_) | :play(_, _) | :swap_rack | :fasten_off
+}
 
 pub data History { turns: List<Turn> = [] }
 pub History is Json
 
 data NoSuchSquare {}
+data WrongKindOfGame {}
 
 // A game has a tile in every round out to its farthest, so one that got this far wouldn't fit in
 // the 5 MB that a browser allows. A name that's much longer would overflow the stack.
@@ -23,18 +39,44 @@ const farthest_round = 2500
 pub fn from_text(text: Str) -> History? {
   history = try json.try_decode<History>(text)
   for turn in history.turns {
-    if turn is :play(tiles, _) and tiles.any(tile => tile.path.size > farthest_round) {
+    if turn is :play(tiles, _) | :match_play(_, tiles, _)
+        and tiles.any(tile => tile.path.size > farthest_round) {
       return none
     }
   }
 
-  history
+  // No release has put a match's turn in a solo game.
+  is_match = history.turns.first() is some(:open_match(_, _))
+  if is_match or history.turns.all(turn => turn.is_solo()) { history } else { none }
 }
 
 pub fn played(tiles: [Tile], yarn: Int) -> Turn {
   claim result is :play(saved, saved_yarn) and saved_yarn == yarn and are_saved_as(tiles, saved)
 
-  :play(tiles.map(tile => SavedTile { path: path_to(tile.square), letter: tile.letter }), yarn)
+  :play(to_save(tiles), yarn)
+}
+
+pub fn played_by(player: Player, tiles: [Tile], yarn: Int) -> Turn {
+  claim result is :match_play(by, saved, saved_yarn)
+    and by == player
+    and saved_yarn == yarn
+    and are_saved_as(tiles, saved)
+
+  :match_play(player, to_save(tiles), yarn)
+}
+
+fn to_save(tiles: [Tile]) -> List<SavedTile> {
+  tiles.map(tile => SavedTile { path: path_to(tile.square), letter: tile.letter })
+}
+
+// Her move is saved as its tiles, so a replay never asks her to choose again.
+pub fn her_reply(contest: Match) -> Turn {
+  if contest.her_choice() is some(tiles) {
+    yarns = contest.yarns_of(:granny)
+    return played_by(:granny, tiles, yarns[yarns.size - 1])
+  }
+
+  if contest.game.bag.is_empty() { :match_pass(:granny) } else { :match_swap(:granny) }
 }
 
 pub spec fn are_saved_as(tiles: [Tile], saved: [SavedTile]) -> Bool {
@@ -43,7 +85,7 @@ pub spec fn are_saved_as(tiles: [Tile], saved: [SavedTile]) -> Bool {
   }
 }
 
-// A turn that the rules refuse is left out of the game, though it stays in the history.
+// A turn that the rules refuse is left out of a solo game, though it stays in the history.
 pub fn History.replay(self) -> Game {
   var game = Game()
   for turn in @turns {
@@ -54,7 +96,9 @@ pub fn History.replay(self) -> Game {
 }
 
 // If the replayed game has fewer moves than this, the others were refused.
-pub fn History.move_count(self) -> Int { @turns.count(turn => turn is :play(_, _)) }
+pub fn History.move_count(self) -> Int {
+  @turns.count(turn => turn is :play(_, _) | :match_play(_, _, _))
+}
 
 fn take_turn(edit game: Game, turn: Turn) {
   claim keeps_work(old game, game)
@@ -77,6 +121,56 @@ fn take_turn(edit game: Game, turn: Turn) {
     :play(saved, yarn) => game.play(restored(saved), yarn)
     :swap_rack => game.swap_rack()
     :fasten_off => game.fasten_off()
+    else => fail WrongKindOfGame {}
+  }
+}
+
+// It's none for a solo game. A match stops short of the first turn that's refused, since every
+// later one would be out of step.
+pub fn History.replay_match(self) -> Match? {
+  some(:open_match(level, bag)) = @turns.first() else return none
+  var contest = Match(level, bag.bytes)
+  for turn in @turns[1..] {
+    take_match_turn(edit contest, turn) catch _ { break }
+  }
+
+  contest
+}
+
+// Whether this turn may come next in a match, or in a solo game if there's no match.
+pub fn may_follow(contest: Match?, turn: Turn) -> Bool {
+  // A match takes a turn only from the player who's next.
+  claim if result and contest is some(current) {
+    turn is :match_play(by, _, _) | :match_swap(by) | :match_pass(by) and current.is_turn_of(by)
+  }
+
+  var trial = copy contest else return turn.is_solo()
+  take_match_turn(edit trial, turn) catch _ { return false }
+  true
+}
+
+fn take_match_turn(edit contest: Match, turn: Turn) {
+  claim if fails { identical(contest, old contest) }
+
+  // A saved move is played just as it would have been before it was saved, whoever made it.
+  claim if turn is :match_play(by, saved, yarn) {
+    every tiles: List<Tile> {
+      if are_saved_as(tiles, saved) and is_fair_move(old contest, by, tiles, yarn) {
+        succeeds
+          and contest.turns.last() is some(taken)
+          and taken.by == by
+          and taken.deed is :moved(added)
+          and added.tiles == tiles
+          and added.yarn == yarn
+      }
+    }
+  }
+
+  match turn {
+    :match_play(by, saved, yarn) => contest.play(by, restored(saved), yarn)
+    :match_swap(by) => contest.swap_rack(by)
+    :match_pass(by) => contest.pass(by)
+    else => fail WrongKindOfGame {}
   }
 }
 

@@ -106,17 +106,18 @@ spec fn may_work_in(contest: Match, player: Player, yarn: Int) -> Bool {
   yarn == 0 or (1 <= yarn <= contest.closers.size and contest.closers[yarn - 1] == player)
 }
 
+// The same is asked of both players, and the tiles have to be their own.
+pub spec fn is_fair_move(contest: Match, player: Player, tiles: [Tile], yarn: Int) -> Bool {
+  rack = if player == :you { contest.game.rack } else { contest.her_rack }
+  contest.is_turn_of(player)
+    and would_fit(contest.game.board.letters, tiles)
+    and are_joined(contest.game.board.letters, tiles)
+    and are_among(tiles.map(tile => tile.letter), rack)
+    and may_work_in(contest, player, yarn)
+}
+
 pub fn Match.play(edit self, player: Player, tiles: [Tile], yarn: Int) {
-  // The same is asked of both players, and the tiles have to be their own.
-  claim succeeds
-    == (old @is_turn_of(player)
-      and would_fit(old @game.board.letters, tiles)
-      and are_joined(old @game.board.letters, tiles)
-      and are_among(
-        tiles.map(tile => tile.letter),
-        if player == :you { old @game.rack } else { old @her_rack },
-      )
-      and may_work_in(old self, player, yarn))
+  claim succeeds == is_fair_move(old self, player, tiles, yarn)
   claim if succeeds {
     adds_only(old @game.board.letters, tiles, @game.board.letters)
   }

@@ -30,7 +30,9 @@ pub fn should_restore(spare: History, save: History, is_locked: Bool, is_unravel
   // after the same turns.
   claim if result and not is_unravelled {
     not is_locked and every at, turn in save.turns {
-      if turn is :play(_, _) { save.turns[..at + 1].is_prefix_of(spare.turns) }
+      if turn is :play(_, _) | :match_play(_, _, _) {
+        save.turns[..at + 1].is_prefix_of(spare.turns)
+      }
     }
   }
 

@@ -1,4 +1,4 @@
-import ./history { SavedTile, Turn }
+import ./history { SavedTile, Turn, open_sharp, your_h }
 
 // With so few turns to choose from, two games often begin alike.
 type Choice = one_bag | other_bag | lay_a | lay_b | swap
@@ -33,3 +33,9 @@ test "between saves that have no move, the spare wins unless the save has gone o
 }
 
 expect not should_restore(History {}, history_of([:one_bag, :lay_a]), false, true)
+
+test "a match's moves are kept from another game's spare, and give way to its own" {
+  save = History { turns: [open_sharp, your_h] }
+  expect not should_restore(history_of([:one_bag, :lay_a]), save, false, false)
+  expect should_restore(History { turns: save.turns + [:match_swap(:granny)] }, save, false, false)
+}
