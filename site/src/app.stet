@@ -5,6 +5,8 @@ import ./basket_view { Words, Yarns }
 import ./board_view { BoardView }
 import ./keys
 import ./hand_view { Hand }
+import ./match_view { Scoreboard }
+import ./rules/history
 import ./session
 
 // These cover every handler and task, including any that's added later.
@@ -13,6 +15,7 @@ claim before session.deal() {
 }
 
 claim before session.add_turn(_) { session.is_locked_now returned false }
+claim before session.add_turn(added) { history.may_follow(turn: added) returned true }
 
 claim never uses Storage.set except [
   session.start_over,
@@ -34,7 +37,7 @@ view Page() {
       <Controls class="tools"><Tools/></Controls>
     </div>
     <Controls class="panel">
-      <Tally/>
+      if session.contest is some(contest) { <Scoreboard contest={contest}/> } else { <Tally/> }
       <Hand/>
       <Yarns/>
       <Words/>

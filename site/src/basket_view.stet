@@ -6,7 +6,7 @@ pub view Yarns() {
   <section class="yarns">
     <h2>"Working in {yarn.numbered(session.yarn_in_use).name}"</h2>
     <div>
-      for number in 0..session.game.yarn_count() {
+      for number in session.yarns {
         earned = yarn.numbered(number)
         <button
           class="plain"

@@ -1,6 +1,8 @@
 // The rack, the verdict on what's been laid out, and the buttons that act on it.
 import icons { Icon }
 import widgets/dialog
+import ./keys
+import ./match_view
 import ./rack_view { Rack }
 import ./rules/move { Move, rack_size }
 import ./rules/scoring
@@ -26,6 +28,10 @@ view Locked() {
     if session.is_unreadable {
       "Your saved blanket can't be read, so it's been left as it is. "
       "If a newer version of this page saved it, a reload may bring it back."
+    } else if session.contest is not none {
+      <b>"This match has a saved turn that the rules don't allow."</b>
+      " It's shown as it stood before that, and the save has been left as it is. "
+      "If a newer version of this page allows the turn, a reload may bring it back."
     } else {
       missing = session.moves_left_out
       them = if missing == 1 { "it" } else { "them" }
@@ -43,6 +49,10 @@ view Status() {
   <p class="verdict" role="status">
     if not session.remark.is_empty() {
       {session.remark}
+    } else if session.is_her_turn {
+      "Granny is thinking…"
+    } else if session.her_deed is some(deed) and session.draft.pinned.is_empty() {
+      {match_view.report(deed)}
     } else if session.game.moves.is_empty() and session.draft.pinned.is_empty() {
       "These words are one square short of a loop. Type or tap a tile that makes a word with both A and O, reading either way."
     } else {
@@ -77,17 +87,38 @@ view Actions() {
     <button class="ghost" on.click={rack_view.shuffle()}>
       <Icon name={icons.shuffle}/>"Shuffle"
     </button>
-    if session.game.bag.is_empty() {
-      <button class="ghost" on.click={await finish()}><Icon name={icons.scissors}/>"Finish"</button>
-    } else {
-      <button class="ghost" on.click={session.swap_rack()}>
-        <Icon name={icons.repeat}/>"Swap"
-      </button>
-    }
-    <button class="ghost" on.click={session.give_hint()}>
-      <Icon name={icons.lightbulb}/>"Hint"
-    </button>
+    if session.contest is none { <SoloActions/> } else { <SwapOrPass/> }
   </div>
+}
+
+view SoloActions() {
+  if session.game.bag.is_empty() {
+    <button class="ghost" on.click={await finish()}><Icon name={icons.scissors}/>"Finish"</button>
+  } else {
+    <button class="ghost" on.click={session.swap_rack()}>
+      <Icon name={icons.repeat}/>"Swap"
+    </button>
+  }
+  <button class="ghost" on.click={session.give_hint()}>
+    <Icon name={icons.lightbulb}/>"Hint"
+  </button>
+}
+
+view SwapOrPass() {
+  fn give_up_turn() {
+    if session.game.bag.is_empty() { session.pass() } else { session.swap_rack() }
+
+    // A button that's disabled would drop the focus, and the keys with it.
+    keys.focus_board()
+  }
+
+  <button class="ghost" disabled={not session.is_your_turn} on.click={give_up_turn()}>
+    if session.game.bag.is_empty() {
+      <Icon name={icons.skip_forward}/>"Pass"
+    } else {
+      <Icon name={icons.repeat}/>"Swap"
+    }
+  </button>
 }
 
 fn finish() {

@@ -5,24 +5,36 @@ import ./disk/camera { Camera, corner_spot }
 import ./disk/point { Point }
 import ./picture/blanket
 import ./rules/game { first_corner }
+import ./rules/granny { Level }
 import ./rules/history { History, Turn }
 import ./rules/square { Square }
 
 pub const canvas = css("#board")
 
-// Opens the page on a game with this bag. Glides are instant, since each frame is slow to paint
-// here.
 pub fn open_game(bag: Str, turns: [Turn] = [], has_touch: Bool = false) -> BrowserTab {
+  open_save([Turn.open_bag(bag)] + turns, has_touch: has_touch)
+}
+
+// The bag has spaces after your rack and hers.
+pub fn open_match(level: Level, bag: Str, turns: [Turn] = []) -> BrowserTab {
+  open_save([Turn.open_match(level, bag.replace(" ", ""))] + turns)
+}
+
+// Opens the page on these turns. Glides are instant, since each frame is slow to paint here.
+pub fn open_save(turns: [Turn], has_touch: Bool = false) -> BrowserTab {
   tab = open_blank_tab()
   if has_touch { tab.add_touch_screen() }
   tab.resize(1000, 560)
   tab.set_reduced_motion(true)
-  tab.store(:local, "blanket", json.encode(History { turns: [Turn.open_bag(bag)] + turns }))
+  tab.store(:local, "blanket", json.encode(History { turns }))
   tab.visit("/")
   tab
 }
 
 pub fn settle() { wait(300ms) }
+
+// Granny has two seconds to reply.
+pub fn wait_for_granny() { wait(2s) }
 
 pub fn press_keys(tab: BrowserTab, keys: Str) {
   for key in keys.words() { tab.press(key) }
@@ -35,6 +47,9 @@ pub fn verdict(tab: BrowserTab) -> Text { tab.texts(css(".verdict")).join("") }
 
 // The score, the loops and the tiles in the bag.
 pub fn tally(tab: BrowserTab) -> Text { tab.texts(css(".tally dd")).join(" ") }
+
+// A match's scores, loops and tiles: yours, hers and the bag's.
+pub fn standing(tab: BrowserTab) -> Text { tab.texts(css(".scoreboard dd")).join(" | ") }
 
 // Where a point of a square is in the disk, before the blanket has been moved.
 pub fn at_first(square: Square, point: Point = Point {}) -> Point {

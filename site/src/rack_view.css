@@ -20,6 +20,7 @@
 .tile small { position: absolute; right: 4px; bottom: 1px; font-size: 0.68rem; color: inherit; }
 .tile:enabled:hover { translate: 0 -3px; }
 .tile:disabled, .tile.lifted { opacity: 0.16; }
+.waiting .tile:disabled { opacity: 0.6; }
 
 .tile.held {
   position: fixed;

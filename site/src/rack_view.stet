@@ -38,14 +38,14 @@ pub view Rack() {
     keys.focus_board()
   }
 
-  <div class="rack" role="group" aria-label="Your rack">
+  <div class="rack" class.waiting={not session.is_your_turn} role="group" aria-label="Your rack">
     for slot in @order {
       letter = session.game.rack.get(slot) else continue
       <button
         class="plain tile"
         class.lifted={@held == slot}
         aria-label="Lay {Char(letter)}"
-        disabled={session.draft.holds(slot)}
+        disabled={session.draft.holds(slot) or not session.is_your_turn}
         on.pointerdown={@drag.begin(slot, event.handle, on_handle: true)}
         on.click={session.pin(slot)}
       >

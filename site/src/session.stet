@@ -10,6 +10,7 @@ import ./rules/game { first_corner }
 import ./rules/heading { Heading, Side }
 import ./rules/hint
 import ./rules/history { History, Turn }
+import ./rules/matches { Taken }
 import ./rules/move { Move }
 import ./rules/recovery { Unravelled }
 import ./rules/square { Square }
@@ -17,6 +18,9 @@ import ./rules/verdict
 import ./viewpoint
 
 const save_key = "blanket"
+
+// Granny leaves your move in view for this long, which is time for its flowers to open.
+const time_to_look = 1100ms
 
 live saved =
   storage.slot(save_key, History {}, from_text: history.from_text, on.outside_change: clear_draft())
@@ -41,13 +45,22 @@ live unravelled = storage.slot(
   on.outside_change: recover(),
 )
 
-pub live game = @saved.value.replay()
+// The match against Granny, or none in a solo game.
+pub live contest = @saved.value.replay_match()
+pub live game = @contest?.game else @saved.value.replay()
 pub live moves_left_out = @saved.value.move_count() - @game.moves.size
 pub live is_unreadable = @saved.is_unreadable
+live is_cut_short = @contest is some(contest) and contest.turns.size < @saved.value.turns.size - 1
 
-// A save that can't be read, or has a move that's refused, may be a later release's. So it's left
-// alone until the player says.
-pub live is_locked = @is_unreadable or @moves_left_out > 0
+// A save that can't be read, or has a move or a match's turn that's refused, may be a later
+// release's. So it's left alone until the player says.
+pub live is_locked = @is_unreadable or @moves_left_out > 0 or @is_cut_short
+
+pub live is_your_turn = not @is_locked and (@contest?.is_turn_of(:you) else true)
+pub live is_her_turn = not @is_locked and (@contest?.is_turn_of(:granny) else false)
+
+// What Granny did, if hers is the latest turn.
+pub live her_deed = if @contest?.turns.last() is some(Taken { by: :granny, deed }) { deed } else { none }
 
 pub var draft = Draft(first_corner)
 pub live verdict = verdict.judge(@game, @draft.tiles(@game))
@@ -55,9 +68,14 @@ pub live verdict = verdict.judge(@game, @draft.tiles(@game))
 // No tile is ever laid on a locked blanket.
 tested claim if @moves_left_out > 0 or @is_unreadable { @draft.pinned.is_empty() }
 
+// Nor in a match, unless it's your turn.
+tested claim if @contest is not none and not @is_your_turn { @draft.pinned.is_empty() }
+
+pub live yarns = @contest?.yarns_of(:you) else List.filled_by(@game.yarn_count(), number => number)
+
 // Unless the player picks another, the newest yarn is the one on the hook.
 var chosen_yarn: Int? = none
-pub live yarn_in_use = min(@chosen_yarn else @game.loops.size, @game.loops.size)
+pub live yarn_in_use = @yarns.first_where(number => number == @chosen_yarn) else @yarns[@yarns.size - 1]
 
 // A remark on the last thing that the player did. It's shown in place of the verdict.
 pub var remark = ""
@@ -79,7 +97,7 @@ task unpick_when_locked {
 // This reads the save again, since a tab that was asleep hasn't heard what the others did.
 pub fn has_work_to_lose() -> Bool {
   @saved.read_again()
-  @is_unreadable or @saved.value.move_count() > 0
+  @is_locked or @saved.value.move_count() > 0
 }
 
 // If the spare was never lost, nothing is heard of it. A game that has no move and wasn't given up
@@ -137,16 +155,22 @@ pub fn carry_on() { take_turn(new_bag()) }
 
 pub fn fasten_off() { take_turn(:fasten_off) }
 
-// Returns false, and takes no turn, if the save is locked or is no longer the one that was shown.
 fn take_turn(turn: Turn) -> ignorable Bool {
   clear_draft()
   @draft = Draft(@draft.cursor)
-  shown = @saved.value
-  if is_locked_now() or @saved.value != shown {
+  if not offer(turn) {
     @remark = "The blanket has changed in another tab, so that turn wasn't taken."
     return false
   }
 
+  true
+}
+
+// Returns false, and saves nothing, if the save is locked or is no longer the one that was shown,
+// or if the turn is out of place.
+fn offer(turn: Turn) -> Bool {
+  shown = @saved.value
+  if is_locked_now() or @saved.value != shown or not history.may_follow(@contest, turn) { return false }
   add_turn(turn)
   true
 }
@@ -156,9 +180,32 @@ fn is_locked_now() -> Bool {
   @is_locked
 }
 
+// A change is made again if another tab saves meanwhile, and that tab may have taken this very turn.
 fn add_turn(turn: Turn) {
-  @saved.change(it => it.turns.push(turn))
+  shown = @saved.value
+  @saved.change(it => if it == shown { it.turns.push(turn) })
   @spare.set(@saved.value)
+}
+
+// Every open tab tries this, and the first to save has taken her turn.
+task let_granny_reply {
+  run while @is_her_turn
+  restart on @saved.value
+
+  await sleep(time_to_look)
+  reply = history.her_reply(@contest else return)
+
+  // A tab hears nothing from the others while she thinks, so this lets it catch up.
+  await sleep(50ms)
+  if offer(reply) { @remark = "" }
+}
+
+task show_her_move {
+  restart on @her_deed
+
+  some(:moved(played)) = @her_deed else return
+  show_word(played)
+  if played.loops_closed > 0 { blossom.open() }
 }
 
 pub fn clear_draft() {
@@ -168,19 +215,28 @@ pub fn clear_draft() {
 
 pub fn play() {
   :playable(played) = @verdict else return
-  if not take_turn(history.played(played.tiles, @yarn_in_use)) { return }
+  made = if @contest is none {
+    history.played(played.tiles, @yarn_in_use)
+  } else {
+    history.played_by(:you, played.tiles, @yarn_in_use)
+  }
+
+  if not take_turn(made) { return }
   @remark = "{played.main_word().text()} scores {played.points()}."
   if played.loops_closed > 0 { celebrate(played.loops_closed) } else { show_word(played) }
 }
 
 fn celebrate(new_loops: Int) {
   corner = @game.loops.last() else return
-  names = List.filled_by(new_loops, back => yarn.numbered(@game.loops.size - back).name).reversed()
   closed = if new_loops == 1 { "a loop" } else { "{new_loops} loops" }
-  @remark += " You closed {closed}, and earned {names.join(" and ")} yarn!"
+  @remark += " You closed {closed}, and earned {newest_yarns(new_loops)} yarn!"
   @chosen_yarn = none
   viewpoint.glide_to(corner_spot(corner))
   blossom.open()
+}
+
+pub fn newest_yarns(count: Int) -> Text {
+  List.filled_by(count, back => yarn.numbered(@game.loops.size - back).name).reversed().join(" and ")
 }
 
 fn middle_of(played: Move) -> Square {
@@ -206,11 +262,15 @@ pub fn go_home() {
 pub fn choose_yarn(number: Int) { @chosen_yarn = number }
 
 pub fn swap_rack() {
-  if take_turn(:swap_rack) { @remark = "Your old tiles are at the bottom of the bag." }
+  if take_turn(if @contest is none { :swap_rack } else { :match_swap(:you) }) { @remark = "Your old tiles are at the bottom of the bag." }
+}
+
+pub fn pass() {
+  if take_turn(:match_pass(:you)) { @remark = "You passed." }
 }
 
 pub fn give_hint() {
-  if @is_locked { return }
+  if @is_locked or @contest is not none { return }
   in_view = viewpoint.camera.squares().sorted_by(((_, frame)) => -frame.scale())
   hinted = hint.suggest(@game, in_view.map(((square, _)) => square)) else {
     @remark = "These tiles don't make a word anywhere on the blanket."
@@ -244,20 +304,20 @@ pub fn turn() {
 }
 
 pub fn pin(slot: Size) {
-  if @is_locked { return }
+  if not @is_your_turn { return }
   @draft.pin(@game, slot)
   show_cursor()
 }
 
 pub fn pin_on(slot: Size, square: Square) {
-  if @is_locked { return }
+  if not @is_your_turn { return }
   is_pinned = @draft.pin_on(@game, slot, square, rightward(square))
   @remark = if is_pinned { "" } else { "That square already has a letter." }
   viewpoint.keep_in_view(Spot { square })
 }
 
 pub fn spell(letter: u8) {
-  if @is_locked { return }
+  if not @is_your_turn { return }
   is_found = @draft.spell(@game, letter)
   show_cursor()
   if not is_found { @remark = "There's no {Char(letter)} left on your rack." }
