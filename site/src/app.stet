@@ -5,12 +5,12 @@ import ./basket_view { Words, Yarns }
 import ./board_view { BoardView }
 import ./keys
 import ./hand_view { Hand }
-import ./match_view { Scoreboard }
+import ./match_view { PlayGranny, Scoreboard }
 import ./rules/history
 import ./session
 
 // These cover every handler and task, including any that's added later.
-claim before session.deal() {
+claim before session.deal(_) {
   dialog.confirm returned true or session.has_work_to_lose returned false
 }
 
@@ -39,6 +39,7 @@ view Page() {
     <Controls class="panel">
       if session.contest is some(contest) { <Scoreboard contest={contest}/> } else { <Tally/> }
       <Hand/>
+      <PlayGranny/>
       <Yarns/>
       <Words/>
     </Controls>

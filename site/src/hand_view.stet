@@ -13,6 +13,11 @@ pub view Hand() {
   <section class="hand" aria-label="Your move">
     if session.is_locked {
       <Locked/>
+    } else if session.contest is some(contest) and contest.is_over() {
+      <match_view.Outcome contest={contest}/>
+      <Afterward>
+        <button class="primary" on.click={await tools_view.start_over(level: contest.level)}>"Rematch"</button>
+      </Afterward>
     } else if session.game.is_finished() {
       <Finale/>
     } else {
@@ -139,8 +144,14 @@ view Finale() {
       }
     </p>
   </div>
-  <div class="actions">
+  <Afterward>
     <button class="primary" on.click={session.carry_on()}>"Keep ruffling with a new bag"</button>
+  </Afterward>
+}
+
+view Afterward(children: view()) {
+  <div class="actions">
+    children()
     <button class="ghost" on.click={await tools_view.save_picture()}>
       <Icon name={icons.camera}/>"Keep a picture"
     </button>

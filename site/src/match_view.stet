@@ -1,7 +1,44 @@
 // What a match adds to the page.
+import icons { Icon }
+import widgets/dialog
+import ./rules/granny { Level }
 import ./rules/matches { Deed, Match, Player }
 import ./rules/move { Move, rack_size }
 import ./session
+import ./tools_view
+
+pub view PlayGranny() {
+  var is_choosing = false
+
+  action start(level: Level) {
+    skip if running
+
+    @is_choosing = false
+    await tools_view.start_over(level: level)
+  }
+
+  <button class="challenge" on.click={@is_choosing = true}>
+    <Icon name={icons.glasses}/>"Play Granny"
+  </button>
+  if @is_choosing {
+    <dialog.Dialog class="levels" aria-label="Choose a level" on.close={@is_choosing = false}>
+      <h2>"How hard should Granny try?"</h2>
+      for level in Level.all {
+        <div>
+          <button class="primary" on.click={start(level)}>{level.title}</button>
+          <p>
+            if level.limit is some(most) {
+              "She keeps to {most} points a move, if she can."
+            } else {
+              "She plays the best move there is."
+            }
+          </p>
+        </div>
+      }
+      <button on.click={@is_choosing = false}>"Close"</button>
+    </dialog.Dialog>
+  }
+}
 
 pub view Scoreboard(contest: Match) {
   <dl class="tally scoreboard">
@@ -27,6 +64,31 @@ fn loops(contest: Match, player: Player) -> Text {
 }
 
 fn signed(points: Int) -> Text { points.with_commas().replace("-", "−") }
+
+pub view Outcome(contest: Match) {
+  <div class="finale outcome" role="status">
+    if session.her_deed is some(deed) { <p>{report(deed)}</p> }
+    <h3>
+      match contest.leader() {
+        some(:you) => "You win!"
+        some(:granny) => "Granny wins!"
+        none => "It's a draw!"
+      }
+    </h3>
+    for player in Player.all {
+      <p class="sum">
+        <b>"{player.title}: "</b>
+        "{contest.stitched(player)} − {contest.forfeit(player)} = {signed(contest.score(player))}"
+        <small>" {leftovers(contest.tiles_left(player))}"</small>
+      </p>
+    }
+  </div>
+}
+
+fn leftovers(tiles: [u8]) -> Text {
+  if tiles.is_empty() { return "No tiles left" }
+  "Tiles left: {tiles.map(letter => "{Char(letter)}").join(" ")}"
+}
 
 // What Granny has just done.
 pub fn report(deed: Deed) -> Text {

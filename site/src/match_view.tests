@@ -1,7 +1,8 @@
 import test_tabs { BrowserTab, css, role, wait }
 import ./disk/point { Point }
 import ./helpers {
-  canvas, click_at, open_match, press_keys, rack, standing, verdict, wait_for_granny,
+  canvas, click_at, open_game, open_match, press_keys, rack, standing, tally, verdict,
+  wait_for_granny,
 }
 import ./rules/granny { Level }
 
@@ -81,4 +82,99 @@ test "while it's her turn, I can lay no tile and take no turn" {
   expect tab.is_disabled("Swap") and tab.is_disabled("Lay T") and tab.is_disabled("Stitch it")
   wait_for_granny()
   expect standing(tab) == "28 1 loop | 67 1 loop, 7 tiles | 2" and rack(tab) == "TEMABCF"
+}
+
+fn outcome(tab: BrowserTab) -> List<Text> { tab.texts(css(".outcome > *")) }
+
+fn pass(tab: BrowserTab) {
+  tab.click("Pass")
+  wait_for_granny()
+}
+
+test "my last tile ends the match with no turn for her, and her tiles are shown" {
+  tab = open_match(:sharp, "DUGHTER QZJXVKW")
+  press_keys(tab, "d a u g h t e r enter")
+  save = tab.stored(:local, "blanket")
+  wait_for_granny()
+  expect outcome(tab) == [
+    "You win!",
+    "You: 72 − 0 = 72 No tiles left",
+    "Granny: 0 − 46 = −46 Tiles left: Q Z J X V K W",
+  ]
+  expect standing(tab) == "72 1 loop | −46 0 loops, 7 tiles | 0"
+  expect tab.texts(css(".actions button")) == ["Rematch", "Keep a picture", "Start afresh"]
+  expect tab.stored(:local, "blanket") == save
+}
+
+test "her last tile ends it too, and a rematch asks first and keeps the level" {
+  tab = open_match(:sharp, "VVVVVVV DUGHTER")
+  pass(tab)
+  expect outcome(tab) == [
+    "Granny played DAUGHTER, with DO, a loop and her whole rack, for 72. She earned Peacock yarn.",
+    "Granny wins!",
+    "You: 0 − 35 = −35 Tiles left: V V V V V V V",
+    "Granny: 72 − 0 = 72 No tiles left",
+  ]
+  save = tab.stored(:local, "blanket")
+  press_keys(tab, "v enter")
+  tab.click("Rematch")
+  tab.click("Cancel")
+  expect tab.stored(:local, "blanket") == save
+  tab.click("Rematch")
+  tab.click("Unravel it")
+  expect standing(tab) == "0 0 loops | 0 0 loops, 7 tiles | 66" and tab.is_visible("Sharp Granny")
+}
+
+test "the fourth pass in a row ends the match" {
+  tab = open_match(:keen, "HTEMABC VVVVVVV")
+  play_h(tab)
+  pass(tab)
+  expect verdict(tab) == "Granny passed." and outcome(tab) == []
+  pass(tab)
+  expect outcome(tab)[..2] == ["You win!", "You: 28 − 12 = 16 Tiles left: T E M A B C"]
+  expect standing(tab) == "16 1 loop | −35 0 loops, 7 tiles | 0"
+}
+
+test "equal scores are a draw, and Start afresh then deals a solo game" {
+  tab = open_match(:keen, "VVVVVVV VVVVVVV")
+  pass(tab)
+  pass(tab)
+  expect outcome(tab)[..2] == ["Granny passed.", "It's a draw!"]
+  expect standing(tab) == "−35 0 loops | −35 0 loops, 7 tiles | 0"
+  tab.click("Start afresh")
+  expect tally(tab) == "0 0 73"
+}
+
+test "Play Granny asks as New blanket does, and New blanket goes back to a solo game" {
+  set_time_limit(120s)
+  title = each("Gentle", "Keen", "Sharp")
+  tab = open_game("HTEM")
+  press_keys(tab, "h enter")
+  tab.click("Play Granny")
+  tab.click(title)
+  expect tab.is_visible("Start a new blanket?")
+  tab.click("Cancel")
+  expect tally(tab) == "28 1 0"
+  tab.click("Play Granny")
+  tab.click(title)
+  tab.click("Unravel it")
+  expect standing(tab) == "0 0 loops | 0 0 loops, 7 tiles | 66" and tab.is_visible("{title} Granny")
+  tab.click("New blanket")
+  expect tally(tab) == "0 0 73"
+}
+
+test "the keys go to the blanket once a match has been started" {
+  tab = open_game("HTEM")
+  tab.click("Play Granny")
+  tab.click("Keen")
+  tab.press(rack(tab).first_bytes(1).lower_ascii())
+  expect rack(tab).size == 6 and tab.is_focused(canvas)
+}
+
+test "New blanket asks first, even if the only move is hers" {
+  tab = open_match(:keen, "VVVVVVV DUGHTER ABC")
+  tab.click("Swap")
+  wait_for_granny()
+  tab.click("New blanket")
+  expect tab.is_visible("Unravel it")
 }

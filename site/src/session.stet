@@ -7,6 +7,7 @@ import ./picture/yarn
 import ./rules/bag
 import ./rules/draft { Draft }
 import ./rules/game { first_corner }
+import ./rules/granny { Level }
 import ./rules/heading { Heading, Side }
 import ./rules/hint
 import ./rules/history { History, Turn }
@@ -84,7 +85,7 @@ task deal_first_game {
   run while @saved.value.turns.is_empty() and not @is_unreadable
 
   // This leaves the spare alone, since that may be about to come back.
-  if not has_work_to_lose() { deal() }
+  if not has_work_to_lose() { deal(new_bag()) }
 }
 
 // A save that turns unreadable isn't heard as an outside change.
@@ -127,7 +128,8 @@ fn save_digests() -> List<Text> {
   digests
 }
 
-pub fn start_over() {
+// Deals a match at this level, or else a solo game.
+pub fn start_over(level: Level?) {
   shown = (@saved.value, @is_unreadable)
   @saved.read_again()
   if (@saved.value, @is_unreadable) != shown {
@@ -136,20 +138,22 @@ pub fn start_over() {
   }
 
   given_up = save_digests()
-  deal()
+  deal(if level is some(chosen) { :open_match(chosen, fresh_tiles()) } else { new_bag() })
   @spare.set(@saved.value)
   @unravelled.change(it => it.digests.extend(given_up))
 }
 
-fn deal() {
+fn deal(opening: Turn) {
   @draft = Draft(first_corner)
   @remark = ""
   @chosen_yarn = none
-  @saved.set(History { turns: [new_bag()] })
+  @saved.set(History { turns: [opening] })
   viewpoint.reset()
 }
 
-fn new_bag() -> Turn { :open_bag(bag.shuffled(Random.below(1 << 40))) }
+fn new_bag() -> Turn { :open_bag(fresh_tiles()) }
+
+fn fresh_tiles() -> Text { bag.shuffled(Random.below(1 << 40)) }
 
 pub fn carry_on() { take_turn(new_bag()) }
 

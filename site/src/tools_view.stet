@@ -3,9 +3,11 @@ import browser
 import icons { Icon }
 import widgets/dialog
 import ./help_view { Help }
+import ./rules/granny { Level }
 import ./session
 
-pub fn start_over() {
+// The new blanket is a match if it's given a level.
+pub fn start_over(level: Level? = none) {
   detail = "This one's words, score and yarns will be lost."
   if not session.has_work_to_lose()
       or await dialog.confirm(
@@ -14,7 +16,7 @@ pub fn start_over() {
         accept: "Unravel it",
         is_destructive: true,
       ) {
-    session.start_over()
+    session.start_over(level)
   }
 }
 

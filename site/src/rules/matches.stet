@@ -8,7 +8,11 @@ import ./scoring
 // A match ends after this many turns in a row without a move.
 pub const idle_limit = 4
 
-pub type Player = you | granny
+pub table Player | title: Str {
+  you | "You"
+  granny | "Granny"
+}
+
 pub type Deed = moved(Move) | swapped | passed
 pub data Taken { by: Player, deed: Deed }
 
