@@ -46,6 +46,8 @@ live unravelled = storage.slot(
   on.outside_change: recover(),
 )
 
+var save_on_opening = @saved.value
+
 // The match against Granny, or none in a solo game.
 pub live contest = @saved.value.replay_match()
 pub live game = @contest?.game else @saved.value.replay()
@@ -61,7 +63,11 @@ pub live is_your_turn = not @is_locked and (@contest?.is_turn_of(:you) else true
 pub live is_her_turn = not @is_locked and (@contest?.is_turn_of(:granny) else false)
 
 // What Granny did, if hers is the latest turn.
-pub live her_deed = if @contest?.turns.last() is some(Taken { by: :granny, deed }) { deed } else { none }
+pub live her_deed = if @contest?.turns.last() is some(Taken { by: :granny, deed }) {
+  deed
+} else {
+  none
+}
 
 pub var draft = Draft(first_corner)
 pub live verdict = verdict.judge(@game, @draft.tiles(@game))
@@ -76,7 +82,9 @@ pub live yarns = @contest?.yarns_of(:you) else List.filled_by(@game.yarn_count()
 
 // Unless the player picks another, the newest yarn is the one on the hook.
 var chosen_yarn: Int? = none
-pub live yarn_in_use = @yarns.first_where(number => number == @chosen_yarn) else @yarns[@yarns.size - 1]
+
+pub live yarn_in_use =
+  @yarns.first_where(number => number == @chosen_yarn) else @yarns[@yarns.size - 1]
 
 // A remark on the last thing that the player did. It's shown in place of the verdict.
 pub var remark = ""
@@ -102,9 +110,14 @@ pub fn has_work_to_lose() -> Bool {
 }
 
 // If the spare was never lost, nothing is heard of it. A game that has no move and wasn't given up
-// is left, since it may have been dealt after the spare was written.
+// is left, since it may have been dealt after the spare was written. But if the spare has gone on
+// with this very match, Granny mustn't choose again.
 task recover_on_opening {
-  if has_work_to_lose() or is_unravelled() { recover() }
+  if has_work_to_lose()
+      or is_unravelled()
+      or (@is_her_turn and @spare.value.turns.starts_with(@saved.value.turns)) {
+    recover()
+  }
 }
 
 fn recover() {
@@ -115,7 +128,13 @@ fn recover() {
 }
 
 fn is_unravelled() -> Bool {
-  save_digests().last() is some(latest) and @unravelled.value.digests.has(latest)
+  var digests = save_digests()
+  latest = digests.pop() else return false
+  given_up = @unravelled.value.digests
+
+  // After a crash, Granny may reply before the page has heard that her match was given up.
+  given_up.has(latest)
+    or (@her_deed is not none and not @is_locked and given_up.has(digests[digests.size - 1]))
 }
 
 // A digest of each form that the save has had, ending with the one that it has now.
@@ -174,7 +193,10 @@ fn take_turn(turn: Turn) -> ignorable Bool {
 // or if the turn is out of place.
 fn offer(turn: Turn) -> Bool {
   shown = @saved.value
-  if is_locked_now() or @saved.value != shown or not history.may_follow(@contest, turn) { return false }
+  if is_locked_now() or @saved.value != shown or not history.may_follow(@contest, turn) {
+    return false
+  }
+
   add_turn(turn)
   true
 }
@@ -184,11 +206,16 @@ fn is_locked_now() -> Bool {
   @is_locked
 }
 
-// A change is made again if another tab saves meanwhile, and that tab may have taken this very turn.
 fn add_turn(turn: Turn) {
   shown = @saved.value
+
+  // A reply that's owed as the page opens leaves the spare alone, since that may be about to come
+  // back with later turns.
+  leaves_spare = @is_her_turn and shown == @save_on_opening
+
+  // A change is made again if another tab saves meanwhile, which may have taken this very turn.
   @saved.change(it => if it == shown { it.turns.push(turn) })
-  @spare.set(@saved.value)
+  if not leaves_spare { @spare.set(@saved.value) }
 }
 
 // Every open tab tries this, and the first to save has taken her turn.
@@ -240,7 +267,10 @@ fn celebrate(new_loops: Int) {
 }
 
 pub fn newest_yarns(count: Int) -> Text {
-  List.filled_by(count, back => yarn.numbered(@game.loops.size - back).name).reversed().join(" and ")
+  List
+    .filled_by(count, back => yarn.numbered(@game.loops.size - back).name)
+    .reversed()
+    .join(" and ")
 }
 
 fn middle_of(played: Move) -> Square {
@@ -266,7 +296,9 @@ pub fn go_home() {
 pub fn choose_yarn(number: Int) { @chosen_yarn = number }
 
 pub fn swap_rack() {
-  if take_turn(if @contest is none { :swap_rack } else { :match_swap(:you) }) { @remark = "Your old tiles are at the bottom of the bag." }
+  if take_turn(if @contest is none { :swap_rack } else { :match_swap(:you) }) {
+    @remark = "Your old tiles are at the bottom of the bag."
+  }
 }
 
 pub fn pass() {

@@ -1,10 +1,11 @@
 import json
-import test_tabs { BrowserTab, css, open_tab }
+import test_tabs { BrowserTab, css, open_tab, wait }
 import ./helpers {
-  at_first, canvas, click_at, open_game, point_at, press_keys, rack, tally, verdict,
+  at_first, canvas, click_at, open_game, open_match, point_at, press_keys, rack, standing, tally,
+  verdict, wait_for_granny,
 }
 import ./rules/board { along }
-import ./rules/history { Bag, SavedTile, played }
+import ./rules/history { Bag, SavedTile, open_sharp, played, played_by, your_h }
 
 with test_tabs
 
@@ -132,11 +133,13 @@ test "nor does a turn that was under way when the lock came" {
 
 // A browser that's killed loses its latest writes, which leaves `on_disk` as the save. Only what's
 // in :unsent is put back, a moment after the page opens.
-fn kill_and_reopen(tab: BrowserTab, on_disk: Text?) {
+fn kill_and_reopen(tab: BrowserTab, on_disk: Text?, moment: Duration = 0s) {
   lasting = tab.stored_keys(:unsent).map(key => (key, tab.stored(:unsent, key)))
   tab.store(:local, "blanket", on_disk, is_heard: false)
   for (key, _) in lasting { tab.store(:unsent, key, none, is_heard: false) }
   tab.reload()
+
+  if moment > 0s { wait(moment) }
 
   // Nothing is put back over a newer write.
   expect tab.stored_keys(:unsent) == []
@@ -296,4 +299,137 @@ test "however far out a forged tile is, the page opens and says that something's
   path = List.filled(each(1, 2_500, 2_501, 10_000), 0)
   tab = open_game("HTE", turns: [Turn.play([SavedTile { path, letter: 'H' }], 0)])
   expect tab.count(css(".left-out")) == 1
+}
+
+fn open_after(turns: [Turn]) -> BrowserTab {
+  open_match(:sharp, "HTEMABC DUGHTER FINOPLSAW", turns: turns)
+}
+
+fn saved_turns(tab: BrowserTab) -> List<Turn> {
+  json.decode<History>(tab.stored(:local, "blanket") else "").turns
+}
+
+fn expect_one_move_each(tab: BrowserTab) {
+  expect standing(tab) == "28 1 loop | 67 1 loop, 7 tiles | 2" and saved_turns(tab).size == 3
+  expect verdict(tab).starts_with("Granny played TRUDGE") and rack(tab) == "TEMABCF"
+}
+
+test "if the page closes before her reply, she replies when it opens, and only once" {
+  tab = open_after([])
+  press_keys(tab, "h enter")
+  for _ in 0..2 {
+    tab.reload()
+    wait_for_granny()
+    expect_one_move_each(tab)
+  }
+}
+
+test "with three tabs open, she takes one turn, and each of them shows it" {
+  set_time_limit(120s)
+  tabs = [open_after([]), open_tab("/"), open_tab("/")]
+  for tab in tabs { tab.set_reduced_motion(true) }
+  press_keys(tabs[0], "h enter")
+  press_keys(tabs[1], "t enter")
+  wait_for_granny()
+  for tab in tabs { expect_one_move_each(tab) }
+}
+
+test "a tab that slept through some turns takes neither hers nor mine again" {
+  set_time_limit(120s)
+  is_hers = each(true, false)
+  tab = open_after(if is_hers { [your_h] } else { [] })
+  ahead = json.encode(History { turns: [open_sharp, your_h, :match_swap(:granny)] })
+  tab.store(:local, "blanket", ahead, is_heard: false)
+  if not is_hers { tab.click("Swap") }
+  wait_for_granny()
+  expect tab.stored(:local, "blanket") == ahead and tab.is_enabled("Swap")
+}
+
+test "a yes to Finish adds nothing to a match that another tab has begun" {
+  tab = open_game("HTE")
+  tab.click("Finish")
+  tab.store(:local, "blanket", json.encode(History { turns: [open_sharp] }))
+  tab.click("Fasten off")
+  expect saved_turns(tab) == [open_sharp]
+}
+
+test "she doesn't reply in a blanket that has replaced her match" {
+  tab = open_after([your_h])
+  tab.store(:local, "blanket", with_hat, is_heard: each(true, false))
+  wait_for_granny()
+  expect tab.stored(:local, "blanket") == with_hat
+}
+
+test "a match goes on when it can't be saved" {
+  tab = open_after([])
+  tab.set_storage_full(true)
+  press_keys(tab, "h enter")
+  wait_for_granny()
+  tab.set_storage_full(false)
+  tab.click("Swap")
+  expect saved_turns(tab).size == 4
+}
+
+test "a match with any turn that's refused is locked, and neither of us adds to it" {
+  set_time_limit(120s)
+  turns: List<Turn> = each(
+    [your_h, played_by(:you, along(first_corner, "..T"), 0)],
+    [your_h, played_by(:granny, along(first_corner, "..M"), 0)],
+    [Turn.match_swap(:you), :match_swap(:you)],
+    [Turn.match_pass(:you)],
+  )
+  tab = open_after(turns)
+  press_keys(tab, "h enter t enter")
+  wait_for_granny()
+  expect tab.is_visible("This match has a saved turn that the rules don't allow.")
+  expect tab.texts(css(".hand button")) == ["Start afresh"]
+  tab.click("Start afresh")
+  tab.click("Cancel")
+  expect saved_turns(tab) == [open_sharp] + turns
+}
+
+test "her reply outlasts a crash that takes it from the save" {
+  tab = open_after([])
+  press_keys(tab, "h enter")
+  on_disk = tab.stored(:local, "blanket")
+  wait_for_granny()
+  kill_and_reopen(tab, on_disk)
+  expect_one_move_each(tab)
+  wait_for_granny()
+  expect_one_move_each(tab)
+}
+
+test "however late the spare comes back, a reply that she makes again costs no later turn" {
+  set_time_limit(120s)
+  tab = open_after([])
+  press_keys(tab, "h enter")
+  on_disk = tab.stored(:local, "blanket")
+  wait_for_granny()
+  tab.click("Swap")
+  wait_for_granny()
+  latest = saved_turns(tab)
+  kill_and_reopen(tab, on_disk, moment: each(500ms, 5s))
+  wait_for_granny()
+  expect saved_turns(tab) == latest and latest.size == 5
+}
+
+test "nor does it cost the blanket that replaced her match" {
+  tab = open_after([your_h])
+  on_disk = tab.stored(:local, "blanket")
+  unravel(tab)
+  latest = saved_turns(tab)
+  kill_and_reopen(tab, on_disk, moment: 5s)
+  expect saved_turns(tab) == latest and tally(tab) == "0 0 73"
+}
+
+// Sharp would do better than HA now.
+test "the move that she made comes back from the spare, whether or not that was lost" {
+  set_time_limit(120s)
+  tab = open_after([:match_swap(:you)])
+  on_disk = tab.stored(:local, "blanket")
+  latest = saved_turns(tab) + [played_by(:granny, along(first_corner, "H"), 0)]
+  tab.store(:unsent, "spare", json.encode(History { turns: latest }), is_heard: false)
+  if each(true, false) { kill_and_reopen(tab, on_disk, moment: 500ms) } else { tab.reload() }
+  wait_for_granny()
+  expect saved_turns(tab) == latest and verdict(tab).contains(" for 28.")
 }
