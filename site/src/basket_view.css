@@ -35,6 +35,7 @@ li { margin: 0; }
   background: hsl(var(--hue) 38% 29%);
 }
 
+.words button.hers { border-radius: 3px; }
 .words button:hover { background: hsl(var(--hue) 44% 36%); }
 .words small { font: 400 0.72rem var(--font-sans); color: inherit; white-space: pre; }
 

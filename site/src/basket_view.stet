@@ -1,5 +1,7 @@
 // What the player has to show for their work: the yarns and the words.
 import ./picture/yarn { Color }
+import ./rules/matches { Player }
+import ./rules/move { Move }
 import ./session
 
 pub view Yarns() {
@@ -32,22 +34,34 @@ view Ball(color: Color) {
 
 pub view Words() {
   <section class="words">
-    <h2>"Your words"</h2>
+    <h2>
+      if session.contest is none { "Your words" } else { "Words" }
+    </h2>
     if session.game.moves.is_empty() {
       <p>"They'll be listed here, so you can find them again."</p>
     }
     <ul>
-      for at, played in reverse session.game.moves key at {
-        <li>
-          <button
-            class="plain"
-            style.--hue={yarn.numbered(played.yarn).color.hue}
-            on.click={session.go_to_word(played)}
-          >
-            {played.main_word().text()}<small>" {played.points()}"</small>
-          </button>
-        </li>
+      if session.contest is some(contest) {
+        for at, turn in reverse contest.turns key at {
+          if turn.deed is :moved(played) { <Word played={played} by={turn.by}/> }
+        }
+      } else {
+        for at, played in reverse session.game.moves key at { <Word played={played}/> }
       }
     </ul>
   </section>
+}
+
+view Word(played: Move, by: Player? = none) {
+  <li>
+    <button
+      class="plain"
+      class.hers={by == :granny}
+      style.--hue={yarn.numbered(played.yarn).color.hue}
+      on.click={session.go_to_word(played)}
+    >
+      if by is some(player) { <small>"{player.title}: "</small> }
+      {played.main_word().text()}<small>" {played.points()}"</small>
+    </button>
+  </li>
 }

@@ -15,10 +15,24 @@ var flick = gestures.Flick.new()
 var pace = Pace {}
 var pixels = pixels_needed()
 
-live scene = Scene(session.game, session.draft, session.yarn_in_use, viewpoint.camera)
+live scene = Scene(
+  session.game,
+  session.draft,
+  session.yarn_in_use,
+  viewpoint.camera,
+  contest: session.contest,
+)
+
+live her_tiles = (session.contest?.moves_of(:granny) else []).flat_map(played => played.tiles)
+
+live whose = if @her_tiles.any(tile => tile.square == session.draft.cursor.square) {
+  "Granny's "
+} else {
+  ""
+}
 
 live under_cursor = session.game.board.letters.get(session.draft.cursor.square)
-    .map(letter => "{Char(letter)}")
+    .map(letter => "{@whose}{Char(letter)}")
   else "an empty square"
 
 // The disk is never wider or taller than the window.

@@ -1,7 +1,7 @@
 import test_tabs { BrowserTab, css, role, wait }
 import ./disk/point { Point }
 import ./helpers {
-  canvas, click_at, open_game, open_match, press_keys, rack, standing, tally, verdict,
+  canvas, click_at, color_at, open_game, open_match, press_keys, rack, standing, tally, verdict,
   wait_for_granny,
 }
 import ./rules/granny { Level }
@@ -32,9 +32,12 @@ test "Granny replies unprompted, and each of us keeps our own points, loops and 
   expect standing(tab) == "28 1 loop | 67 1 loop, 7 tiles | 2" and rack(tab) == "TEMABCF"
   expect yarns(tab) == ["Madder", "Peacock"] and tab.is_visible("Working in Peacock")
 
-  // The view has gone to the middle of her word.
+  expect tab.texts(css(".words li")) == ["Granny: TRUDGE 67", "You: HA 28"]
+
+  // The view has gone to the middle of her word, whose letter is on a dark ground.
+  expect color_at(tab, Point { y: 0.098 }).r < 80
   click_at(tab, Point {})
-  expect tab.name_of(canvas) == "The blanket. The cursor is on U, in round 3."
+  expect tab.name_of(canvas) == "The blanket. The cursor is on Granny's U, in round 3."
 }
 
 test "Gentle and Keen go up to their limits" {

@@ -86,6 +86,7 @@ fn paint_face(pen: Pen, patch: Patch) {
     :blank => {}
     :bead(bead) => paint_bead(pen, patch.frame, bead)
     :stitched(letter) => paint_letter(pen, patch, letter, cream)
+    :grannys(letter) => paint_grannys_letter(pen, patch.frame, letter)
     :pinned(letter) => paint_letter(pen, patch, letter, gold.lighter(18))
   }
 }
@@ -96,13 +97,21 @@ fn paint_letter(pen: Pen, patch: Patch, letter: u8, ground: Color) {
   stitch(pen, frame, patterns.medallion, ground)
   trace_ring(pen, frame, 0.115)
   fill(pen, ground)
-  write(
-    pen,
-    "{Char(letter)}",
-    frame.middle() * (1.0 - 0.013 * frame.scale()),
-    0.18 * frame.scale(),
-    ink,
-  )
+  write_letter(pen, frame, letter, ink)
+}
+
+// Hers are pale on a dark diamond, where yours are dark on a pale round.
+fn paint_grannys_letter(pen: Pen, frame: Frame, letter: u8) {
+  trace_line(pen, frame, patterns.diamond)
+  pen.close_path()
+  fill(pen, ink)
+  stitch(pen, frame, patterns.diamond_edge, cream)
+  write_letter(pen, frame, letter, cream)
+}
+
+fn write_letter(pen: Pen, frame: Frame, letter: u8, color: Color) {
+  middle = frame.middle() * (1.0 - 0.013 * frame.scale())
+  write(pen, "{Char(letter)}", middle, 0.18 * frame.scale(), color)
 }
 
 // A running stitch shows where the word will go.

@@ -62,6 +62,15 @@ pub const distant_square = on_all_sides(:quarter, [place(0.47, 0.47, 0.47)])
 pub const halo = once(:medallion, Point {}, polar(0.2, pi / 24.0))
 pub const medallion = once(:medallion, Point {}, Point { x: 0.15 })
 
+// Granny's letters sit on a diamond, with a chain along each of its edges.
+pub const diamond = quarter_turns.map(turned => turned.place(Point { x: 0.21 }))
+pub const diamond_edge = on_all_sides(:chain, [0.17, 0.39, 0.61, 0.83].map(on_diamond))
+
+fn on_diamond(share: F64) -> Place {
+  middle = Point { x: 1.0 - share, y: share } * 0.21
+  once(:chain, middle, polar(0.04, 0.75 * pi)).places[0]
+}
+
 // The chain that leads from one letter of a word to the next, across side 0.
 pub const link = once(:chain, on_square(1.0, 0.0), Point { x: 0.08 })
 

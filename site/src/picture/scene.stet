@@ -5,6 +5,7 @@ import ../rules/draft { Draft, line_ahead }
 import ../rules/game { Game }
 import ../rules/heading { Heading, headings_from }
 import ../rules/loops { nearly_closed }
+import ../rules/matches { Match }
 import ../rules/move { Move }
 import ../rules/scoring { Bead }
 import ../rules/square { Square }
@@ -14,7 +15,7 @@ import ./yarn { Color }
 const least_scale = 0.02
 
 // A pinned letter is part of the draft, and hasn't been stitched in yet.
-pub type Face = blank | bead(Bead) | stitched(u8) | pinned(u8)
+pub type Face = blank | bead(Bead) | stitched(u8) | grannys(u8) | pinned(u8)
 
 pub data Patch { frame: Frame, color: Color, face: Face }
 
@@ -33,23 +34,40 @@ pub data Scene {
   lane: List<Frame>,
 }
 
-pub fn Scene.new(game: Game, draft: Draft, draft_yarn: Int, camera: Camera) -> Scene {
+pub fn Scene.new(
+  game: Game,
+  draft: Draft,
+  draft_yarn: Int,
+  camera: Camera,
+  contest: Match? = none,
+) -> Scene {
+  hers = contest?.moves_of(:granny) else []
+  is_over = contest?.is_over() else game.is_finished()
   Scene {
-    patches: patches(game, worked_squares(game, draft, draft_yarn), camera),
+    patches: patches(game, worked_squares(game, hers, draft, draft_yarn), camera),
     links: links(game.opening + game.moves, camera),
     flowers: flowers(game, camera),
     buds: nearly_closed(game.board.letters).filter_map(corner => corner_frame(corner, camera)),
     bud_color: yarn.numbered(game.yarn_count()).color,
     edging: List.filled_by(game.yarn_count(), number => yarn.numbered(number).color),
-    lane: if game.is_finished() { [] } else { lane(draft.cursor, camera) },
+    lane: if is_over { [] } else { lane(draft.cursor, camera) },
   }
 }
 
 // The face and the yarn of each square that has a letter.
-fn worked_squares(game: Game, draft: Draft, draft_yarn: Int) -> Map<Square, (Face, Int)> {
+fn worked_squares(
+  game: Game,
+  hers: [Move],
+  draft: Draft,
+  draft_yarn: Int,
+) -> Map<Square, (Face, Int)> {
   var worked = Map<Square, (Face, Int)>()
   for played in game.opening + game.moves {
     for tile in played.tiles { worked[tile.square] = (:stitched(tile.letter), played.yarn) }
+  }
+
+  for played in hers {
+    for tile in played.tiles { worked[tile.square] = (:grannys(tile.letter), played.yarn) }
   }
 
   for tile in draft.tiles(game) { worked[tile.square] = (:pinned(tile.letter), draft_yarn) }

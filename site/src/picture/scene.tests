@@ -4,6 +4,7 @@ import ../disk/point { Point }
 import ../rules/board { along, east }
 import ../rules/game { dealt, first_corner }
 import ../rules/history { long_game }
+import ../rules/matches { after_trudge, dealt_match }
 
 fn scene_of(game: Game) -> Scene {
   Scene(game, Draft(east), 0, Camera(corner_spot(first_corner)))
@@ -83,4 +84,39 @@ test "from each loop of a long game, the board's letters are drawn, and that loo
     in_middle = scene.flowers.filter(flower => flower.frame.middle().length() < 0.001)
     expect in_middle.map(flower => flower.color) == [yarn.numbered(at + 1).color]
   }
+}
+
+fn match_scene(contest: Match) -> Scene {
+  Scene(
+    contest.game,
+    Draft(east),
+    0,
+    Camera(corner_spot(contest.game.loops.last() else east)),
+    contest: contest,
+  )
+}
+
+test "Granny's letters have a face of their own, and the H that she built on is still mine" {
+  var hers = List<u8>(), others = List<u8>()
+  for patch in match_scene(after_trudge()).patches {
+    if patch.face is :grannys(letter) {
+      hers.push(letter)
+      expect patch.color == yarn.numbered(0).color
+    }
+
+    if patch.face is :stitched(letter) { others.push(letter) }
+  }
+
+  expect hers.sorted() == "DEGRTU".bytes and others.has('H')
+}
+
+test "the cursor goes when a match ends, though I still have tiles" {
+  var contest = dealt_match(:keen, "VVVVVVV VVVVVVV")
+  for _ in 0..2 {
+    expect not match_scene(contest).lane.is_empty()
+    contest.pass(:you)
+    contest.pass(:granny)
+  }
+
+  expect match_scene(contest).lane.is_empty()
 }
