@@ -127,3 +127,14 @@ test "after any jump, the cursor is on the square that was jumped to, with no ne
   tab.press_in(control, key)
   expect cursor(tab) == goal
 }
+
+// The center square is up and to the right of the corner that's in the middle.
+test "a bud is closed: it has a green cup where a flower has pollen, and one tip" {
+  tab = open_game("HT")
+  (cup, tip) = (color_at(tab, Point {}), color_at(tab, Point { x: 0.05, y: -0.05 }))
+  expect cup.g > cup.r + 30 and cup.g > cup.b + 30 and tip.b > tip.r + 40
+  for x in [-0.06, 0.06] {
+    beside = color_at(tab, Point { x, y: x })
+    expect beside.r > beside.b
+  }
+}

@@ -16,7 +16,9 @@ pub view Hand() {
     } else if session.contest is some(contest) and contest.is_over() {
       <match_view.Outcome contest={contest}/>
       <Afterward>
-        <button class="primary" on.click={await tools_view.start_over(level: contest.level)}>"Rematch"</button>
+        <button class="primary" on.click={await tools_view.start_over(level: contest.level)}>
+          "Rematch"
+        </button>
       </Afterward>
     } else if session.game.is_finished() {
       <Finale/>

@@ -44,7 +44,7 @@ pub fn paint(pen: Pen, scene: Scene, openness: F64, detail: Detail = :fine) {
   for patch in scene.patches { paint_face(pen, patch) }
   for link in scene.links { stitch(pen, link, patterns.link, cream) }
   if scene.lane.first() is some(cursor) { paint_cursor(pen, cursor) }
-  for bud in scene.buds { stitch(pen, bud, patterns.flower(0.0), scene.bud_color) }
+  for bud in scene.buds { stitch(pen, bud, patterns.bud, scene.bud_color) }
   for flower in scene.flowers {
     pattern = patterns.flower(if flower.is_new { openness } else { 1.0 })
     stitch(pen, flower.frame, pattern, flower.color)

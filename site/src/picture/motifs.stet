@@ -14,12 +14,14 @@ pub table Motif | pixels: Int {
   medallion     | 256
   shell         | 96
   flower        | 256
+  bud           | 192
 }
 
 // A strand is a plump oval of yarn.
 data Strand { from: Point, to: Point, width: F64 }
 
 const pollen = yarn.hsl(46, 92, 72)
+const leaf = yarn.hsl(104, 42, 36)
 
 var drawn = Map<(Motif, Text), ImageBitmap>()
 
@@ -39,10 +41,20 @@ fn draw(motif: Motif, color: Color) -> ImageBitmap {
     for strand in spokes(5, 0.1, 0.97, 0.37) { draw_strand(pen, strand, yarn.undyed.lighter(8)) }
   }
 
+  if motif == :bud {
+    for strand in strands(:bud) + sepals() {
+      draw_strand(pen, widened(strand), yarn.undyed.lighter(8))
+    }
+  }
+
   for strand in strands(motif) { draw_strand(pen, strand, color) }
   if motif == :flower {
     for strand in spokes(5, 0.05, 0.7, 0.17) { draw_strand(pen, strand, color.lighter(20)) }
     for strand in spokes(10, 0.0, 0.28, 0.07) { draw_strand(pen, strand, pollen) }
+  }
+
+  if motif == :bud {
+    for strand in sepals() { draw_strand(pen, strand, leaf) }
   }
 
   canvas.transfer_to_image_bitmap()
@@ -58,7 +70,20 @@ fn strands(motif: Motif) -> List<Strand> {
     :medallion => spokes(24, 0.52, 0.96, 0.11)
     :shell => spokes(14, 0.0, 0.95, 0.16).filter(it => it.to.x > -0.3)
     :flower => spokes(5, 0.1, 0.9, 0.3)
+    // A bud's petals are still wrapped together, and meet at its tip.
+    :bud => [-0.17, 0.17, 0.0].map(y => strand(-0.45, y, 0.88, 0.0, 0.3 - y.abs() * 0.2))
   }
+}
+
+// A stalk, and the green cup that a bud sits in.
+fn sepals() -> List<Strand> {
+  [strand(-0.9, 0.0, -0.35, 0.0, 0.08)]
+    + [-0.42, 0.42, 0.0].map(y => strand(-0.58, 0.0, 0.1, y, 0.15))
+}
+
+fn widened(strand: Strand) -> Strand {
+  margin = (strand.to - strand.from) * (0.07 / (strand.to - strand.from).length())
+  Strand { from: strand.from - margin, to: strand.to + margin, width: strand.width + 0.07 }
 }
 
 fn strand(from_x: F64, from_y: F64, to_x: F64, to_y: F64, width: F64) -> Strand {

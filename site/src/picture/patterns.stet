@@ -74,6 +74,9 @@ fn on_diamond(share: F64) -> Place {
 // The chain that leads from one letter of a word to the next, across side 0.
 pub const link = once(:chain, on_square(1.0, 0.0), Point { x: 0.08 })
 
+// A bud points into the square that it's waiting for.
+pub const bud = once(:bud, Point {}, polar(0.125, 0.75 * pi))
+
 // A flower grows from a bud, and turns until it has a petal on each of its corner's five squares.
 pub fn flower(openness: F64) -> Pattern {
   once(:flower, Point {}, polar(0.075 + 0.115 * openness, 0.75 * pi * openness))

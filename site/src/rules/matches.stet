@@ -9,8 +9,8 @@ import ./scoring
 pub const idle_limit = 4
 
 pub table Player | title: Str {
-  you | "You"
-  granny | "Granny"
+  you            | "You"
+  granny         | "Granny"
 }
 
 pub type Deed = moved(Move) | swapped | passed
