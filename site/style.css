@@ -153,6 +153,7 @@ h1 small { display: block; font: italic 400 0.52em/1.3 var(--font-heading); colo
   main > header p { display: none; }
   h1 { font-size: 1.3rem; }
   h1 small { display: inline; font-size: 1em; }
+  .scoreboard { order: -2; }
   .hand { order: -1; }
   .tally { text-align: center; }
 }
@@ -169,4 +170,9 @@ h1 small { display: block; font: italic 400 0.52em/1.3 var(--font-heading); colo
 
   main > header { text-align: center; }
   .panel { width: min(100%, 30rem); margin-inline: auto; }
+
+  /* In a match the title gives way, so that the disk, the scores and the rack fit on one screen. */
+  main:has(.scoreboard) { grid-template-rows: 0 min(100vw - 1rem, 60dvh, max(100dvh - 20rem, 12rem)) 1fr; }
+  main:has(.scoreboard) > header { padding: 0; overflow: hidden; }
+  .panel:has(.scoreboard) { gap: 0.5rem; }
 }

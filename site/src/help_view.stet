@@ -1,6 +1,7 @@
 import widgets/dialog
 import widgets/shortcuts
 import ./keys
+import ./rules/granny { Level }
 import ./rules/scoring
 import ./words/lexicon
 
@@ -17,6 +18,8 @@ pub view Help(on.close) {
       "This blanket does too. Its squares are all one size, and only look smaller toward the rim."
     </p>
     <Rules/>
+    <h3>"Playing Granny"</h3>
+    <MatchRules/>
     <h3>"Two-letter words"</h3>
     <p class="short-words">{two_letter_words}</p>
     <h3>"Keys"</h3>
@@ -41,12 +44,39 @@ view Rules() {
     <li>
       <b>"Close loops. "</b>
       "Fill all five squares at a corner for a new yarn and {scoring.loop_bonus} points. "
-      "A bud marks a corner that needs just one more."
+      "A closed bud marks a corner that needs just one more, and points to the square."
     </li>
     <li>
       <b>"Catch beads. "</b>
       "A pearl triples a letter, and a gold bead doubles a word. "
       "Using all seven tiles adds {scoring.whole_rack_bonus}."
+    </li>
+  </ul>
+}
+
+view MatchRules() {
+  <ul>
+    <li>
+      <b>"Take turns. "</b>
+      "Play Granny starts a match from one shared bag, and you go first. "
+      "Swap costs your turn, and becomes Pass once the bag is empty. There are no hints."
+    </li>
+    <li>
+      <b>"Pick her level. "</b>
+      "She plays her best move within a limit: "
+      for level in Level.all {
+        if level.limit is some(most) { "{most} points for {level.title}, " } else { "and none for {level.title}. " }
+      }
+      "If every move is over it, she plays the lowest. Her letters are on dark diamonds."
+    </li>
+    <li>
+      <b>"Mind the buds. "</b>
+      "Whoever lays a corner's fifth letter gets its points, and a yarn that the other can't use."
+    </li>
+    <li>
+      <b>"Finish ahead. "</b>
+      "A match ends when one of you plays a last tile with the bag empty, or after four turns in a row without a move. "
+      "You each then lose the value of the tiles on your own rack."
     </li>
   </ul>
 }

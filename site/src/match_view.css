@@ -9,5 +9,9 @@
 .levels div { display: grid; grid-template-columns: 6rem 1fr; align-items: center; gap: 0.8rem; }
 
 .outcome { display: grid; gap: 0.3rem; padding-block: 0; line-height: 1.3; }
-.outcome h3 { margin: 0; }
+.outcome h3, .outcome p { margin: 0; }
 .sum small { display: block; font-size: 0.85rem; color: var(--faded); }
+
+@media (max-width: 40rem) {
+  .scoreboard dd { font-size: 1.3rem; }
+}

@@ -1,4 +1,5 @@
 // What a match adds to the page.
+import browser
 import icons { Icon }
 import widgets/dialog
 import ./rules/granny { Level }
@@ -15,6 +16,12 @@ pub view PlayGranny() {
 
     @is_choosing = false
     await tools_view.start_over(level: level)
+    if session.contest is none { return }
+
+    // On a phone, this button is a long way below the blanket.
+    await next_draw()
+    document.element("dl.scoreboard").scroll_into_view(block: :nearest)
+    document.element("canvas#board").scroll_into_view(block: :nearest)
   }
 
   <button class="challenge" on.click={@is_choosing = true}>
@@ -44,14 +51,14 @@ pub view Scoreboard(contest: Match) {
   <dl class="tally scoreboard">
     <div class.next={session.is_your_turn}>
       <dt>"You"</dt>
-      <dd>{signed(contest.score(:you))}<small>" {loops(contest, :you)}"</small></dd>
+      <dd>{signed(contest.score(:you))}<small>" ({loops(contest, :you)})"</small></dd>
     </div>
     <div class.next={session.is_her_turn}>
       <dt>"{contest.level.title} Granny"</dt>
       <dd>
         {signed(contest.score(:granny))}
         <small>
-          " {loops(contest, :granny)}, {contest.her_tile_count().with_noun("tile", "tiles")}"
+          " ({loops(contest, :granny)}, {contest.her_tile_count().with_noun("tile", "tiles")})"
         </small>
       </dd>
     </div>

@@ -1,10 +1,12 @@
-import test_tabs { BrowserTab, css, role, wait }
-import ./disk/point { Point }
+import json
+import test_tabs { BrowserTab, TestColor, css, role, wait }
+import ./disk/point { Point, polar }
 import ./helpers {
   canvas, click_at, color_at, open_game, open_match, press_keys, rack, standing, tally, verdict,
   wait_for_granny,
 }
 import ./rules/granny { Level }
+import ./rules/history { History }
 
 with test_tabs
 
@@ -22,14 +24,14 @@ fn yarns(tab: BrowserTab) -> List<Str> {
 test "Granny replies unprompted, and each of us keeps our own points, loops and yarns" {
   tab = open_match(:sharp, usual_bag)
   expect tab.texts(css(".scoreboard dt")) == ["You", "Sharp Granny", "In the bag"]
-  expect standing(tab) == "0 0 loops | 0 0 loops, 7 tiles | 9"
+  expect standing(tab) == "0 (0 loops) | 0 (0 loops, 7 tiles) | 9"
   press_keys(tab, "h enter")
   wait(1s)
   expect verdict(tab) == "HA scores 28. You closed a loop, and earned Peacock yarn!"
   wait(1s)
   expect verdict(tab)
     == "Granny played TRUDGE, with HOG, WE and a loop, for 67. She earned Marigold yarn."
-  expect standing(tab) == "28 1 loop | 67 1 loop, 7 tiles | 2" and rack(tab) == "TEMABCF"
+  expect standing(tab) == "28 (1 loop) | 67 (1 loop, 7 tiles) | 2" and rack(tab) == "TEMABCF"
   expect yarns(tab) == ["Madder", "Peacock"] and tab.is_visible("Working in Peacock")
 
   expect tab.texts(css(".words li")) == ["Granny: TRUDGE 67", "You: HA 28"]
@@ -64,7 +66,7 @@ test "once the bag is empty I'm offered Pass, and no Swap, Finish or Hint" {
   expect tab.texts(css(".actions .ghost")) == ["Turn", "Unpick", "Shuffle", "Swap"]
   play_h(tab)
   expect verdict(tab) == "Granny played HAJ for 25."
-  expect standing(tab) == "28 1 loop | 25 0 loops, 6 tiles | 0"
+  expect standing(tab) == "28 (1 loop) | 25 (0 loops, 6 tiles) | 0"
   expect tab.texts(css(".actions .ghost")) == ["Turn", "Unpick", "Shuffle", "Pass"]
 }
 
@@ -74,7 +76,7 @@ test "with no move she swaps, and I can draw the tiles that she gave up" {
   expect verdict(tab) == "Granny swapped her tiles."
   tab.press_in("Swap", "enter")
   wait_for_granny()
-  expect rack(tab) == "VVVVVVV" and standing(tab) == "28 1 loop | 67 1 loop, 7 tiles | 1"
+  expect rack(tab) == "VVVVVVV" and standing(tab) == "28 (1 loop) | 67 (1 loop, 7 tiles) | 1"
   tab.press("v")
   expect rack(tab) == "VVVVVV"
 }
@@ -84,7 +86,7 @@ test "while it's her turn, I can lay no tile and take no turn" {
   press_keys(tab, "h enter t enter")
   expect tab.is_disabled("Swap") and tab.is_disabled("Lay T") and tab.is_disabled("Stitch it")
   wait_for_granny()
-  expect standing(tab) == "28 1 loop | 67 1 loop, 7 tiles | 2" and rack(tab) == "TEMABCF"
+  expect standing(tab) == "28 (1 loop) | 67 (1 loop, 7 tiles) | 2" and rack(tab) == "TEMABCF"
 }
 
 fn outcome(tab: BrowserTab) -> List<Text> { tab.texts(css(".outcome > *")) }
@@ -104,7 +106,7 @@ test "my last tile ends the match with no turn for her, and her tiles are shown"
     "You: 72 − 0 = 72 No tiles left",
     "Granny: 0 − 46 = −46 Tiles left: Q Z J X V K W",
   ]
-  expect standing(tab) == "72 1 loop | −46 0 loops, 7 tiles | 0"
+  expect standing(tab) == "72 (1 loop) | −46 (0 loops, 7 tiles) | 0"
   expect tab.texts(css(".actions button")) == ["Rematch", "Keep a picture", "Start afresh"]
   expect tab.stored(:local, "blanket") == save
 }
@@ -125,7 +127,8 @@ test "her last tile ends it too, and a rematch asks first and keeps the level" {
   expect tab.stored(:local, "blanket") == save
   tab.click("Rematch")
   tab.click("Unravel it")
-  expect standing(tab) == "0 0 loops | 0 0 loops, 7 tiles | 66" and tab.is_visible("Sharp Granny")
+  expect standing(tab) == "0 (0 loops) | 0 (0 loops, 7 tiles) | 66"
+    and tab.is_visible("Sharp Granny")
 }
 
 test "the fourth pass in a row ends the match" {
@@ -135,7 +138,7 @@ test "the fourth pass in a row ends the match" {
   expect verdict(tab) == "Granny passed." and outcome(tab) == []
   pass(tab)
   expect outcome(tab)[..2] == ["You win!", "You: 28 − 12 = 16 Tiles left: T E M A B C"]
-  expect standing(tab) == "16 1 loop | −35 0 loops, 7 tiles | 0"
+  expect standing(tab) == "16 (1 loop) | −35 (0 loops, 7 tiles) | 0"
 }
 
 test "equal scores are a draw, and Start afresh then deals a solo game" {
@@ -143,7 +146,7 @@ test "equal scores are a draw, and Start afresh then deals a solo game" {
   pass(tab)
   pass(tab)
   expect outcome(tab)[..2] == ["Granny passed.", "It's a draw!"]
-  expect standing(tab) == "−35 0 loops | −35 0 loops, 7 tiles | 0"
+  expect standing(tab) == "−35 (0 loops) | −35 (0 loops, 7 tiles) | 0"
   tab.click("Start afresh")
   expect tally(tab) == "0 0 73"
 }
@@ -161,7 +164,8 @@ test "Play Granny asks as New blanket does, and New blanket goes back to a solo 
   tab.click("Play Granny")
   tab.click(title)
   tab.click("Unravel it")
-  expect standing(tab) == "0 0 loops | 0 0 loops, 7 tiles | 66" and tab.is_visible("{title} Granny")
+  expect standing(tab) == "0 (0 loops) | 0 (0 loops, 7 tiles) | 66"
+    and tab.is_visible("{title} Granny")
   tab.click("New blanket")
   expect tally(tab) == "0 0 73"
 }
@@ -180,4 +184,64 @@ test "New blanket asks first, even if the only move is hers" {
   wait_for_granny()
   tab.click("New blanket")
   expect tab.is_visible("Unravel it")
+}
+
+fn is_in_sight(tab: BrowserTab, target: Str, height: Int) -> Bool {
+  box = tab.bounding_box(target)
+  box.y > -1.0 and box.y + box.height <= F64(height)
+}
+
+test "on a phone, the disk, the scores and what she did are in sight together" {
+  set_time_limit(120s)
+  (width, height) = each((360, 640), (740, 360))
+  tab = open_game("HTE")
+  tab.resize(width, height)
+  tab.click("Play Granny")
+  tab.click("Sharp")
+  expect is_in_sight(tab, canvas, height)
+  tab.click("Swap")
+  wait_for_granny()
+  expect verdict(tab).starts_with("Granny played") and not tab.overflows_horizontally(css("html"))
+  for target in [canvas, css(".scoreboard"), css(".verdict"), css(".actions")] {
+    expect is_in_sight(tab, target, height)
+  }
+}
+
+test "so are her last move and the outcome" {
+  tab = open_match(:sharp, "VVVVVVV DUGHTER")
+  tab.resize(360, 640)
+  pass(tab)
+  expect is_in_sight(tab, canvas, 640) and is_in_sight(tab, css(".outcome"), 640)
+}
+
+// All that shows or is read out, and a sample of the canvas.
+fn impression(tab: BrowserTab) -> (Text, Text, List<Text>, List<TestColor>) {
+  colors = List.filled_by(12, at => color_at(tab, polar(F64(at) / 13.0, F64(at) * 2.4)))
+  (tab.screen(), tab.name_of(canvas), tab.texts(css("body")), colors)
+}
+
+test "nothing on the page depends on her tiles, before my first turn or after her reply" {
+  set_time_limit(120s)
+  (bags, plays) = each(
+    ([usual_bag, "HTEMABC INOPLSA FDUGHTERW"], false),
+    ([usual_bag, "HTEMABC DUGHTER FQZJXVKAW"], true),
+  )
+  tab = open_game("")
+  seen = bags.map(bag => {
+    tab.store(:local, "blanket", json.encode(History {
+      turns: [:open_match(:sharp, bag.replace(" ", ""))],
+    }))
+
+    tab.reload()
+    if plays { play_h(tab) }
+    impression(tab)
+  })
+
+  expect seen[0] == seen[1] and seen[0].0.contains("7 tiles")
+}
+
+test "random clicks and keys never break a match" {
+  set_time_limit(120s)
+  tab = open_match(:keen, usual_bag)
+  expect tab.run_random_steps(40) succeeds
 }

@@ -310,7 +310,7 @@ fn saved_turns(tab: BrowserTab) -> List<Turn> {
 }
 
 fn expect_one_move_each(tab: BrowserTab) {
-  expect standing(tab) == "28 1 loop | 67 1 loop, 7 tiles | 2" and saved_turns(tab).size == 3
+  expect standing(tab) == "28 (1 loop) | 67 (1 loop, 7 tiles) | 2" and saved_turns(tab).size == 3
   expect verdict(tab).starts_with("Granny played TRUDGE") and rack(tab) == "TEMABCF"
 }
 

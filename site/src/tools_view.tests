@@ -60,3 +60,12 @@ test "the help lists the two-letter words, and keys don't reach the board behind
   press_keys(tab, "h escape t")
   expect tab.count(css(".short-words")) == 0 and rack(tab) == "HE"
 }
+
+test "the help explains matches" {
+  tab = open_game("HTE")
+  tab.click("How to play")
+  expect tab.has_text(
+    css("dialog"),
+    "15 points for Gentle, 30 points for Keen, and none for Sharp.",
+  )
+}
