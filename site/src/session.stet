@@ -21,7 +21,7 @@ import ./viewpoint
 const save_key = "blanket"
 
 // Granny leaves your move in view for this long, which is time for its flowers to open.
-const time_to_look = 1100ms
+const time_to_look = 1s
 
 live saved =
   storage.slot(save_key, History {}, from_text: history.from_text, on.outside_change: clear_draft())

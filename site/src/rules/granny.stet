@@ -50,11 +50,13 @@ fn favorite(options: [Option], limit: Int?) -> Option? {
 fn options_for(letters: Letters, rack: [u8]) -> Options {
   search = Search(letters, rack.sorted())
   squares = openings(letters, []).sorted_by(square => (square.round(), path_to(square)))
-  var options = Options {}
+  var options = Options {}, by_pattern = Map<Text, List<Placing>>()
   for heading in squares.flat_map(headings_from) {
     line = search.line_through(heading)
     prices = line.cells.map(cell => price_of(letters, cell))
-    for placing in search.placings(line) {
+    pattern = line.pattern()
+    if not by_pattern.has(pattern) { by_pattern[pattern] = search.placings(line) }
+    for placing in by_pattern[pattern] {
       points = points_for(prices, placing)
       options.all.push(Option { line: options.lines.size, placing, points })
     }

@@ -63,6 +63,15 @@ test "she prices each of her moves just as the rules would score it" {
   }
 }
 
+test "she weighs every move that the search finds, however alike their lines are" {
+  set_time_limit(120s)
+  game = game_under_way(each(1..=4), each(5, 13), 7)
+  (letters, rack) = (game.board.letters, game.rack)
+  (options, search) = (options_for(letters, rack), Search(letters, rack))
+  found = openings(letters, []).flat_map(headings_from).flat_map(it => search.proposals(it))
+  expect Set.of(options.all.map(it => options.lines[it.line].tiles(it.placing))) == Set.of(found)
+}
+
 test "she scores what the slow model says that she should" {
   set_time_limit(120s)
   game = game_under_way(each(7..12), each(1, 6, 11), 3)

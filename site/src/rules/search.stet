@@ -20,6 +20,17 @@ pub data Cell { at: Heading, letter: u8?, crossing: List<u8>, fits: List<u8> }
 // `opening` is the cell that a word has to cover.
 pub data Line { cells: List<Cell>, opening: Int }
 
+// Two lines that have the same pattern take the same words, in the same places.
+pub fn Line.pattern(self) -> Text {
+  cells = @cells.map(cell => if cell.letter is some(letter) {
+    "{Char(letter)}"
+  } else {
+    "[{cell.fits.utf8_lossy()}]"
+  })
+
+  "{@opening}{cells.join("")}"
+}
+
 // A word, and the cell where it starts.
 pub data Placing { word: Text, start: Int }
 
