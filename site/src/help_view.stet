@@ -65,7 +65,11 @@ view MatchRules() {
       <b>"Pick her level. "</b>
       "She plays her best move within a limit: "
       for level in Level.all {
-        if level.limit is some(most) { "{most} points for {level.title}, " } else { "and none for {level.title}. " }
+        if level.limit is some(most) {
+          "{most} points for {level.title}, "
+        } else {
+          "and none for {level.title}. "
+        }
       }
       "If every move is over it, she plays the lowest. Her letters are on dark diamonds."
     </li>

@@ -6,7 +6,7 @@ import ./move { Move, rack_size }
 import ./scoring
 
 // A match ends after this many turns in a row without a move.
-pub const idle_limit = 4
+const idle_limit = 4
 
 pub table Player | title: Str {
   you            | "You"
@@ -63,10 +63,12 @@ spec fn takes_one_turn(before: Match, after: Match) -> Bool {
 
 pub fn Match.new(level: Level, tiles: [u8]) -> Match {
   claim result.game.rack + result.her_rack + result.game.bag == tiles
+  claim result.game.rack.size == min(7, tiles.size)
   claim result.level == level and result.turns.is_empty()
 
   (yours, both) = (min(rack_size, tiles.size), min(2 * rack_size, tiles.size))
   var game = Game()
+  if not game.loops.is_empty() { panic("the opening words close no loop") }
   game.open_bag(tiles[..yours] + tiles[both..]) catch _ { panic("a new game has no tiles") }
   Match { level, game, her_rack: tiles[yours..both], turns: [], closers: [] }
 }
@@ -191,6 +193,13 @@ pub fn Match.her_choice(self) -> List<Tile>? {
   granny.choose(@game.board.letters, @her_rack, @level)
 }
 
+// Whatever is on your rack or in the bag, and whatever the scores are, she'd lay the same tiles.
+pub proof fn she_never_peeks(one: Match, other: Match) {
+  require identical(one.game.board.letters, other.game.board.letters)
+  require one.her_rack == other.her_rack and one.level == other.level
+  claim one.her_choice() == other.her_choice()
+}
+
 pub fn Match.moves_of(self, player: Player) -> List<Move> {
   @turns.filter_map(turn => if turn.by == player and turn.deed is :moved(played) {
     played
@@ -201,7 +210,7 @@ pub fn Match.moves_of(self, player: Player) -> List<Move> {
 
 pub fn Match.loops_of(self, player: Player) -> Int { @closers.count(closer => closer == player) }
 
-// What's left on a rack at the end. This is all that another module can learn of her tiles.
+// What's left on a rack at the end. Until then, her tiles can't be told from this or her score.
 pub fn Match.tiles_left(self, player: Player) -> List<u8> {
   claim if @is_over() { result == @rack_of(player) } else { result.is_empty() }
 
@@ -214,7 +223,11 @@ pub fn Match.stitched(self, player: Player) -> Int {
 
 pub fn Match.forfeit(self, player: Player) -> Int { @tiles_left(player).sum(scoring.value) }
 
-pub fn Match.score(self, player: Player) -> Int { @stitched(player) - @forfeit(player) }
+pub fn Match.score(self, player: Player) -> Int {
+  claim if not @is_over() { result == @stitched(player) }
+
+  @stitched(player) - @forfeit(player)
+}
 
 // It's none for a draw.
 pub fn Match.leader(self) -> Player? {
