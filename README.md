@@ -12,22 +12,22 @@ It's a web page written in Stet. Stet's pages are experimental, and this one has
 ## How to play
 
 - Tap a square, and tap it again to turn the arrow. Then type a word, tap tiles on your rack, or drag them onto the blanket. **Stitch it**, or Enter, plays the move.
-- Fill all five squares at a corner to close a loop. A flower opens there, and you get 20 points and a new yarn to work in. A bud marks each corner that needs one more letter.
+- Fill all five squares at a corner to close a loop. A flower opens there, and you get 20 points and a new yarn to work in. A closed bud marks each corner that needs one more letter, and points to its square.
 - A pearl triples a letter, a gold bead doubles a word, and using all seven tiles adds 30.
-- **Swap** sends your rack to the bottom of the bag, and **Hint** lays out a move for you. Both are free.
+- **Swap** sends your rack to the bottom of the bag, and **Hint** lays out a move for you. Both are free in a solo game.
 - A bag has 80 tiles. When they're gone you can keep going with another, or start afresh. The game is saved in your browser.
 
 Home, or a word in your list, takes you back there. The cursor comes too, unless a word is half laid. The **?** button lists the keys and the two-letter words.
 
 ## Playing Granny
 
-**Play Granny** replaces the blanket with a match, and asks first as **New blanket** does. Every other new game is solo.
+**Play Granny** replaces the blanket with a match, and asks first as **New blanket** does. So does **Rematch**, at the same level. Every other new game is solo.
 
 - You share one bag of 80. You get the top seven tiles and go first, and she gets the next seven. **Swap** costs the turn, and once the bag is empty **Pass** takes its place. There's no Hint, Finish or new bag.
-- Of every legal move, she plays the best within her limit: 15 points for Gentle, 30 for Keen and none for Sharp. If all are over it she plays the lowest, and with no move she swaps or passes.
+- Of every legal move, she plays the best within her limit: 15 points for Gentle, 30 for Keen and none for Sharp. If all are over it she plays the lowest, and with no move she swaps or passes. Her letters are on dark diamonds.
 - Whoever lays a corner's fifth letter gets its 20 points and its yarn. You both have Madder, and neither may work in a yarn that the other earned. She uses her newest.
 - The match ends when a move empties a rack and the bag, or after four turns in a row without a move. Each of you then loses the value of your own tiles, even below zero.
-- A match is saved as a solo game is. If any of its saved turns is refused, it's locked, and she takes no turn either.
+- A match is saved as a solo game is. If any of its saved turns is refused, it's locked, and she takes no turn either. A page from before matches can't read one, so it finds it locked too.
 
 ## The rules that it keeps
 
@@ -44,7 +44,7 @@ Home, or a word in your list, takes you back there. The cursor comes too, unless
 - Every run is then a word.
 - Its yarn has been earned.
 
-The verdict behind **Stitch it** is proved to follow the same rule, and a move to lose or gain no tile, and to draw from the top of the bag. Which reason is given for a refusal is only tested.
+A match also asks that it's that player's turn, and that the rack and the yarn are their own. The verdict behind **Stitch it** is proved to follow the same rule, and a move to lose or gain no tile, and to draw from the top of the bag. Which reason is given for a refusal is only tested.
 
 **Closing a loop of words around a corner earns a new yarn color.** It's proved that the game counts each corner that has five letters exactly once, and no other corner. It's proved that a move earns exactly one yarn for each corner that it closes, that no other turn earns any, and that a move is worked in a yarn that the player had before it. To the proofs a yarn is a number. That the first 60 yarns' colors are plainly different, and that no two of the first 500 are the same, are only tested.
 
@@ -56,17 +56,28 @@ The verdict behind **Stitch it** is proved to follow the same rule, and a move t
 
 No proof compares one release with the next, so two tests do. One fails if any word leaves the list, and the other replays a long game from the first release. A stricter rule that this game happens to meet could get past both, but not past the proof that good moves are accepted, unless that claim were changed too.
 
-**Nothing is added to a save that has a refused move, or that can't be read.** A later release may have written it, so the blanket is locked. It's drawn and scored without the refused moves, and can be dragged about and saved as a picture, but no tile can be laid and no turn taken. The page says what's wrong and offers to start afresh. The lock goes once the save has no refused move, and a refused turn that isn't a move locks nothing. It's proved of the whole page that a turn is saved only after a check has found no lock. That the check is right, that no tile can be laid, and that recovery from a crash adds nothing to such a save are only tested.
+**Nothing is added to a save that has a refused move, or that can't be read.** A later release may have written it, so the blanket is locked. It's drawn and scored without the refused moves, and can be dragged about and saved as a picture, but no tile can be laid and no turn taken. The page says what's wrong and offers to start afresh. The lock goes once the save has no refused move, and in a solo game a refused turn that isn't a move locks nothing. It's proved of the whole page that a turn is saved only after a check has found no lock. That the check is right, that no tile can be laid, and that recovery from a crash adds nothing to such a save are only tested.
 
 **Recovery from a crash replaces no move that wasn't given up.** A browser that's killed can lose its last minute of saves, so the game is also kept in a spare copy that outlasts that. The save that's left may be an earlier one of this blanket, or of one that has since been unravelled, so the page also keeps a digest of each save that the player gives up. It's proved that the spare is judged the better one if the save was given up, or is an unlocked, earlier save of the same blanket. It's also proved that otherwise it's judged so only if the save isn't locked, and the spare has all its moves. Telling which saves were given up, and putting the spare back, are only tested.
 
 - The digests take about 20 bytes for each turn of an unravelled blanket, and are never cleared.
 - If the save that's left has a move of some other game, or can't be read and isn't the very text that was given up, it stays. The next turn or fresh start then replaces the spare.
 - A locked save doesn't get the spare's later turns until a page accepts all its moves.
+- Granny waits a second before she replies, which is time for the spare to come back. A reply that she owes as the page opens isn't put in the spare until the next turn, in case that's later still. If it is, and a new word list has also changed her choice, her new move stays and the spare isn't used.
 
-**In a match, turns strictly alternate, and no tile is lost, doubled or played from the other's rack.**
+**In a match, turns strictly alternate, and no tile is lost, doubled or played from the other's rack.** It's proved that in any match you go first and nobody has two turns running. It's proved of every turn, including any kind that's added later, that it's taken only while the match is on, leaves the other rack alone, and keeps each tile on a rack, in the bag or in a move. It's also proved that:
 
-**Granny's tiles are hidden until the match ends, and she never goes by yours or the bag's.**
+- A move is accepted on the same terms from both players, and draws from the top of the bag.
+- Each loop's yarn goes to the player who closed it, and nobody works in the other's.
+- A swap is allowed just when the bag has tiles, and a pass just when it hasn't.
+- The match is over just when the bag and a rack are empty, or the last four turns had no move.
+- A saved move of either player that the rules accept is played again as it was saved.
+
+It's proved of the whole page that a turn is saved only after a check has passed it, and that in a match this check passes only the player who's next. That the check is given the latest save, so that several tabs take each turn just once, is only tested. So are the final sums and who wins.
+
+**Granny's tiles are hidden until the match ends, and she never goes by yours or the bag's.** It's proved that the tiles she'd lay are the same in any two matches that have the same blanket, level and rack of hers. Her rack is private to the match's rules. It's proved that the list of tiles left is empty until the end, and that no score counts them before then. That nothing else on the page gives them away is only tested.
+
+**She plays the best move within her limit.** It's proved that, of the moves that she has found and priced, she takes the highest within the limit that she's given, or the lowest if all are over it. That she finds every legal move, prices each as the rules score it, and uses her newest yarn are only tested. The search is compared with a slow model on racks of up to four tiles.
 
 ### Where the proofs stop
 
@@ -82,13 +93,16 @@ No proof compares one release with the next, so two tests do. One fails if any w
 - **The word list has about 51,000 words,** written for this game as stems and their regular endings. It aims at the words of up to nine letters that an ordinary adult knows, with their regular forms, and crochet's own. It accepted 197 of a fresh sample of 200 everyday eight-letter words, or 98.5%, and the other three were then added. The sample had the same author as the list, so a player may find more gaps. The list hasn't been checked against a dictionary. It has few technical or rare words, few stems of ten letters or more, and not every British spelling. Names, abbreviations and slurs are meant to be left out.
 - **To add words,** start a new paragraph in the right files in site/src/words, and add a row to `released_words` in lexicon.tests. Never remove one, since a saved game may use it.
 - **Only turns are saved.** A reload puts a half-laid word back on the rack, and the newest yarn on the hook.
+- **Of equal moves, Granny plays the one that joins the blanket nearest its center.**
+- **While it's her turn, you can't lay tiles.** You can still look around, and shuffle your rack.
+- **A match with no move yet is replaced without asking,** as a solo game is, unless it's locked. A locked match is shown as it stood before its first refused turn.
 - **The first 60 yarns have names,** and every two are at least 15 apart in CIE Lab. Numbered dye lots begin at 61, and some of those look much like earlier colors.
 
 ## The code
 
 | In site/src | What's there |
 |-|-|
-| rules/ | The surface (start at square.stet and heading.stet), the board, the game, its save and its recovery, with their claims |
+| rules/ | The surface (start at square.stet and heading.stet), the board, the game, a match, Granny's choice, the save and its recovery, with their claims |
 | rules/saves/ | A game that an earlier release saved, which the tests replay. Don't edit it |
 | words/ | The word list |
 | disk/ | The geometry of the Poincaré disk, and the camera |
@@ -101,4 +115,5 @@ The page uses Stet's look, icons, dialog, tooltips, shortcuts, extra/gestures an
 - extra/zoomable pans a flat picture, and this surface is curved.
 - extra/sortable's list reorders rows, but here a drag carries a tile from the rack to the canvas.
 - extra/data_table has nothing to show, since the words are a row of buttons and not a table.
+- A menu could hold Granny's levels, but its arrow keys and typeahead would compete with the blanket's, so they're in a dialog.
 - Toasts would repeat the status line above the rack, where the player is already looking.

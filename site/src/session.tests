@@ -345,6 +345,15 @@ test "a tab that slept through some turns takes neither hers nor mine again" {
   expect tab.stored(:local, "blanket") == ahead and tab.is_enabled("Swap")
 }
 
+test "a tab that finds her turn already taken still says what she did" {
+  tab = open_after([])
+  press_keys(tab, "h enter")
+  ahead = json.encode(History { turns: [open_sharp, your_h, :match_swap(:granny)] })
+  tab.store(:local, "blanket", ahead, is_heard: false)
+  wait_for_granny()
+  expect verdict(tab) == "Granny swapped her tiles."
+}
+
 test "a yes to Finish adds nothing to a match that another tab has begun" {
   tab = open_game("HTE")
   tab.click("Finish")
