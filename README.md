@@ -9,6 +9,10 @@ It's a web page written in Stet. Stet's pages are experimental, and this one has
     stet test           # runs the tests, of which the page's need Chromium
     stet release        # writes the site to site/dist
 
+## An open question
+
+**In a match, should the list of letters to come count Granny's tiles?** It was asked to show what's in the bag. But every bag has the same 80 tiles, so you could take away that list, your rack and the stitched tiles, and be left with her rack. Her tiles have to stay hidden, so until the match ends they're counted together with the bag's, and the list says so. Its totals are then seven more than **In the bag**.
+
 ## How to play
 
 - Tap a square, and tap it again to turn the arrow. Then type a word, tap tiles on your rack, or drag them onto the blanket. **Stitch it**, or Enter, plays the move.
@@ -16,8 +20,9 @@ It's a web page written in Stet. Stet's pages are experimental, and this one has
 - A pearl triples a letter, a gold bead doubles a word, and using all seven tiles adds 30.
 - **Swap** sends your rack to the bottom of the bag, and **Hint** lays out a move for you. Both are free in a solo game.
 - A bag has 80 tiles. When they're gone you can keep going with another, or start afresh. The game is saved in your browser.
+- **In the bag** opens a list of the letters that you might still draw, from A to Z, with their values and how many are left. It also totals the vowels and the consonants, of which Y is one. Once the bag is empty, it lists nothing. Looking is free, and leaves a half-laid word where it is.
 
-Home, or a word in your list, takes you back there. The cursor comes too, unless a word is half laid. The **?** button lists the keys and the two-letter words.
+Home, or a word in your list, takes you back there. The cursor comes too, unless a word is half laid. A word also scrolls the page, if it has to, until the whole disk is in sight. The **?** button lists the keys and the two-letter words.
 
 ## Playing Granny
 
@@ -27,6 +32,7 @@ Home, or a word in your list, takes you back there. The cursor comes too, unless
 - Of every legal move, she plays the best within her limit: 15 points for Gentle, 30 for Keen and none for Sharp. If all are over it she plays the lowest, and with no move she swaps or passes. Her letters are on dark diamonds.
 - Whoever lays a corner's fifth letter gets its 20 points and its yarn. You both have Madder, and neither may work in a yarn that the other earned. She uses her newest.
 - The match ends when a move empties a rack and the bag, or after four turns in a row without a move. Each of you then loses the value of your own tiles, even below zero.
+- The list behind **In the bag** counts her tiles with the bag's. If the match ends with tiles in the bag, it then lists those alone.
 - A match is saved as a solo game is. If any of its saved turns is refused, it's locked, and she takes no turn either. A page from before matches can't read one, so it finds it locked too.
 
 ## The rules that it keeps
@@ -76,6 +82,10 @@ No proof compares one release with the next, so two tests do. One fails if any w
 It's proved of the whole page that a turn is saved only after a check has passed it, and that in a match this check passes only the player who's next. That the check is given the latest save, so that several tabs take each turn just once, is only tested. So are the final sums and who wins.
 
 **Granny's tiles are hidden until the match ends, and she never goes by yours or the bag's.** It's proved that the tiles she'd lay are the same in any two matches that have the same blanket, level and rack of hers. Her rack is private to the match's rules. It's proved that the list of tiles left is empty until the end, and that no score counts them before then. That nothing else on the page gives them away is only tested.
+
+**The list of letters to come never gives away the order of the bag, or Granny's tiles.**
+
+**Looking at that list takes no turn and saves nothing.**
 
 **She plays the best move within her limit.** It's proved that, of the moves that she has found and priced, she takes the highest within the limit that she's given, or the lowest if all are over it. That she finds every legal move, prices each as the rules score it, and uses her newest yarn are only tested. The search is compared with a slow model on racks of up to four tiles.
 
