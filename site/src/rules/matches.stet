@@ -4,6 +4,7 @@ import ./game { Game, NotAllowed, are_among, earns_its_yarns, keeps_work }
 import ./granny { Level }
 import ./move { Move, rack_size }
 import ./scoring
+import ./stock { Stock, is_stock_of }
 
 // A match ends after this many turns in a row without a move.
 const idle_limit = 4
@@ -215,6 +216,28 @@ pub fn Match.tiles_left(self, player: Player) -> List<u8> {
   claim if @is_over() { result == @rack_of(player) } else { result.is_empty() }
 
   if @is_over() { @rack_of(player) } else { [] }
+}
+
+// The letters that you might still draw. Every bag has the same tiles, so a count of the bag alone
+// would give hers away. They're counted with it for as long as they're hidden.
+pub fn Match.letters_to_come(self) -> Stock {
+  claim if @is_over() or @game.bag.is_empty() {
+    is_stock_of(result, @game.bag)
+  } else {
+    is_stock_of(result, @game.bag + @her_rack)
+  }
+
+  if @is_over() or @game.bag.is_empty() { Stock(@game.bag) } else { Stock(@game.bag + @her_rack) }
+}
+
+// Two matches from the same tiles that look alike to you have the same letters to come, whichever
+// of the others she holds, and whatever order the bag is in.
+pub proof fn you_cannot_peek(one: Match, other: Match) {
+  require not one.is_over() and not other.is_over()
+  require is_permutation(all_tiles(one), all_tiles(other))
+  require one.game.rack == other.game.rack and identical(one.game.moves, other.game.moves)
+  require one.game.bag.size == other.game.bag.size
+  claim one.letters_to_come() == other.letters_to_come()
 }
 
 pub fn Match.stitched(self, player: Player) -> Int {

@@ -101,3 +101,24 @@ test "your tiles and the bag's make no difference to her move" {
 
   expect choices[0] is not none and choices[0] == choices[1]
 }
+
+test "her tiles are counted among the letters to come, so her swap doesn't show in them" {
+  var contest = dealt_match(:sharp, "HTEMABC VVVVVVJ FDUGHTER")
+  expect contest.letters_to_come() == Stock("VVVVVVJFDUGHTER".bytes)
+  contest.play(:you, along(east, "H"), 0)
+  expect contest.letters_to_come() == Stock("VVVVVVJDUGHTER".bytes)
+  contest.swap_rack(:granny)
+  expect contest.letters_to_come() == Stock("VVVVVVJDUGHTER".bytes)
+  contest.swap_rack(:you)
+  expect contest.letters_to_come() == Stock("TEMABCFDUGHTER".bytes)
+}
+
+test "no letter is to come from an empty bag, whatever she holds" {
+  expect dealt_match(:sharp, "HTEMABC DUGHTER").letters_to_come() == Stock([])
+}
+
+test "once the match is over, the letters to come are the bag's alone" {
+  var contest = dealt_match(:keen, "AAAAAAA BBBBBBB CCCCCCC")
+  for player in [Player.you, :granny, :you, :granny] { contest.swap_rack(player) }
+  expect contest.is_over() and contest.letters_to_come() == Stock("AAAAAAA".bytes)
+}
