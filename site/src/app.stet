@@ -1,6 +1,7 @@
 import widgets/dialog
 import widgets/tooltips
 import ./tools_view { Tools }
+import ./bag_view { InTheBag, LettersToCome }
 import ./basket_view { Words, Yarns }
 import ./board_view { BoardView }
 import ./keys
@@ -43,6 +44,7 @@ view Page() {
       <Yarns/>
       <Words/>
     </Controls>
+    <LettersToCome/>
     <dialog.ConfirmDialog/>
     <tooltips.Tooltips/>
   </main>
@@ -64,6 +66,6 @@ view Tally() {
   <dl class="tally">
     <div><dt>"Score"</dt><dd>{session.game.score().with_commas()}</dd></div>
     <div><dt>"Loops"</dt><dd>"{session.game.loops.size}"</dd></div>
-    <div><dt>"In the bag"</dt><dd>"{session.game.bag.size}"</dd></div>
+    <InTheBag/>
   </dl>
 }

@@ -51,6 +51,11 @@ view Rules() {
       "A pearl triples a letter, and a gold bead doubles a word. "
       "Using all seven tiles adds {scoring.whole_rack_bonus}."
     </li>
+    <li>
+      <b>"Look in the bag. "</b>
+      "Tap “In the bag” to see how many of each letter are still to come. Looking is free. "
+      "In a match, Granny's tiles are counted with them, so that hers stay hidden."
+    </li>
   </ul>
 }
 

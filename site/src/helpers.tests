@@ -51,6 +51,11 @@ pub fn tally(tab: BrowserTab) -> Text { tab.texts(css(".tally dd")).join(" ") }
 // A match's scores, loops and tiles: yours, hers and the bag's.
 pub fn standing(tab: BrowserTab) -> Text { tab.texts(css(".scoreboard dd")).join(" | ") }
 
+pub fn is_in_sight(tab: BrowserTab, target: Str, height: Int) -> Bool {
+  box = tab.bounding_box(target)
+  box.y > -1.0 and box.y + box.height <= F64(height)
+}
+
 // Where a point of a square is in the disk, before the blanket has been moved.
 pub fn at_first(square: Square, point: Point = Point {}) -> Point {
   frame = Camera(corner_spot(first_corner)).frame_of(square) else panic("it's out of sight")

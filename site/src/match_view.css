@@ -13,5 +13,5 @@
 .sum small { display: block; font-size: 0.85rem; color: var(--faded); }
 
 @media (max-width: 40rem) {
-  .scoreboard dd { font-size: 1.3rem; }
+  .scoreboard :global(dd) { font-size: 1.3rem; }
 }

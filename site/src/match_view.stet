@@ -2,6 +2,7 @@
 import browser
 import icons { Icon }
 import widgets/dialog
+import ./bag_view { InTheBag }
 import ./rules/granny { Level }
 import ./rules/matches { Deed, Match, Player }
 import ./rules/move { Move, rack_size }
@@ -62,7 +63,7 @@ pub view Scoreboard(contest: Match) {
         </small>
       </dd>
     </div>
-    <div><dt>"In the bag"</dt><dd>"{contest.game.bag.size}"</dd></div>
+    <InTheBag/>
   </dl>
 }
 

@@ -2,8 +2,8 @@ import json
 import test_tabs { BrowserTab, TestColor, css, role, wait }
 import ./disk/point { Point, polar }
 import ./helpers {
-  canvas, click_at, color_at, open_game, open_match, press_keys, rack, standing, tally, verdict,
-  wait_for_granny,
+  canvas, click_at, color_at, is_in_sight, open_game, open_match, press_keys, rack, standing, tally,
+  verdict, wait_for_granny,
 }
 import ./rules/granny { Level }
 import ./rules/history { History }
@@ -184,11 +184,6 @@ test "New blanket asks first, even if the only move is hers" {
   wait_for_granny()
   tab.click("New blanket")
   expect tab.is_visible("Unravel it")
-}
-
-fn is_in_sight(tab: BrowserTab, target: Str, height: Int) -> Bool {
-  box = tab.bounding_box(target)
-  box.y > -1.0 and box.y + box.height <= F64(height)
 }
 
 test "on a phone, the disk, the scores and what she did are in sight together" {

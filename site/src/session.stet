@@ -15,6 +15,7 @@ import ./rules/matches { Taken }
 import ./rules/move { Move }
 import ./rules/recovery { Unravelled }
 import ./rules/square { Square }
+import ./rules/stock { Stock }
 import ./rules/verdict
 import ./viewpoint
 
@@ -51,6 +52,7 @@ var save_on_opening = @saved.value
 // The match against Granny, or none in a solo game.
 pub live contest = @saved.value.replay_match()
 pub live game = @contest?.game else @saved.value.replay()
+pub live letters_to_come = @contest?.letters_to_come() else Stock(@game.bag)
 pub live moves_left_out = @saved.value.move_count() - @game.moves.size
 pub live is_unreadable = @saved.is_unreadable
 live is_cut_short = @contest is some(contest) and contest.turns.size < @saved.value.turns.size - 1

@@ -69,3 +69,9 @@ test "the help explains matches" {
     "15 points for Gentle, 30 points for Keen, and none for Sharp.",
   )
 }
+
+test "the help says how to see the letters to come" {
+  tab = open_game("HTE")
+  tab.click("How to play")
+  expect tab.has_text(css("dialog"), "Tap “In the bag” to see how many of each letter")
+}
