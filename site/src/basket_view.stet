@@ -1,4 +1,5 @@
 // What the player has to show for their work: the yarns and the words.
+import browser
 import ./picture/yarn { Color }
 import ./rules/matches { Player }
 import ./rules/move { Move }
@@ -53,12 +54,19 @@ pub view Words() {
 }
 
 view Word(played: Move, by: Player? = none) {
+  fn show() {
+    session.go_to_word(played)
+
+    // On a phone, the words are a long way below the disk.
+    document.element("canvas#board").scroll_into_view(block: :nearest)
+  }
+
   <li>
     <button
       class="plain"
       class.hers={by == :granny}
       style.--hue={yarn.numbered(played.yarn).color.hue}
-      on.click={session.go_to_word(played)}
+      on.click={show()}
     >
       if by is some(player) { <small>"{player.title}: "</small> }
       {played.main_word().text()}<small>" {played.points()}"</small>

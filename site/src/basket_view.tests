@@ -3,7 +3,10 @@ import ./rules/board { Tile }
 import ./rules/history
 import ./rules/square { Square }
 import ./disk/point { Point }
-import ./helpers { canvas, click_at, color_at, open_game, press_keys, settle, verdict }
+import ./helpers {
+  canvas, click_at, color_at, is_in_sight, open_game, open_match, press_keys, settle, verdict,
+  wait_for_granny,
+}
 
 with test_tabs
 
@@ -50,4 +53,48 @@ test "one tile that closes two loops earns two yarns, and the newest goes on the
   tab.press("enter")
   expect verdict(tab) == "TEA scores 45. You closed 2 loops, and earned Peacock and Marigold yarn!"
   expect yarn_in_use(tab) == "Marigold"
+}
+
+fn scroll_down(tab: BrowserTab, distance: F64) {
+  tab.scroll_by(css(".panel"), 0.0, distance)
+  settle()
+}
+
+test "on a phone, tapping a word brings the whole disk into sight" {
+  tab = open_game("HTEMABCEEQUSSEYA", has_touch: true)
+  tab.resize(360, 640)
+  tab.tap("In the bag")
+  tab.tap("Close")
+  press_keys(tab, "h enter")
+  scroll_down(tab, 1000.0)
+  expect not is_in_sight(tab, canvas, 640)
+  tab.tap("HA 28")
+  expect is_in_sight(tab, canvas, 640)
+}
+
+test "so does choosing one of Granny's from the keyboard" {
+  tab = open_match(:sharp, "HTEMABC DUGHTER FINOPLSAW")
+  tab.resize(360, 640)
+  press_keys(tab, "h enter")
+  wait_for_granny()
+  scroll_down(tab, 1000.0)
+  expect not is_in_sight(tab, canvas, 640)
+  tab.press_in("Granny: TRUDGE 67", "enter")
+  expect is_in_sight(tab, canvas, 640)
+}
+
+// The first page is scrolled a little, so that a jump to its top or to the disk's would show.
+test "nothing scrolls if the disk is already in sight" {
+  (width, height, distance) = each((360, 906, 20.0), (740, 360, 1000.0))
+  tab = open_game("HTEMABCEEQUSSEYA")
+  tab.resize(width, height)
+  press_keys(tab, "h enter")
+  unscrolled = tab.bounding_box("HA 28")
+  scroll_down(tab, distance)
+  before = (tab.bounding_box(canvas), tab.bounding_box("HA 28"))
+  expect before.1 != unscrolled
+  expect is_in_sight(tab, canvas, height) and is_in_sight(tab, "HA 28", height)
+  tab.click("HA 28")
+  settle()
+  expect (tab.bounding_box(canvas), tab.bounding_box("HA 28")) == before
 }
