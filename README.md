@@ -83,9 +83,9 @@ It's proved of the whole page that a turn is saved only after a check has passed
 
 **Granny's tiles are hidden until the match ends, and she never goes by yours or the bag's.** It's proved that the tiles she'd lay are the same in any two matches that have the same blanket, level and rack of hers. Her rack is private to the match's rules. It's proved that the list of tiles left is empty until the end, and that no score counts them before then. That nothing else on the page gives them away is only tested.
 
-**The list of letters to come never gives away the order of the bag, or Granny's tiles.**
+**The list of letters to come never gives away the order of the bag, or Granny's tiles.** It's proved that the counts run from A to Z, that they and the two totals are exact for the tiles that are counted, and that they're the same however those tiles are ordered. In a match, it's proved that the tiles counted are the bag's and hers, or the bag's alone once it's empty or the match is over. It's also proved that two unfinished matches from the same tiles, with the same moves, rack of yours and number in the bag, have the same counts, whichever tiles she holds. That a solo game counts its bag, and that the page shows those counts and no more, are only tested.
 
-**Looking at that list takes no turn and saves nothing.**
+**Looking at that list takes no turn and saves nothing.** The compiler checks that the list's own buttons never write to storage. That keys don't reach the blanket while it's open, and that a half-laid word stays, are only tested. Granny still takes her turn meanwhile, and a turn in another tab still puts a half-laid word back on the rack.
 
 **She plays the best move within her limit.** It's proved that, of the moves that she has found and priced, she takes the highest within the limit that she's given, or the lowest if all are over it. That she finds every legal move, prices each as the rules score it, and uses her newest yarn are only tested. The search is compared with a slow model on racks of up to four tiles.
 
@@ -112,7 +112,7 @@ It's proved of the whole page that a turn is saved only after a check has passed
 
 | In site/src | What's there |
 |-|-|
-| rules/ | The surface (start at square.stet and heading.stet), the board, the game, a match, Granny's choice, the save and its recovery, with their claims |
+| rules/ | The surface (start at square.stet and heading.stet), the board, the game, a match, Granny's choice, the letters to come, the save and its recovery, with their claims |
 | rules/saves/ | A game that an earlier release saved, which the tests replay. Don't edit it |
 | words/ | The word list |
 | disk/ | The geometry of the Poincaré disk, and the camera |
@@ -124,6 +124,6 @@ The page uses Stet's look, icons, dialog, tooltips, shortcuts, extra/gestures an
 
 - extra/zoomable pans a flat picture, and this surface is curved.
 - extra/sortable's list reorders rows, but here a drag carries a tile from the rack to the canvas.
-- extra/data_table has nothing to show, since the words are a row of buttons and not a table.
+- extra/data_table has nothing to show, since the words are a row of buttons and not a table. The letters to come are a grid of tiles, since 26 rows wouldn't fit on a phone.
 - A menu could hold Granny's levels, but its arrow keys and typeahead would compete with the blanket's, so they're in a dialog.
 - Toasts would repeat the status line above the rack, where the player is already looking.

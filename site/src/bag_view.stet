@@ -9,6 +9,8 @@ var is_open = false
 
 // One term of a tally.
 pub view InTheBag() {
+  claim never uses Storage.set
+
   <div class="bag">
     <dt>
       <button class="plain" aria-haspopup="dialog" on.click={@is_open = true}>"In the bag"</button>
@@ -18,6 +20,8 @@ pub view InTheBag() {
 }
 
 pub view LettersToCome() {
+  claim never uses Storage.set
+
   if @is_open {
     <dialog.Dialog class="to-come" aria-label="Letters to come" on.close={@is_open = false}>
       <header>

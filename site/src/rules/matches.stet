@@ -238,6 +238,13 @@ pub proof fn you_cannot_peek(one: Match, other: Match) {
   require one.game.rack == other.game.rack and identical(one.game.moves, other.game.moves)
   require one.game.bag.size == other.game.bag.size
   claim one.letters_to_come() == other.letters_to_come()
+
+  prove is_permutation(one.game.bag + one.her_rack, other.game.bag + other.her_rack)
+
+  // A proof's lists have no limit, but the code's do.
+  if (one.game.bag + one.her_rack).size <= Size.max_items() {
+    stock.order_is_hidden(one.game.bag + one.her_rack, other.game.bag + other.her_rack)
+  }
 }
 
 pub fn Match.stitched(self, player: Player) -> Int {

@@ -23,7 +23,7 @@ pub spec fn is_stock_of(stock: Stock, tiles: [u8]) -> Bool {
     and (every at, entry in stock.letters {
       entry.letter == 'A' + at and entry.count == tiles.count_of(entry.letter)
     })
-    and stock.vowels == "AEIOU".bytes.sum(vowel => tiles.count_of(vowel))
+    and stock.vowels == tiles.count(tile => "AEIOU".bytes.has(tile))
     and stock.vowels + stock.consonants == tiles.size
 }
 
