@@ -1,5 +1,5 @@
-/* This has no padding above or below, since a match on a phone has no height to spare. */
-.bag { position: relative; padding-inline: 0.4rem; border-radius: 8px; text-align: center; background: #53395e; }
+/* This is kept tight, since a match on a phone has no room to spare. */
+.bag { position: relative; padding-inline: 0.3rem; border-radius: 8px; text-align: center; background: #53395e; }
 .bag:hover { background: #684876; }
 .bag:has(:focus-visible) { outline: 2px solid var(--gold); outline-offset: -2px; }
 
@@ -8,7 +8,7 @@
   min-height: 0;
   padding: 0;
   font: inherit;
-  letter-spacing: 0.03em;
+  letter-spacing: 0;
   text-transform: inherit;
   text-decoration: underline;
   color: var(--cream);
