@@ -39,7 +39,7 @@ Home, or a word in your list, takes you back there. The cursor comes too, unless
 
 **Exactly five squares meet at each corner.** It's proved that a walk around any corner, however far out, visits five different squares and ends where it began. That those five are drawn meeting at one point is only tested.
 
-**A square keeps its letter by whatever route it's reached.** Letters are kept under squares' names, which are exact and have no floats in them. It's proved that retracing a step or circling a corner leads back to the same name. That each place in the disk has just one name, and each name one place, is only tested, by comparing the names with trigonometry.
+**A square keeps its letter by whatever route it's reached.** Each square has an exact name, and its letter is kept under that name. It's proved that retracing a step or circling a corner leads back to the same name. That each place in the disk has just one name, and each name one place, is only tested, by comparing the names with trigonometry.
 
 **Words pass through opposite sides of each square.** It's proved that a line leaves each square opposite the side that it came in by, and that an accepted move's tiles all lie in one unbroken run of such a line. It's also proved that no line is a closed ring, so checking a move always comes to an end.
 
@@ -50,21 +50,25 @@ Home, or a word in your list, takes you back there. The cursor comes too, unless
 - Every run is then a word.
 - Its yarn has been earned.
 
-A match also asks that it's that player's turn, and that the rack and the yarn are their own. The verdict behind **Stitch it** is proved to follow the same rule, and a move to lose or gain no tile, and to draw from the top of the bag. Which reason is given for a refusal is only tested.
+In a match, it also has to be that player's turn, and the rack and the yarn have to be their own. It's proved that **Stitch it** judges a move by the same rule, and that a move loses or gains no tile and draws from the top of the bag. Which reason is given for a refusal is only tested.
 
 **Closing a loop of words around a corner earns a new yarn color.** It's proved that the game counts each corner that has five letters exactly once, and no other corner. It's proved that a move earns exactly one yarn for each corner that it closes, that no other turn earns any, and that a move is worked in a yarn that the player had before it. To the proofs a yarn is a number. That the first 60 yarns' colors are plainly different, and that no two of the first 500 are the same, are only tested.
 
-**No turn takes away a letter, a yarn or a move.** That's proved of every method that changes a game, including any that's added later. So is that a refused turn changes nothing, and that swapping, finishing and opening a bag change only the rack and the bag.
+**No turn takes away a letter, a yarn or a move.** That's proved of every method that changes a game, including any that's added later. It's also proved that a refused turn changes nothing, and that swapping, finishing and opening a bag change only the rack and the bag.
 
-**A blanket isn't replaced without asking.** It's proved of the whole page that a new game is dealt only after a yes to a question, or after a check has found nothing to lose. The compiler checks that only a new game, a turn and recovery from a crash write to storage. That the check is right, and that a turn only adds to the save, are only tested. A tab that has missed another's moves catches up, and drops the turn or the fresh start that it was about to make.
+**A blanket isn't replaced without asking.** It's proved that the page deals a new game only after a yes to a question, or after a check has found nothing to lose. The compiler checks that only a new game, a turn and recovery from a crash write to storage. That it's the right question, that the check is right, and that a turn only adds to the save are only tested. A tab that has missed another's moves catches up, and drops the turn or the fresh start that it was about to make.
 
 **A saved game comes back as it was left.** A save is a list of turns that's played again through the rules, so a forged one can't break them. It's proved that a saved move which the rules accept is played again with the same letters, squares and yarn. The JSON, the browser's storage and the replay of a whole list are only tested.
 
-No proof compares one release with the next, so two tests do. One fails if any word leaves the list, and the other replays a long game from the first release. A stricter rule that this game happens to meet could get past both, but not past the proof that good moves are accepted, unless that claim were changed too.
+That a save still plays in the next release is only tested. One test fails if any word leaves the list, and another replays a long game from the first release.
 
-**Nothing is added to a save that has a refused move, or that can't be read.** A later release may have written it, so the blanket is locked. It's drawn and scored without the refused moves, and can be dragged about and saved as a picture, but no tile can be laid and no turn taken. The page says what's wrong and offers to start afresh. The lock goes once the save has no refused move, and in a solo game a refused turn that isn't a move locks nothing. It's proved of the whole page that a turn is saved only after a check has found no lock. That the check is right, that no tile can be laid, and that recovery from a crash adds nothing to such a save are only tested.
+**Nothing is added to a save that has a refused move, or that can't be read.** A later release may have written it, so the blanket is locked. It's drawn and scored without the refused moves, and can be dragged about and saved as a picture, but no tile can be laid and no turn taken. The page says what's wrong and offers to start afresh. The lock goes once the save has no refused move. In a solo game, a refused turn that isn't a move, such as a swap, locks nothing.
 
-**Recovery from a crash replaces no move that wasn't given up.** A browser that's killed can lose its last minute of saves, so the game is also kept in a spare copy that outlasts that. The save that's left may be an earlier one of this blanket, or of one that has since been unravelled, so the page also keeps a digest of each save that the player gives up. It's proved that the spare is judged the better one if the save was given up, or is an unlocked, earlier save of the same blanket. It's also proved that otherwise it's judged so only if the save isn't locked, and the spare has all its moves. Telling which saves were given up, and putting the spare back, are only tested.
+It's proved that the page saves a turn only after a check has found no lock. That the check is right, that no tile can be laid, and that recovery from a crash adds nothing to such a save are only tested.
+
+**Recovery from a crash replaces no move that wasn't given up.** A browser that's killed can lose its last minute of saves, so the game is also kept in a spare copy that outlasts a crash. The page also keeps a digest, or short fingerprint, of each save that you give up by starting afresh.
+
+It's proved that the spare is chosen if the save was given up, or is an earlier save of the same blanket and isn't locked. Unless the save was given up, it's proved that the spare is never chosen over one that's locked, or that has a move which the spare lacks. Telling which saves were given up, and putting the spare back, are only tested.
 
 - The digests take about 20 bytes for each turn of an unravelled blanket, and are never cleared.
 - If the save that's left has a move of some other game, or can't be read and isn't the very text that was given up, it stays. The next turn or fresh start then replaces the spare.
@@ -73,26 +77,33 @@ No proof compares one release with the next, so two tests do. One fails if any w
 
 **In a match, turns strictly alternate, and no tile is lost, doubled or played from the other's rack.** It's proved that in any match you go first and nobody has two turns running. It's proved of every turn, including any kind that's added later, that it's taken only while the match is on, leaves the other rack alone, and keeps each tile on a rack, in the bag or in a move. It's also proved that:
 
-- A move is accepted on the same terms from both players, and draws from the top of the bag.
+- Both players' moves are judged by the same rule, and draw from the top of the bag.
 - Each loop's yarn goes to the player who closed it, and nobody works in the other's.
-- A swap is allowed just when the bag has tiles, and a pass just when it hasn't.
+- On your turn or hers, a swap is allowed just when the bag has tiles, and a pass just when it hasn't.
 - The match is over just when the bag and a rack are empty, or the last four turns had no move.
 - A saved move of either player that the rules accept is played again as it was saved.
 
-It's proved of the whole page that a turn is saved only after a check has passed it, and that in a match this check passes only the player who's next. That the check is given the latest save, so that several tabs take each turn just once, is only tested. So are the final sums and who wins.
+It's proved that the page checks each turn before saving it, and that this check refuses a player who's out of turn. That the player who's next is always allowed to go, and that several tabs take each turn just once, are only tested. So are the final sums and who wins.
 
-**Granny's tiles are hidden until the match ends, and she never goes by yours or the bag's.** It's proved that the tiles she'd lay are the same in any two matches that have the same blanket, level and rack of hers. Her rack is private to the match's rules. It's proved that the list of tiles left is empty until the end, and that no score counts them before then. That nothing else on the page gives them away is only tested.
+**Granny's tiles are hidden until the match ends, and she never goes by yours or the bag's.** It's proved that the move she chooses depends only on the blanket, her level and her rack. That she then plays that move, and swaps or passes only when she has none, is only tested. It's proved that the tiles left on the racks aren't listed or counted in a score until the end. That nothing else on the page gives hers away is only tested.
 
-**The list of letters to come never gives away the order of the bag, or Granny's tiles.** It's proved that the counts run from A to Z, that they and the two totals are exact for the tiles that are counted, and that they're the same however those tiles are ordered. In a match, it's proved that the tiles counted are the bag's and hers, or the bag's alone once it's empty or the match is over. It's also proved that two unfinished matches from the same tiles, with the same moves, rack of yours and number in the bag, have the same counts, whichever tiles she holds. That a solo game counts its bag, and that the page shows those counts and no more, are only tested.
+**The list of letters to come never gives away the order of the bag, and tells you no more of Granny's tiles than counting would.** Counting can tell you all of them, once the bag is empty or has only tiles that you swapped away. It's proved that:
+
+- The counts run from A to Z, and they and the two totals are exact, whatever order the tiles are in.
+- In a match, the tiles counted are the bag's and hers, or the bag's alone once it's empty or the match is over.
+- Until the match ends, the counts are the same whichever of the unseen tiles she holds.
+
+That a solo game counts its bag, and that the page shows those counts and no more, are only tested.
 
 **Looking at that list takes no turn and saves nothing.** The compiler checks that the list's own buttons never write to storage. That keys don't reach the blanket while it's open, and that a half-laid word stays, are only tested. Granny still takes her turn meanwhile, and a turn in another tab still puts a half-laid word back on the rack.
 
-**She plays the best move within her limit.** It's proved that, of the moves that she has found and priced, she takes the highest within the limit that she's given, or the lowest if all are over it. That she finds every legal move, prices each as the rules score it, and uses her newest yarn are only tested. The search is compared with a slow model on racks of up to four tiles.
+**Granny plays the best move within her limit.** Only the last step is proved: given some moves, their points and a limit, she picks the highest within the limit, or the lowest if all are over it. That she finds every legal move, scores each as the rules do, and uses her own level's limit and her newest yarn is only tested. Her search is compared with a slow model on racks of up to four tiles.
 
 ### Where the proofs stop
 
 - They say nothing of a call that panics. That playing a move doesn't panic is only tested.
-- The claims have their own definitions of a run, a word, a join and a full corner, and the code is proved against those. What the two share is the word list, and the surface itself: the squares' names, and the steps `across`, `ahead`, `behind` and `around`. Making the list from its stems is only tested.
+- The claims have their own definitions of a run, a word, a join and a full corner, and the code is proved against those. The two share the word list, the test of whose turn it is, and the surface itself: the squares' names, and the steps from one to the next.
+- To the proofs, a word is whatever is in the list. That the list's words are spelled rightly is only tested, on samples.
 - Scoring, the list of words that a move made, hints, the cursor, the camera, the handlers and all that the page shows are only tested.
 
 ## Where the brief was silent
