@@ -1,5 +1,8 @@
-import test_tabs { css, wait }
-import ./helpers { at_first, click_at, open_game, press_keys, rack, settle, tally }
+import test_tabs { BrowserTab, css, open_tab, wait }
+import ./helpers {
+  at_first, click_at, open_game, open_match, press_keys, rack, settle, standing, tally, verdict,
+  wait_for_granny,
+}
 
 with test_tabs
 
@@ -74,4 +77,61 @@ test "the help says how to see the letters to come" {
   tab = open_game("HTE")
   tab.click("How to play")
   expect tab.has_text(css("dialog"), "Tap “In the bag” to see how many of each letter")
+}
+
+const solo_bag = "HTEMABCEEQUSSEYA"
+const not_unravelled = "The blanket has changed in another tab, so it wasn't unravelled."
+
+fn open_second_tab() -> BrowserTab {
+  tab = open_tab("/")
+  tab.set_reduced_motion(true)
+  tab
+}
+
+test "an old question doesn't unravel a blanket that was begun later, but asking again does" {
+  set_time_limit(120s)
+  first = open_game(solo_bag)
+  press_keys(first, "h enter")
+  first.click("New blanket")
+  second = open_second_tab()
+  second.click("New blanket")
+  second.click("Unravel it")
+  second.click("Hint")
+  second.press("enter")
+  (save, figures, dealt) = (second.stored(:local, "blanket"), tally(second), rack(second))
+  first.click("Unravel it")
+  expect first.stored(:local, "blanket") == save and verdict(first) == not_unravelled
+  for tab in [first, second] {
+    expect tally(tab) == figures and rack(tab) == dealt and tab.count(css(".words li")) == 1
+  }
+
+  first.click("New blanket")
+  first.click("Unravel it")
+  expect tally(first) == "0 0 73" and verdict(first) != not_unravelled
+}
+
+test "nor does it start a match over a move that was made later" {
+  set_time_limit(120s)
+  first = open_game(solo_bag)
+  press_keys(first, "h enter")
+  first.click("Play Granny")
+  first.click("Sharp")
+  second = open_second_tab()
+  press_keys(second, "t enter")
+  first.click("Unravel it")
+  expect tally(first) == "35 1 7" and tally(second) == "35 1 7"
+  expect verdict(first) == not_unravelled
+}
+
+test "Granny's reply behind the question doesn't spoil a yes, with one tab open or two" {
+  set_time_limit(120s)
+  tab = open_match(:sharp, "HTEMABC DUGHTER FINOPLSAW")
+  if each(false, true) { _ = open_second_tab() }
+  press_keys(tab, "h enter")
+  tab.click("New blanket")
+  expect standing(tab).contains("| 0 ")
+  wait_for_granny()
+  expect standing(tab).contains("| 67 ")
+  tab.click("Unravel it")
+  expect tally(tab) == "0 0 73"
 }
