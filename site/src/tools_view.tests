@@ -1,8 +1,12 @@
+import json
 import test_tabs { BrowserTab, css, open_tab, wait }
 import ./helpers {
   at_first, click_at, open_game, open_match, press_keys, rack, settle, standing, tally, verdict,
   wait_for_granny,
 }
+import ./rules/board { along }
+import ./rules/game { first_corner }
+import ./rules/history { History, Turn, open_sharp, played, played_by, your_h }
 
 with test_tabs
 
@@ -134,4 +138,97 @@ test "Granny's reply behind the question doesn't spoil a yes, with one tab open 
   expect standing(tab).contains("| 67 ")
   tab.click("Unravel it")
   expect tally(tab) == "0 0 73"
+}
+
+fn text_of(turns: List<Turn>) -> Text { json.encode(History { turns }) }
+
+fn with_turn(save: Str, turn: Str) -> Text { "{save[..save.size - 2]},{turn}]}" }
+
+const solo_h = played(along(first_corner, "H"), 0)
+const under_way = text_of([:open_bag(solo_bag), solo_h])
+const last_tiles = text_of([:open_bag("HTE"), solo_h])
+const fastened_off = text_of([:open_bag("H"), solo_h])
+
+const match_over = text_of([
+  :open_match(:keen, "HTEMABCVVVVVVV"),
+  your_h,
+  :match_pass(:granny),
+  :match_pass(:you),
+  :match_pass(:granny),
+  :match_pass(:you),
+])
+
+const her_turn = text_of([open_sharp, your_h])
+const your_turn = text_of([open_sharp, your_h, :match_swap(:granny)])
+const locked = text_of([:open_bag("VTE"), played(along(first_corner, "V"), 0)])
+const unreadable = with_turn(under_way, `"a later release's turn"`)
+
+// Each way to be asked: the save, the buttons to click, and a turn of mine that could follow.
+const questions: List<(Text, List<Text>, Text)> = [
+  (under_way, ["New blanket"], `"swap_rack"`),
+  (last_tiles, ["Play Granny", "Keen"], `"fasten_off"`),
+  (your_turn, ["New blanket"], `{"match_swap":"you"}`),
+  (her_turn, ["Play Granny", "Keen"], `{"match_swap":"granny"},{"match_swap":"you"}`),
+  (fastened_off, ["Start afresh"], `{"open_bag":"ABC"}`),
+  (match_over, ["Rematch"], `{"match_pass":"you"}`),
+  (locked, ["Start afresh"], `"fasten_off"`),
+  (unreadable, ["Start afresh"], `"swap_rack"`),
+]
+
+fn ask(tab: BrowserTab, save: Str, buttons: [Text]) {
+  tab.store(:local, "blanket", save)
+  for button in buttons { tab.click(button) }
+}
+
+fn all_saved(tab: BrowserTab) -> List<Text?> {
+  [tab.stored(:local, "blanket"), tab.stored(:unsent, "spare"), tab.stored(:unsent, "unravelled")]
+}
+
+test "whatever asked, a yes changes nothing that I've saved since, and the page says so" {
+  set_time_limit(240s)
+  (save, buttons, my_turn) = each(questions)
+  tab = open_game(solo_bag)
+  replacements = [text_of([:open_bag("ABC")]), fastened_off, match_over, locked, unreadable]
+  for later in [with_turn(save, my_turn)] + replacements.filter(text => text != save) {
+    for is_heard in [true, false] {
+      ask(tab, save, buttons)
+      tab.store(:local, "blanket", later, is_heard: is_heard)
+      before = all_saved(tab)
+      tab.click("Unravel it")
+      expect all_saved(tab) == before and verdict(tab) == not_unravelled
+    }
+  }
+
+  ask(tab, save, buttons)
+  tab.click("Unravel it")
+  expect tally(tab).starts_with("0 ") and rack(tab).size == 7
+}
+
+test "no reply of Granny's spoils a yes, whether or not this tab heard of it" {
+  set_time_limit(120s)
+  tab = open_game(solo_bag)
+  her_move = played_by(:granny, along(first_corner, "..T"), 0)
+  for reply in [her_move, :match_swap(:granny)] {
+    for is_heard in [true, false] {
+      ask(tab, her_turn, ["New blanket"])
+      tab.store(:local, "blanket", text_of([open_sharp, your_h, reply]), is_heard: is_heard)
+      tab.click("Unravel it")
+      expect tally(tab) == "0 0 73"
+    }
+  }
+}
+
+test "a yes to Finish gives up no tiles that it didn't ask about" {
+  set_time_limit(120s)
+  tab = open_game(solo_bag)
+  others = [with_turn(last_tiles, `"fasten_off",{"open_bag":"ABC"}`), text_of([:open_bag("ABC")])]
+  for later in others {
+    for is_heard in [true, false] {
+      ask(tab, last_tiles, ["Finish"])
+      tab.store(:local, "blanket", later, is_heard: is_heard)
+      tab.click("Fasten off")
+      expect tab.stored(:local, "blanket") == later
+      expect verdict(tab) == "The blanket has changed in another tab, so that turn wasn't taken."
+    }
+  }
 }
