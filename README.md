@@ -56,7 +56,11 @@ In a match, it also has to be that player's turn, and the rack and the yarn have
 
 **No turn takes away a letter, a yarn or a move.** That's proved of every method that changes a game, including any that's added later. It's also proved that a refused turn changes nothing, and that swapping, finishing and opening a bag change only the rack and the bag.
 
-**A blanket isn't replaced without asking.** It's proved that the page deals a new game only after a yes to a question, or after a check has found nothing to lose. The compiler checks that only a new game, a turn and recovery from a crash write to storage. That it's the right question, that the check is right, and that a turn only adds to the save are only tested. A tab that has missed another's moves catches up, and drops the turn or the fresh start that it was about to make.
+**A blanket isn't replaced without asking.** It's proved that the page deals a new game only after a yes to a question, or after a check has found nothing to lose. The compiler checks that only a new game, a turn and recovery from a crash write to storage. That it's the right question, that the check is right, and that a turn only adds to the save are only tested. A tab that has missed another's moves catches up, and drops the turn that it was about to take.
+
+**A yes never unravels a blanket that you began, or a turn that you took, after the question opened.** It changes nothing then, and the page says that the blanket has changed in another tab. Granny's reply alone doesn't spoil a yes, and any change to a save that can't be read does. That goes for **New blanket**, **Start afresh**, **Play Granny** and **Rematch**, and for **Finish** too.
+
+It's proved that after a yes, the page deals only once a check has passed. It's proved that this check passes an unchanged save, or one with just her reply added, and none in which anything but her turns has changed. That it's given the save from before the question and the one from after it is only tested. So are the message and **Finish**.
 
 **A saved game comes back as it was left.** A save is a list of turns that's played again through the rules, so a forged one can't break them. It's proved that a saved move which the rules accept is played again with the same letters, squares and yarn. The JSON, the browser's storage and the replay of a whole list are only tested.
 

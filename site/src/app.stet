@@ -8,11 +8,17 @@ import ./keys
 import ./hand_view { Hand }
 import ./match_view { PlayGranny, Scoreboard }
 import ./rules/history
+import ./rules/question
 import ./session
 
 // These cover every handler and task, including any that's added later.
 claim before session.deal(_) {
   dialog.confirm returned true or session.has_work_to_lose returned false
+}
+
+// A yes counts only for the save that it was asked about.
+claim before session.deal(_) {
+  question.still_stands returned true or session.has_work_to_lose returned false
 }
 
 claim before session.add_turn(_) { session.is_locked_now returned false }

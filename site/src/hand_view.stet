@@ -12,8 +12,10 @@ import ./tools_view
 pub view Hand() {
   <section class="hand" aria-label="Your move">
     if session.is_locked {
+      <TooLate/>
       <Locked/>
     } else if session.contest is some(contest) and contest.is_over() {
+      <TooLate/>
       <match_view.Outcome contest={contest}/>
       <Afterward>
         <button class="primary" on.click={await tools_view.start_over(level: contest.level)}>
@@ -21,6 +23,7 @@ pub view Hand() {
         </button>
       </Afterward>
     } else if session.game.is_finished() {
+      <TooLate/>
       <Finale/>
     } else {
       <Status/>
@@ -28,6 +31,11 @@ pub view Hand() {
       <Actions/>
     }
   </section>
+}
+
+// This is the one remark that's made even where there's no rack.
+view TooLate() {
+  if session.was_too_late { <p class="verdict" role="alert">{session.remark}</p> }
 }
 
 view Locked() {
@@ -129,9 +137,10 @@ view SwapOrPass() {
 }
 
 fn finish() {
+  asked_about = session.read_save()
   detail = "You'll give up the {session.game.rack.size.with_noun("tile", "tiles")} on your rack."
   if await dialog.confirm("Fasten off here?", detail: detail, accept: "Fasten off") {
-    session.fasten_off()
+    session.fasten_off(asked_about)
   }
 }
 

@@ -17,7 +17,7 @@ pub view PlayGranny() {
 
     @is_choosing = false
     await tools_view.start_over(level: level)
-    if session.contest is none { return }
+    if session.contest is none or session.was_too_late { return }
 
     // On a phone, this button is a long way below the blanket.
     await next_draw()

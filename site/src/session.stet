@@ -13,6 +13,7 @@ import ./rules/hint
 import ./rules/history { History, Turn }
 import ./rules/matches { Taken }
 import ./rules/move { Move }
+import ./rules/question { Save }
 import ./rules/recovery { Unravelled }
 import ./rules/square { Square }
 import ./rules/stock { Stock }
@@ -23,6 +24,9 @@ const save_key = "blanket"
 
 // Granny leaves your move in view for this long, which is time for its flowers to open.
 const time_to_look = 1s
+
+const changed_elsewhere = "The blanket has changed in another tab"
+const turn_not_taken = "{changed_elsewhere}, so that turn wasn't taken."
 
 live saved =
   storage.slot(save_key, History {}, from_text: history.from_text, on.outside_change: clear_draft())
@@ -90,6 +94,7 @@ pub live yarn_in_use =
 
 // A remark on the last thing that the player did. It's shown in place of the verdict.
 pub var remark = ""
+pub live was_too_late = @remark.starts_with(changed_elsewhere)
 
 task deal_first_game {
   run while @saved.value.turns.is_empty() and not @is_unreadable
@@ -102,7 +107,7 @@ task deal_first_game {
 task unpick_when_locked {
   run while @is_locked
 
-  clear_draft()
+  unpick_all()
 }
 
 // This reads the save again, since a tab that was asleep hasn't heard what the others did.
@@ -142,19 +147,24 @@ fn is_unravelled() -> Bool {
 // A digest of each form that the save has had, ending with the one that it has now.
 fn save_digests() -> List<Text> {
   var digests = recovery.digests_of(@saved.value)
-  if @is_unreadable and Storage.get(:local, save_key) is some(text) {
-    digests.push(recovery.digest_of_unreadable(text))
-  }
-
+  if unreadable_text() is some(text) { digests.push(recovery.digest_of_unreadable(text)) }
   digests
 }
 
-// Deals a match at this level, or else a solo game.
-pub fn start_over(level: Level?) {
-  shown = (@saved.value, @is_unreadable)
+fn unreadable_text() -> Text? {
+  if @is_unreadable { Storage.get(:local, save_key) } else { none }
+}
+
+// Call this before asking a question, and pass the result along with the yes.
+pub fn read_save() -> Save {
   @saved.read_again()
-  if (@saved.value, @is_unreadable) != shown {
-    @remark = "The blanket has changed in another tab, so it wasn't unravelled."
+  if unreadable_text() is some(text) { :unreadable(text) } else { :readable(@saved.value) }
+}
+
+// Deals a match at this level, or else a solo game.
+pub fn start_over(level: Level?, asked_about: Save) {
+  if not question.still_stands(asked_about, read_save()) {
+    @remark = "{changed_elsewhere}, so it wasn't unravelled."
     return
   }
 
@@ -178,13 +188,19 @@ fn fresh_tiles() -> Text { bag.shuffled(Random.below(1 << 40)) }
 
 pub fn carry_on() { take_turn(new_bag()) }
 
-pub fn fasten_off() { take_turn(:fasten_off) }
+pub fn fasten_off(asked_about: Save) {
+  if question.still_stands(asked_about, read_save()) {
+    take_turn(:fasten_off)
+  } else {
+    @remark = turn_not_taken
+  }
+}
 
 fn take_turn(turn: Turn) -> ignorable Bool {
   clear_draft()
   @draft = Draft(@draft.cursor)
   if not offer(turn) {
-    @remark = "The blanket has changed in another tab, so that turn wasn't taken."
+    @remark = turn_not_taken
     return false
   }
 
@@ -242,8 +258,12 @@ task show_her_move {
 }
 
 pub fn clear_draft() {
-  while not @draft.pinned.is_empty() { @draft.take_back() }
+  unpick_all()
   @remark = ""
+}
+
+fn unpick_all() {
+  while not @draft.pinned.is_empty() { @draft.take_back() }
 }
 
 pub fn play() {

@@ -9,6 +9,7 @@ import ./session
 // The new blanket is a match if it's given a level.
 pub fn start_over(level: Level? = none) {
   detail = "This one's words, score and yarns will be lost."
+  asked_about = session.read_save()
   if not session.has_work_to_lose()
       or await dialog.confirm(
         "Start a new blanket?",
@@ -16,8 +17,15 @@ pub fn start_over(level: Level? = none) {
         accept: "Unravel it",
         is_destructive: true,
       ) {
-    session.start_over(level)
+    session.start_over(level, asked_about)
+    if session.was_too_late { await show_remark() }
   }
+}
+
+// On a phone, the line above the rack may have been scrolled away.
+fn show_remark() {
+  await next_draw()
+  document.element("p.verdict").scroll_into_view(block: :nearest)
 }
 
 pub fn save_picture() {

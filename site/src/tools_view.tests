@@ -88,6 +88,7 @@ const not_unravelled = "The blanket has changed in another tab, so it wasn't unr
 
 fn open_second_tab() -> BrowserTab {
   tab = open_tab("/")
+  tab.resize(1000, 560)
   tab.set_reduced_motion(true)
   tab
 }

@@ -26,6 +26,10 @@ fn Turn.is_solo(self) -> Bool {
   self is :open_bag(_) | :play(_, _) | :swap_rack | :fasten_off
 }
 
+pub fn Turn.player(self) -> Player {
+  if self is :match_play(by, _, _) | :match_swap(by) | :match_pass(by) { by } else { :you }
+}
+
 pub data History { turns: List<Turn> = [] }
 pub History is Json
 
