@@ -43,7 +43,7 @@ async function withPage(turns, steps) {
     const { sessionId } = await send("Target.attachToTarget", { targetId, flatten: true });
     const page = new Page(send, sessionId, folder);
     await page.open(turns);
-    await steps(page);
+    return await steps(page);
   } finally {
     browser.kill();
     await closed;
@@ -106,6 +106,14 @@ class Page {
   async press(...keys) {
     for (const key of keys) {
       for (const type of ["keyDown", "keyUp"]) await this.call("Input.dispatchKeyEvent", { type, key });
+    }
+  }
+
+  async drag(from, to) {
+    const box = await this.run(() => board.getBoundingClientRect().toJSON());
+    for (const [type, share] of [["mousePressed", from], ["mouseMoved", to], ["mouseReleased", to]]) {
+      const [x, y] = [box.x + box.width * share, box.y + box.height / 2];
+      await this.call("Input.dispatchMouseEvent", { type, x, y, button: "left" });
     }
   }
 
@@ -177,3 +185,40 @@ await withPage([solo], async page => {
   await page.press("Enter");
   assert.equal(await page.text(".verdict"), "HAT scores 7.");
 });
+
+// Whatever is on the page, it looks and plays on after a restart just as one that had none.
+const sharp = { open_match: ["sharp", "HTEMABCDUGHTERFINOPLSAW"] };
+const refused = { play: [[{ path: [], letter: "V".charCodeAt(0) }], 0] };
+const sessions = {
+  "a match": {
+    turns: [sharp],
+    async before(page) {
+      await page.press("h", "Enter");
+      await until("her reply", async () => (await page.text(".verdict")).includes("TRUDGE"));
+    },
+    after: page => page.press("Home", "t"),
+  },
+  "a locked blanket that's been dragged": {
+    turns: [solo, refused],
+    before: page => page.drag(0.9, 0.1),
+    after: page => page.press("Home"),
+  },
+};
+
+for (const [name, { turns, before, after }] of Object.entries(sessions)) {
+  const [disk, state] = await withPage(turns, async page => {
+    await before(page);
+    await page.diskAtRest();
+    await after(page);
+    return [await page.diskAtRest(), await page.state()];
+  });
+
+  await withPage(turns, async page => {
+    await before(page);
+    const earlier = await page.diskAtRest();
+    await page.expectSame(`in ${name}, the disk`, await page.restartGraphics(), earlier);
+    await after(page);
+    await page.expectSame(`in ${name}, what's drawn later`, await page.diskAtRest(), disk);
+    assert.deepEqual(await page.state(), state);
+  });
+}
