@@ -7,6 +7,7 @@ It's a web page written in Stet. Stet's pages are experimental, and this one has
     stet run --watch    # serves the page, and prints its address (needs Node 22.15 or later)
     stet prove          # proves the claims
     stet test           # runs the tests, of which the page's need Chromium
+    stet test --scripts # also restarts Chromium's graphics under the built page
     stet release        # writes the site to site/dist
 
 ## An open question
@@ -102,6 +103,8 @@ That a solo game counts its bag, and that the page shows those counts and no mor
 **Looking at that list takes no turn and saves nothing.** The compiler checks that the list's own buttons never write to storage. That keys don't reach the blanket while it's open, and that a half-laid word stays, are only tested. Granny still takes her turn meanwhile, and a turn in another tab still puts a half-laid word back on the rack.
 
 **Granny plays the best move within her limit.** Only the last step is proved: given some moves, their points and a limit, she picks the highest within the limit, or the lowest if all are over it. That she finds every legal move, scores each as the rules do, and uses her own level's limit and her newest yarn is only tested. Her search is compared with a slow model on racks of up to four tiles.
+
+**A restart of the browser's graphics changes nothing.** The disk is painted again as soon as the browser gives the canvas back, and the save, the view and a half-laid word stay as they were. That's only tested, by crashing Chromium's graphics and comparing the disk and its saved picture pixel for pixel.
 
 ### Where the proofs stop
 

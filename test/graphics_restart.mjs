@@ -45,9 +45,9 @@ async function withPage(turns, steps) {
     await page.open(turns);
     return await steps(page);
   } finally {
-    browser.kill();
+    send("Browser.close");
     await closed;
-    fs.rmSync(folder, { recursive: true, maxRetries: 10 });
+    await fs.promises.rm(folder, { recursive: true, maxRetries: 10 });
   }
 }
 
@@ -106,7 +106,15 @@ class Page {
   async press(...keys) {
     for (const key of keys) {
       for (const type of ["keyDown", "keyUp"]) await this.call("Input.dispatchKeyEvent", { type, key });
+      await this.letViewMove();
     }
+  }
+
+  // With reduced motion, a glide is over in three frames.
+  letViewMove() {
+    return this.run(async () => {
+      for (let frame = 0; frame < 4; frame++) await new Promise(requestAnimationFrame);
+    });
   }
 
   async drag(from, to) {
@@ -120,15 +128,15 @@ class Page {
   text(selector) { return this.run(selector => document.querySelector(selector).textContent, selector); }
 
   // The save, the page's words and the cursor.
-  state() { return this.run(() => [{ ...localStorage }, document.body.innerText, board.ariaLabel]); }
+  state() { return this.run(() => [localStorage.blanket, document.body.innerText, board.ariaLabel]); }
 
   // The disk as a PNG, once it has stopped changing.
   async diskAtRest() {
     let disk;
     await until("the disk to rest", async () => {
       const earlier = disk;
-      await sleep(500);
-      await this.run(() => new Promise(requestAnimationFrame));
+      await this.letViewMove();
+      await sleep(400);
       disk = await this.run(() => board.toDataURL());
       return disk === earlier;
     });
@@ -188,18 +196,15 @@ await withPage([solo], async page => {
 
 // Whatever is on the page, it looks and plays on after a restart just as one that had none.
 const sharp = { open_match: ["sharp", "HTEMABCDUGHTERFINOPLSAW"] };
-const refused = { play: [[{ path: [], letter: "V".charCodeAt(0) }], 0] };
+const onCenter = letter => [{ path: [], letter: letter.charCodeAt(0) }];
 const sessions = {
   "a match": {
-    turns: [sharp],
-    async before(page) {
-      await page.press("h", "Enter");
-      await until("her reply", async () => (await page.text(".verdict")).includes("TRUDGE"));
-    },
+    turns: [sharp, { match_play: ["you", onCenter("H"), 0] }],
+    before: page => until("her reply", async () => (await page.text(".verdict")).includes("TRUDGE")),
     after: page => page.press("Home", "t"),
   },
   "a locked blanket that's been dragged": {
-    turns: [solo, refused],
+    turns: [solo, { play: [onCenter("V"), 0] }],
     before: page => page.drag(0.9, 0.1),
     after: page => page.press("Home"),
   },

@@ -4,6 +4,7 @@ import extra/gestures
 import ./blossom
 import ./disk/point { Point }
 import ./picture/blanket
+import ./picture/motifs
 import ./picture/pace { Pace }
 import ./picture/scene { Scene }
 import ./rules/square { Square }
@@ -14,6 +15,7 @@ var pointers = gestures.Pointers.new()
 var flick = gestures.Flick.new()
 var pace = Pace {}
 var pixels = pixels_needed()
+var graphics_restarts = 0
 
 live scene = Scene(
   session.game,
@@ -49,7 +51,7 @@ task follow_window {
 }
 
 task repaint {
-  restart on @scene, @pixels, blossom.openness
+  restart on @scene, @pixels, @graphics_restarts, blossom.openness
 
   await next_draw()
   pen = document.element("canvas#board").get_context("2d") else return
@@ -60,6 +62,12 @@ task repaint {
 
   blanket.paint(pen, @scene, blossom.openness)
   time_a_frame()
+}
+
+// The browser gives the canvas back blank.
+fn paint_afresh() {
+  motifs.forget_pictures()
+  @graphics_restarts += 1
 }
 
 action time_a_frame() {
@@ -111,6 +119,7 @@ pub view BoardView() {
     tabindex="0"
     role="application"
     aria-label="The blanket. The cursor is on {@under_cursor}, in round {session.draft.cursor.square.round()}."
+    on.mount={element.on_contextrestored(_ => paint_afresh())}
     on.pointerdown={take_hold(event)}
     on.pointermove={follow_pointer(event)}
     on.pointerup={let_go(event)}

@@ -31,6 +31,9 @@ pub fn picture_of(motif: Motif, color: Color) -> ImageBitmap {
   @drawn[key]
 }
 
+// The pictures go blank when the browser's graphics restart, so they have to be drawn again.
+pub fn forget_pictures() { @drawn.clear() }
+
 fn draw(motif: Motif, color: Color) -> ImageBitmap {
   canvas = OffscreenCanvas(motif.pixels, motif.pixels)
   pen = canvas.get_context("2d") else panic("this browser has no 2D canvas")
