@@ -104,6 +104,8 @@ That a solo game counts its bag, and that the page shows those counts and no mor
 
 **Granny plays the best move within her limit.** Only the last step is proved: given some moves, their points and a limit, she picks the highest within the limit, or the lowest if all are over it. That she finds every legal move, scores each as the rules do, and uses her own level's limit and her newest yarn is only tested. Her search is compared with a slow model on racks of up to four tiles.
 
+**A held arrow key takes the cursor through the same squares as slow presses do.** Each press goes by the view as it will be once it has caught up. If you press an arrow while Granny is thinking, the view stays with the cursor and doesn't go to her word. That's all only tested, against a model of slow presses.
+
 **A restart of the browser's graphics changes nothing.** The disk is painted again as soon as the browser gives the canvas back, and the save, the view and a half-laid word stay as they were. That's only tested, by crashing Chromium's graphics and comparing the disk and its saved picture pixel for pixel.
 
 ### Where the proofs stop

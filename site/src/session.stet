@@ -96,6 +96,9 @@ pub live yarn_in_use =
 pub var remark = ""
 pub live was_too_late = @remark.starts_with(changed_elsewhere)
 
+// If so, the view stays with the cursor, since going to her word would turn a held arrow key aside.
+var stepped_while_she_thought = false
+
 task deal_first_game {
   run while @saved.value.turns.is_empty() and not @is_unreadable
 
@@ -241,6 +244,7 @@ task let_granny_reply {
   run while @is_her_turn
   restart on @saved.value
 
+  @stepped_while_she_thought = false
   await sleep(time_to_look)
   reply = history.her_reply(@contest else return)
 
@@ -253,7 +257,7 @@ task show_her_move {
   restart on @her_deed
 
   some(:moved(played)) = @her_deed else return
-  show_word(played)
+  if not @stepped_while_she_thought { show_word(played) }
   if played.loops_closed > 0 { blossom.open() }
 }
 
@@ -351,7 +355,10 @@ fn select(square: Square) {
 
 fn rightward(square: Square) -> Side { viewpoint.camera.side_facing(square, Point { x: 1.0 }) }
 
+// Which square lies that way depends on the view, so the view has to have caught up.
 pub fn step(direction: Point) {
+  viewpoint.finish_glide()
+  @stepped_while_she_thought = @is_her_turn
   square = @draft.cursor.square
   select(Heading { square, side: viewpoint.camera.side_facing(square, direction) }.ahead().square)
 }

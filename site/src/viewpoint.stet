@@ -14,6 +14,9 @@ const comfortable_distance = 0.7
 
 pub var camera = Camera(home)
 
+// Where the latest glide ends. It's worked out beforehand, so that it doesn't depend on the frames.
+var destination = @camera
+
 pub fn hold_still() {
   glide_to.stop()
   coast.stop()
@@ -53,12 +56,21 @@ pub action glide_to(target: Spot, within: F64 = 0.0) {
   restart if running
 
   coast.stop()
+  @destination = @camera
+  _ = @destination.approach(target, 1.0, within: within)
   is_instant = prefers_stillness()
   var last_frame = await Window.next_frame()
   loop {
     now = await Window.next_frame()
     share = if is_instant { 1.0 } else { 1.0 - ((last_frame - now) / glide_time).exp() }
     last_frame = now
-    if @camera.approach(target, share, within: within) { return }
+    if @camera.approach(target, share, within: within) { break }
   }
+
+  @camera = @destination
+}
+
+pub fn finish_glide() {
+  if glide_to.running { @camera = @destination }
+  hold_still()
 }
