@@ -7,7 +7,7 @@ It's a web page written in Stet. Stet's pages are experimental, and this one has
     stet run --watch    # serves the page, and prints its address (needs Node 22.15 or later)
     stet prove          # proves the claims
     stet test           # runs the tests, of which the page's need Chromium
-    stet test --scripts # also restarts Chromium's graphics under the built page
+    stet test --scripts # also runs test/, which drives the built page in Chromium
     stet release        # writes the site to site/dist
 
 ## An open question
@@ -104,7 +104,7 @@ That a solo game counts its bag, and that the page shows those counts and no mor
 
 **Granny plays the best move within her limit.** Only the last step is proved: given some moves, their points and a limit, she picks the highest within the limit, or the lowest if all are over it. That she finds every legal move, scores each as the rules do, and uses her own level's limit and her newest yarn is only tested. Her search is compared with a slow model on racks of up to four tiles.
 
-**A held arrow key takes the cursor through the same squares as slow presses do.** Each press goes by the view as it will be once it has caught up. If you press an arrow while Granny is thinking, the view stays with the cursor and doesn't go to her word. That's all only tested, against a model of slow presses.
+**A held arrow key takes the cursor through the same squares as slow presses do.** Each press goes by the view as it will be once it has caught up. If you press an arrow while Granny is thinking, the view stays with the cursor and doesn't go to her word. From round 200 on, where steps are slow, a repeat that has waited half a second is dropped, so that the cursor stops when you let go. That's all only tested, and the squares are compared with a model of slow presses.
 
 **A restart of the browser's graphics changes nothing.** The disk is painted again as soon as the browser gives the canvas back, and the save, the view and a half-laid word stay as they were. That's only tested, by crashing Chromium's graphics and comparing the disk and its saved picture pixel for pixel.
 

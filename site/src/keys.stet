@@ -18,6 +18,11 @@ pub const commands = [
   Command { id: Action.go_home, label: "Back to the start", keys: "home" },
 ]
 
+// A step takes longer the farther out it is. From this round on it can outlast a key's repeat, and
+// the cursor would run on long after the key was let go. So a repeat that's this late is dropped.
+const slow_round = 200
+const overdue_ms = 500.0
+
 var listener = shortcuts.Listener()
 
 pub fn press(event: KeyEvent) {
@@ -25,7 +30,8 @@ pub fn press(event: KeyEvent) {
     event.prevent_default()
     session.spell(letter)
   } else {
-    run(action_of(event) else return)
+    action = action_of(event) else return
+    if not is_overdue(event) { run(action) }
   }
 
   focus_board()
@@ -44,6 +50,12 @@ pub fn follow_click(event: PointerEvent) {
 pub fn focus_board() { document.element("canvas#board").focus(prevent_scroll: true) }
 
 fn action_of(event: KeyEvent) -> Action? { @listener.press(event, commands) }
+
+fn is_overdue(event: KeyEvent) -> Bool {
+  event.repeat
+    and session.draft.cursor.square.round() >= slow_round
+    and window.performance.now() - event.time_stamp > overdue_ms
+}
 
 fn letter_of(event: KeyEvent) -> u8? {
   if event.ctrl or event.meta or event.alt { return none }
