@@ -1,6 +1,9 @@
 import json
-import test_tabs { css, open_tab, wait }
-import ./helpers { open_game, press_keys, rack, tally, verdict }
+import test_tabs { BrowserTab, css, open_tab, wait }
+import ./helpers {
+  canvas, is_within, open_game, open_match, press_keys, rack, standing, tally, verdict,
+  wait_for_granny, window_of,
+}
 import ./rules/board { along }
 import ./rules/game { first_corner }
 import ./rules/history { History, Turn, played }
@@ -86,7 +89,35 @@ test "the page fits a phone, with the disk and the rack both in sight" {
   tab.resize(360, 640)
   expect not tab.overflows_horizontally(css("html"))
   button = tab.bounding_box("Stitch it")
-  expect button.y + button.height < 640.0 and tab.bounding_box(helpers.canvas).width > 330.0
+  expect button.y + button.height < 640.0 and tab.bounding_box(canvas).width > 330.0
+}
+
+// The panel scrolls by itself, so what's in it has to be inside it too.
+fn expect_all_in_sight(tab: BrowserTab, width: Int, height: Int) {
+  tab.resize(width, height)
+  (window, panel) = (window_of(width, height), css(".panel"))
+  expect is_within(tab, canvas, window) and tab.count(css(".rack .tile")) == 7
+  needed = css(".scoreboard, .verdict, .rack .tile, .actions .primary")
+  expect is_within(tab, needed, window) and is_within(tab, needed, tab.bounding_box(panel))
+  expect not tab.overflows_horizontally(css("html")) and not tab.overflows_horizontally(panel)
+}
+
+test "on a small phone held sideways, the disk, the rack and Stitch it are in sight together" {
+  set_time_limit(120s)
+  (width, height) = each((568, 320), (640, 360), (667, 331))
+  if each(true, false) {
+    expect_all_in_sight(open_game("HTEMABCEEQUSSEYA", has_touch: true), width, height)
+    return
+  }
+
+  tab = open_match(:sharp, "HTEMABC DUGHTER FINOPLSAW", has_touch: true)
+  expect_all_in_sight(tab, width, height)
+  tab.tap("Lay H")
+  tab.tap("Stitch it for 28")
+  wait_for_granny()
+  expect standing(tab) == "28 (1 loop) | 67 (1 loop, 7 tiles) | 2"
+  expect verdict(tab).starts_with("Granny played TRUDGE")
+  expect_all_in_sight(tab, width, height)
 }
 
 test "a hint replaces what's pinned, and waits to be stitched" {

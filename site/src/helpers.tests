@@ -1,6 +1,6 @@
 // What the page's tests share.
 import json
-import test_tabs { BrowserTab, TestColor, css, open_blank_tab, wait }
+import test_tabs { BoundingBox, BrowserTab, TestColor, css, open_blank_tab, wait }
 import ./disk/camera { Camera, corner_spot }
 import ./disk/point { Point }
 import ./picture/blanket
@@ -16,8 +16,8 @@ pub fn open_game(bag: Str, turns: [Turn] = [], has_touch: Bool = false) -> Brows
 }
 
 // The bag has spaces after your rack and hers.
-pub fn open_match(level: Level, bag: Str, turns: [Turn] = []) -> BrowserTab {
-  open_save([Turn.open_match(level, bag.replace(" ", ""))] + turns)
+pub fn open_match(level: Level, bag: Str, turns: [Turn] = [], has_touch: Bool = false) -> BrowserTab {
+  open_save([Turn.open_match(level, bag.replace(" ", ""))] + turns, has_touch: has_touch)
 }
 
 // Opens the page on these turns. Glides are instant, since each frame is slow to paint here.
@@ -54,6 +54,18 @@ pub fn standing(tab: BrowserTab) -> Text { tab.texts(css(".scoreboard dd")).join
 pub fn is_in_sight(tab: BrowserTab, target: Str, height: Int) -> Bool {
   box = tab.bounding_box(target)
   box.y > -1.0 and box.y + box.height <= F64(height)
+}
+
+pub fn window_of(width: Int, height: Int) -> BoundingBox {
+  BoundingBox { x: 0.0, y: 0.0, width: F64(width), height: F64(height) }
+}
+
+// Whether all that matches the target is wholly inside this frame, to the nearest pixel.
+pub fn is_within(tab: BrowserTab, target: Str, frame: BoundingBox) -> Bool {
+  tab.bounding_boxes(target).all(box => box.x > frame.x - 0.5
+    and box.y > frame.y - 0.5
+    and box.x + box.width < frame.x + frame.width + 0.5
+    and box.y + box.height < frame.y + frame.height + 0.5)
 }
 
 // Where a point of a square is in the disk, before the blanket has been moved.
