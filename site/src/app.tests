@@ -6,7 +6,7 @@ import ./helpers {
 }
 import ./rules/board { along }
 import ./rules/game { first_corner }
-import ./rules/history { History, Turn, played }
+import ./rules/history { History, Turn, played, your_h }
 
 with test_tabs
 
@@ -97,6 +97,7 @@ fn expect_all_in_sight(tab: BrowserTab, width: Int, height: Int) {
   tab.resize(width, height)
   (window, panel) = (window_of(width, height), css(".panel"))
   expect is_within(tab, canvas, window) and tab.count(css(".rack .tile")) == 7
+  expect not tab.bounding_box(canvas).overlaps(tab.bounding_box(panel))
   needed = css(".scoreboard, .verdict, .rack .tile, .actions .primary")
   expect is_within(tab, needed, window) and is_within(tab, needed, tab.bounding_box(panel))
   expect not tab.overflows_horizontally(css("html")) and not tab.overflows_horizontally(panel)
@@ -118,6 +119,22 @@ test "on a small phone held sideways, the disk, the rack and Stitch it are in si
   expect standing(tab) == "28 (1 loop) | 67 (1 loop, 7 tiles) | 2"
   expect verdict(tab).starts_with("Granny played TRUDGE")
   expect_all_in_sight(tab, width, height)
+}
+
+// The sizes are on both sides of each place where the layout changes.
+test "so they are on any larger sideways screen, with a finger or a mouse" {
+  set_time_limit(240s)
+  has_touch = each(true, false)
+  tab = if each(true, false) {
+    open_game("HTEMABCEEQUSSEYA", has_touch: has_touch)
+  } else {
+    open_match(:sharp, "HTEMABC DUGHTER FINOPLSAW", turns: [your_h], has_touch: has_touch)
+  }
+
+  wait_for_granny()
+  for width in [568, 640, 641, 740, 932] {
+    for height in [320, 416, 417, 510] { expect_all_in_sight(tab, width, height) }
+  }
 }
 
 test "a hint replaces what's pinned, and waits to be stitched" {
