@@ -25,6 +25,8 @@ It's a web page written in Stet. Stet's pages are experimental, and this one has
 
 Home, or a word in your list, takes you back there. The cursor comes too, unless a word is half laid. A word also scrolls the page, if it has to, until the whole disk is in sight. The **?** button lists the keys and the two-letter words.
 
+On a sideways phone of 568 by 320 or larger, the whole disk, the rack, the line above it, **Stitch it** and a match's scores are in sight together. A smaller screen may scroll.
+
 ## Playing Granny
 
 **Play Granny** replaces the blanket with a match, and asks first as **New blanket** does. So does **Rematch**, at the same level. Every other new game is solo.

@@ -159,7 +159,7 @@ h1 small { display: block; font: italic 400 0.52em/1.3 var(--font-heading); colo
 }
 
 /* On a narrow screen, everything is in one column, with the rack right under the disk. */
-@media (max-aspect-ratio: 11 / 10), (max-width: 40rem) {
+@media (max-aspect-ratio: 11 / 10), (width < 35rem) {
   main {
     grid-template: "header" auto "stage" min(100vw - 1rem, 60dvh) "panel" 1fr / minmax(0, 1fr);
     gap: 0.5rem;
@@ -175,4 +175,23 @@ h1 small { display: block; font: italic 400 0.52em/1.3 var(--font-heading); colo
   main:has(.scoreboard) { grid-template-rows: 0 min(100vw - 1rem, 60dvh, max(100dvh - 20rem, 12rem)) 1fr; }
   main:has(.scoreboard) > header { padding: 0; overflow: hidden; }
   .panel:has(.scoreboard) { gap: 0.5rem; }
+}
+
+/* On a phone that's held sideways, the column beside the disk is tight, and the title gives way. */
+@media (aspect-ratio > 11 / 10) and (35rem <= width <= 40rem), (width >= 35rem) and (height <= 26rem) {
+  main {
+    grid-template-columns: min(100dvh - 1rem, 100vw - 20rem) minmax(0, 25rem);
+    gap: 0 0.5rem;
+    padding: 0.5rem;
+  }
+
+  main > header { height: 0; padding: 0; overflow: hidden; }
+  .tools { width: 100cqmin; height: min(100cqh, 100cqw + 3.5rem); }
+  .panel { gap: 0.4rem; }
+  .hand { gap: 0.4rem; padding: 0.7rem 0.7rem 0.4rem; }
+  .panel .scoreboard dd { font-size: 1.3rem; line-height: 1.1; }
+  .panel .scoreboard dd small { display: block; line-height: 1.1; }
+  .verdict { font-size: 0.85rem; }
+  .hand .rack .tile b { font-size: 1.35rem; }
+  .actions { row-gap: 0; }
 }
