@@ -1,8 +1,8 @@
 import json
 import test_tabs { BoundingBox, BrowserTab, css, open_tab, role }
 import ./helpers {
-  canvas, is_in_sight, open_game, open_match, press_keys, rack, standing, tally, verdict,
-  wait_for_granny,
+  canvas, is_in_sight, is_within, open_game, open_match, press_keys, rack, standing, tally, verdict,
+  wait_for_granny, window_of,
 }
 import ./rules/board { along }
 import ./rules/game { first_corner }
@@ -201,5 +201,29 @@ test "on a phone, all the letters, both totals and Close are in sight together" 
     boxes = tab.bounding_boxes(css(".to-come :is(li, .totals, button)"))
     expect boxes.size == 28
     expect boxes.all(box => box.y >= frame.y and box.y + box.height <= frame.y + frame.height)
+  }
+}
+
+fn expect_list_in_sight(tab: BrowserTab, width: Int, height: Int) {
+  tab.resize(width, height)
+  expect is_within(tab, list, window_of(width, height)) and not tab.overflows_horizontally(list)
+  parts = css(".to-come :is(h2, button, p, .face, .count)")
+  expect tab.count(css(".to-come .face")) == 26 and is_within(tab, parts, tab.bounding_box(list))
+}
+
+test "so they are on a small touch screen, with a match's line about Granny's tiles" {
+  set_time_limit(120s)
+  is_match = each(false, true)
+  tab = if is_match {
+    open_match(:sharp, "HTEMABC DUGHTER FINOPLSAW", has_touch: true)
+  } else {
+    open_game(usual_bag, has_touch: true)
+  }
+
+  tab.tap(role(:button, "In the bag"))
+  expect listed(tab).ends_with("| 5 vowels and {if is_match { 11 } else { 4 }} consonants")
+  expect tab.is_visible(css(".with-hers")) == is_match
+  for (width, height) in [(320, 480), (320, 568), (568, 320), (640, 320), (667, 331)] {
+    expect_list_in_sight(tab, width, height)
   }
 }
