@@ -4,6 +4,7 @@ import ./helpers {
   canvas, is_in_sight, is_within, open_game, open_match, press_keys, rack, standing, tally, verdict,
   wait_for_granny, window_of,
 }
+import ./rules/bag
 import ./rules/board { along }
 import ./rules/game { first_corner }
 import ./rules/history { History, Turn, played }
@@ -225,5 +226,17 @@ test "so they are on a small touch screen, with a match's line about Granny's ti
   expect tab.is_visible(css(".with-hers")) == is_match
   for (width, height) in [(320, 480), (320, 568), (568, 320), (640, 320), (667, 331)] {
     expect_list_in_sight(tab, width, height)
+  }
+}
+
+// A match with a whole bag has the most to show. The sizes are the least heights for each width,
+// and those just past each place where the layout changes.
+test "the longest list fits any screen from 320 by 480 upright, or from 568 by 320 sideways" {
+  set_time_limit(240s)
+  tab = open_match(:keen, bag.shuffled(1), has_touch: each(true, false))
+  open_list(tab)
+  for width in [320, 340, 360, 390, 416, 417, 480] { expect_list_in_sight(tab, width, 480) }
+  for width in [568, 640, 641, 932] {
+    for height in [320, 416, 417] { expect_list_in_sight(tab, width, height) }
   }
 }
