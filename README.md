@@ -21,7 +21,7 @@ It's a web page written in Stet. Stet's pages are experimental, and this one has
 - A pearl triples a letter, a gold bead doubles a word, and using all seven tiles adds 30.
 - **Swap** sends your rack to the bottom of the bag, and **Hint** lays out a move for you. Both are free in a solo game.
 - A bag has 80 tiles. When they're gone you can keep going with another, or start afresh. The game is saved in your browser.
-- **In the bag** opens a list of the letters that you might still draw, from A to Z, with their values and how many are left. It also totals the vowels and the consonants, of which Y is one. Once the bag is empty, it lists nothing. Looking is free, and leaves a half-laid word where it is.
+- **In the bag** opens a list of the letters that you might still draw, from A to Z, with their values and how many are left. It also totals the vowels and the consonants, of which Y is one. Once the bag is empty, it lists nothing. Looking is free, and leaves a half-laid word where it is. The whole list is in sight on any screen from 320 by 480 upright, or from 568 by 320 sideways, and a smaller one may scroll.
 
 Home, or a word in your list, takes you back there. The cursor comes too, unless a word is half laid. A word also scrolls the page, if it has to, until the whole disk is in sight. The **?** button lists the keys and the two-letter words.
 

@@ -54,3 +54,11 @@ li.gone { opacity: 0.5; }
 .face small { position: absolute; right: 3px; bottom: 2px; font-size: 0.62rem; line-height: 1; color: inherit; }
 .count { font-size: 0.9rem; font-weight: 700; }
 .count::before { content: "×"; font-weight: 400; color: var(--faded); }
+
+/* On a phone, either way up, the margins give way so that nothing has to be scrolled to. */
+@media (max-width: 26rem), (max-height: 26rem) {
+  .to-come { max-width: none; max-height: calc(100dvh - 1rem); padding: 0.75rem; }
+  header { flex-wrap: nowrap; margin: 0; }
+  .totals, .with-hers, ul { margin: 0.5rem 0 0; }
+  h2 { font-size: 1.15rem; }
+}
