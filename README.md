@@ -10,10 +10,6 @@ It's a web page written in Stet. Stet's pages are experimental, and this one has
     stet test --scripts # also runs test/, which drives the built page in Chromium
     stet release        # writes the site to site/dist
 
-## An open question
-
-**In a match, should the list of letters to come count Granny's tiles?** It was asked to show what's in the bag. But every bag has the same 80 tiles, so you could take away that list, your rack and the stitched tiles, and be left with her rack. Her tiles have to stay hidden, so until the match ends they're counted together with the bag's, and the list says so. Its totals are then seven more than **In the bag**.
-
 ## How to play
 
 - Tap a square, and tap it again to turn the arrow. Then type a word, tap tiles on your rack, or drag them onto the blanket. **Stitch it**, or Enter, plays the move.
@@ -35,7 +31,7 @@ On a sideways phone of 568 by 320 or larger, the whole disk, the rack, the line 
 - Of every legal move, she plays the best within her limit: 15 points for Gentle, 30 for Keen and none for Sharp. If all are over it she plays the lowest, and with no move she swaps or passes. Her letters are on dark diamonds.
 - Whoever lays a corner's fifth letter gets its 20 points and its yarn. You both have Madder, and neither may work in a yarn that the other earned. She uses her newest.
 - The match ends when a move empties a rack and the bag, or after four turns in a row without a move. Each of you then loses the value of your own tiles, even below zero.
-- The list behind **In the bag** counts her tiles with the bag's. If the match ends with tiles in the bag, it then lists those alone.
+- The list behind **In the bag** counts her tiles with the bag's, and says so, which makes its totals seven more than the bag's. Every bag has the same 80 tiles, so with a list of the bag alone you could take away that, your rack and the stitched tiles, and be left with her rack. If the match ends with tiles in the bag, it then lists those alone.
 - A match is saved as a solo game is. If any of its saved turns is refused, it's locked, and she takes no turn either. A page from before matches can't read one, so it finds it locked too.
 
 ## The rules that it keeps
@@ -134,7 +130,7 @@ That a solo game counts its bag, and that the page shows those counts and no mor
 
 | In site/src | What's there |
 |-|-|
-| rules/ | The surface (start at square.stet and heading.stet), the board, the game, a match, Granny's choice, the letters to come, the save and its recovery, with their claims |
+| rules/ | The surface (start at square.stet and heading.stet), the board, the game, a match, Granny's choice, the letters to come, the save, its recovery and when a yes still counts, with their claims |
 | rules/saves/ | A game that an earlier release saved, which the tests replay. Don't edit it |
 | words/ | The word list |
 | disk/ | The geometry of the Poincaré disk, and the camera |
