@@ -1,8 +1,8 @@
 import json
 import test_tabs { BrowserTab, css, open_tab, wait }
 import ./helpers {
-  at_first, click_at, open_game, open_match, press_keys, rack, settle, standing, tally, verdict,
-  wait_for_granny,
+  at_first, click_at, is_in_sight, open_game, open_match, press_keys, rack, settle, standing, tally,
+  verdict, wait_for_granny,
 }
 import ./rules/board { along }
 import ./rules/game { first_corner }
@@ -232,4 +232,15 @@ test "a yes to Finish gives up no tiles that it didn't ask about" {
       expect verdict(tab) == "The blanket has changed in another tab, so that turn wasn't taken."
     }
   }
+}
+
+test "on a phone, the line that says why a yes did nothing is scrolled into sight" {
+  tab = open_game(solo_bag, turns: [solo_h], has_touch: true)
+  tab.resize(568, 320)
+  tab.click("Play Granny")
+  tab.click("Keen")
+  tab.store(:local, "blanket", your_turn)
+  expect not is_in_sight(tab, css(".verdict"), 320)
+  tab.click("Unravel it")
+  expect verdict(tab) == not_unravelled and is_in_sight(tab, css(".verdict"), 320)
 }
