@@ -16,7 +16,12 @@ pub fn open_game(bag: Str, turns: [Turn] = [], has_touch: Bool = false) -> Brows
 }
 
 // The bag has spaces after your rack and hers.
-pub fn open_match(level: Level, bag: Str, turns: [Turn] = [], has_touch: Bool = false) -> BrowserTab {
+pub fn open_match(
+  level: Level,
+  bag: Str,
+  turns: [Turn] = [],
+  has_touch: Bool = false,
+) -> BrowserTab {
   open_save([Turn.open_match(level, bag.replace(" ", ""))] + turns, has_touch: has_touch)
 }
 
@@ -62,10 +67,12 @@ pub fn window_of(width: Int, height: Int) -> BoundingBox {
 
 // Whether all that matches the target is wholly inside this frame, to the nearest pixel.
 pub fn is_within(tab: BrowserTab, target: Str, frame: BoundingBox) -> Bool {
-  tab.bounding_boxes(target).all(box => box.x > frame.x - 0.5
-    and box.y > frame.y - 0.5
-    and box.x + box.width < frame.x + frame.width + 0.5
-    and box.y + box.height < frame.y + frame.height + 0.5)
+  tab.bounding_boxes(target).all(
+    box => box.x > frame.x - 0.5
+      and box.y > frame.y - 0.5
+      and box.x + box.width < frame.x + frame.width + 0.5
+      and box.y + box.height < frame.y + frame.height + 0.5
+  )
 }
 
 // Where a point of a square is in the disk, before the blanket has been moved.
