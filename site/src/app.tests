@@ -1,8 +1,8 @@
 import json
-import test_tabs { BrowserTab, css, open_tab, wait }
+import test_tabs { BrowserTab, css, open_tab }
 import ./helpers {
   canvas, is_within, open_game, open_match, press_keys, rack, standing, tally, verdict,
-  wait_for_granny, window_of,
+  wait_for_downloads, wait_for_granny, window_of,
 }
 import ./rules/board { along }
 import ./rules/game { first_corner }
@@ -182,8 +182,7 @@ test "a locked blanket is still shown and saved as a picture, and unlocks with i
   expect tab.is_visible("This blanket is missing 2 saved moves that the rules don't allow.")
   expect tab.has_text(css(".left-out"), "a reload may bring them back.")
   tab.click("Save a picture")
-  wait(1s)
-  expect tab.downloads().size == 1
+  expect wait_for_downloads(tab).size == 1
   tab.store(:local, "blanket", json.encode(History { turns: [:open_bag("HTEM"), h] }))
   press_keys(tab, "t enter")
   expect tab.count(css(".left-out")) == 0 and tally(tab) == "35 1 0"

@@ -1,6 +1,6 @@
 // What the page's tests share.
 import json
-import test_tabs { BoundingBox, BrowserTab, TestColor, css, open_blank_tab, wait }
+import test_tabs { BoundingBox, BrowserTab, TestColor, TestFile, css, open_blank_tab, wait }
 import ./disk/camera { Camera, corner_spot }
 import ./disk/point { Point }
 import ./picture/blanket
@@ -40,6 +40,15 @@ pub fn settle() { wait(300ms) }
 
 // Granny has two seconds to reply.
 pub fn wait_for_granny() { wait(2s) }
+
+// The browser encodes a picture in real time, which a long wait on the page's clock skips over.
+pub fn wait_for_downloads(tab: BrowserTab) -> List<TestFile> {
+  for _ in 0..1000 {
+    if tab.downloads().is_empty() { wait(1ms) } else { break }
+  }
+
+  tab.downloads()
+}
 
 pub fn press_keys(tab: BrowserTab, keys: Str) {
   for key in keys.words() { tab.press(key) }

@@ -1,8 +1,8 @@
 import json
-import test_tabs { BrowserTab, css, open_tab, wait }
+import test_tabs { BrowserTab, css, open_tab }
 import ./helpers {
   at_first, click_at, is_in_sight, open_game, open_match, press_keys, rack, settle, standing, tally,
-  verdict, wait_for_granny,
+  verdict, wait_for_downloads, wait_for_granny,
 }
 import ./rules/board { along }
 import ./rules/game { first_corner }
@@ -56,8 +56,7 @@ test "the way back to the start is one click" {
 test "the picture is saved as a PNG" {
   tab = open_game("HTE")
   tab.click("Save a picture")
-  wait(1s)
-  expect tab.downloads().map(file => file.body[1..4].utf8_lossy()) == ["PNG"]
+  expect wait_for_downloads(tab).map(file => file.body[1..4].utf8_lossy()) == ["PNG"]
 }
 
 test "the help lists the two-letter words, and keys don't reach the board behind it" {
