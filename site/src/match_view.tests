@@ -2,11 +2,13 @@ import json
 import test_tabs { BrowserTab, TestColor, css, role, wait }
 import ./disk/point { Point, polar }
 import ./helpers {
-  canvas, click_at, color_at, is_in_sight, open_game, open_match, press_keys, rack, standing, tally,
-  verdict, wait_for_granny,
+  at_first, canvas, click_at, color_at, is_in_sight, open_game, open_match, press_keys, rack,
+  settle, standing, tally, verdict, wait_for_granny,
 }
+import ./rules/board { Tile }
 import ./rules/granny { Level }
-import ./rules/history { History }
+import ./rules/history { History, played_by }
+import ./rules/square { Square }
 
 with test_tabs
 
@@ -239,4 +241,56 @@ test "random clicks and keys never break a match" {
   set_time_limit(120s)
   tab = open_match(:keen, usual_bag)
   expect tab.run_random_steps(40) succeeds
+}
+
+test "the winner is whoever has more once the racks are counted, not whoever stitched more" {
+  tab = open_match(:keen, "EEEEEEE VVVVVVX")
+  tab.click("Pass")
+  expect verdict(tab) == "You passed."
+  wait_for_granny()
+  expect verdict(tab) == "Granny played AX for 22."
+  pass(tab)
+  pass(tab)
+  expect outcome(tab) == [
+    "Granny passed.",
+    "You win!",
+    "You: 0 − 7 = −7 Tiles left: E E E E E E E",
+    "Granny: 22 − 30 = −8 Tiles left: V V V V V V",
+  ]
+}
+
+test "Granny makes the same reply on the page whatever I hold" {
+  tab = open_match(:sharp, "HQZJXVK DUGHTER FINOPLSAW")
+  play_h(tab)
+  expect verdict(tab).starts_with("Granny played TRUDGE") and rack(tab) == "QZJXVKF"
+  expect standing(tab) == "28 (1 loop) | 67 (1 loop, 7 tiles) | 2"
+}
+
+test "when one tile of Granny's closes two loops, the page names both of her yarns" {
+  pi = played_by(:you, [Tile { square: Square.center.child(5), letter: 'I' }], 0)
+  it = played_by(:granny, [Tile { square: Square.center.child(6), letter: 'T' }], 0)
+  tab = open_match(:sharp, "IVVVVVV TEVVVVV", turns: [pi, it])
+  expect tab.texts(css(".words li")) == ["Granny: IT 2", "You: PI 6"]
+  pass(tab)
+  expect verdict(tab)
+    == "Granny played TEA, with OE and 2 loops, for 45. She earned Peacock and Marigold yarn."
+  expect standing(tab) == "6 (0 loops) | 47 (2 loops, 5 tiles) | 0"
+}
+
+test "an arrow key keeps the view from Granny's reply, but not from her next one" {
+  tab = open_match(:sharp, usual_bag)
+  press_keys(tab, "h enter")
+  settle()
+  tab.press("right")
+  expect verdict(tab) == "Granny is thinking…"
+  wait_for_granny()
+  expect verdict(tab).starts_with("Granny played TRUDGE")
+  click_at(tab, at_first(:center))
+  expect tab.name_of(canvas) == "The blanket. The cursor is on H, in round 0."
+  tab.click("Swap")
+  expect verdict(tab) == "Your old tiles are at the bottom of the bag."
+  wait_for_granny()
+  expect verdict(tab).starts_with("Granny played DOLPHINS") and verdict(tab).contains(" for 106.")
+  click_at(tab, Point {})
+  expect tab.name_of(canvas) == "The blanket. The cursor is on Granny's P, in round 3."
 }

@@ -243,3 +243,11 @@ test "on a phone, the line that says why a yes did nothing is scrolled into sigh
   tab.click("Unravel it")
   expect verdict(tab) == not_unravelled and is_in_sight(tab, css(".verdict"), 320)
 }
+
+test "Finish says how many tiles it would give up" {
+  tab = open_game("HTE")
+  press_keys(tab, "h enter t enter")
+  tab.click("Finish")
+  expect tab.is_visible("Fasten off here?")
+  expect tab.is_visible("You'll give up the 1 tile on your rack.")
+}

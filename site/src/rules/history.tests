@@ -182,3 +182,23 @@ test "a whole match ends, and its tiles, points and yarns add up" {
   expect everywhere.sorted() == (tiles + "YARNOWLOP").bytes.sorted()
   expect replayed(turns) == contest
 }
+
+test "each turn of a very long match may follow the one before, up to her last tile" {
+  set_time_limit(120s)
+  var contest = replayed([:open_match(:gentle, "A".repeat(80))])
+  while not contest.is_over() {
+    turn: Turn = if contest.is_turn_of(:granny) {
+      her_reply(contest)
+    } else if contest.game.bag.is_empty() {
+      :match_pass(:you)
+    } else {
+      :match_swap(:you)
+    }
+
+    expect may_follow(contest, turn)
+    take_match_turn(edit contest, turn)
+  }
+
+  expect contest.turns.size == 74 and contest.tiles_left(:granny).is_empty()
+  expect contest.score(:granny) == 226 and contest.score(:you) == -7
+}
