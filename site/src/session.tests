@@ -442,3 +442,26 @@ test "the move that she made comes back from the spare, whether or not that was 
   wait_for_granny()
   expect saved_turns(tab) == latest and verdict(tab).contains(" for 28.")
 }
+
+test "giving up a save that can't be read also gives up the blanket that was shown for it" {
+  tab = open_game("HTEM")
+  press_keys(tab, "h enter")
+  on_disk = tab.stored(:local, "blanket")
+  tab.store(:local, "blanket", from_later_release)
+  unravel(tab)
+  latest = saved_turns(tab)
+  kill_and_reopen(tab, on_disk)
+  expect saved_turns(tab) == latest
+}
+
+test "the view doesn't go to Granny's word in a match that the spare replaces as the page opens" {
+  tab = open_after([your_h])
+  wait_for_granny()
+  on_disk = tab.stored(:local, "blanket")
+  unravel(tab)
+  tab.store(:local, "blanket", on_disk, is_heard: false)
+  tab.reload()
+  wait_for_granny()
+  click_at(tab, at_first(:center))
+  expect tally(tab) == "0 0 73" and tab.name_of(canvas).ends_with("in round 0.")
+}

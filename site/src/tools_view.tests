@@ -251,3 +251,41 @@ test "Finish says how many tiles it would give up" {
   expect tab.is_visible("Fasten off here?")
   expect tab.is_visible("You'll give up the 1 tile on your rack.")
 }
+
+test "on a phone, Cancel goes back to my match, unless the page is saying that a yes did nothing" {
+  tab = open_match(:sharp, "HTEMABC DUGHTER FINOPLSAW", turns: [your_h, :match_swap(:granny)])
+  tab.resize(568, 320)
+  was_too_late = each(false, true)
+  if was_too_late {
+    tab.click("New blanket")
+    tab.store(
+      :local,
+      "blanket",
+      with_turn(your_turn, `{"match_swap":"you"},{"match_swap":"granny"}`),
+    )
+    tab.click("Unravel it")
+  }
+
+  tab.click("Play Granny")
+  tab.click("Keen")
+  expect not is_in_sight(tab, css(".scoreboard"), 320)
+  tab.click("Cancel")
+  expect is_in_sight(tab, css(".scoreboard"), 320) == not was_too_late
+}
+
+test "Finish counts the tiles of the latest save, even in a tab that slept through a move" {
+  tab = open_game("HTE")
+  tab.store(:local, "blanket", last_tiles, is_heard: false)
+  tab.click("Finish")
+  expect tab.is_visible("You'll give up the 2 tiles on your rack.")
+  tab.click("Fasten off")
+  expect tab.is_visible("Fastened off!")
+}
+
+test "a yes stands if a save that can't be read has the same text, whatever came between" {
+  tab = open_game(solo_bag)
+  ask(tab, unreadable, ["Start afresh"])
+  for text in [under_way, unreadable] { tab.store(:local, "blanket", text) }
+  tab.click("Unravel it")
+  expect tally(tab) == "0 0 73"
+}
