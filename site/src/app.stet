@@ -21,7 +21,11 @@ claim before session.deal(_) {
   question.still_stands returned true or session.has_work_to_lose returned false
 }
 
-claim before session.add_turn(_) { session.is_locked_now returned false }
+// Nothing is decided by a save that the tab hasn't read again.
+claim before session.is_locked() { session.catch_up called }
+claim before session.has_work_to_lose() { session.catch_up called }
+
+claim before session.add_turn(_) { session.is_locked returned false }
 claim before session.add_turn(added) { history.may_follow(turn: added) returned true }
 
 claim never uses Storage.set except [

@@ -5,15 +5,16 @@ import ./keys
 import ./match_view
 import ./rack_view { Rack }
 import ./rules/move { Move, rack_size }
+import ./rules/save { Lock }
 import ./rules/scoring
 import ./session
 import ./tools_view
 
 pub view Hand() {
   <section class="hand" aria-label="Your move">
-    if session.is_locked {
+    if session.lock is some(lock) {
       <TooLate/>
-      <Locked/>
+      <Locked lock={lock}/>
     } else if session.contest is some(contest) and contest.is_over() {
       <TooLate/>
       <match_view.Outcome contest={contest}/>
@@ -38,23 +39,26 @@ view TooLate() {
   if session.was_too_late { <p class="verdict" role="alert">{session.remark}</p> }
 }
 
-view Locked() {
+view Locked(lock: Lock) {
   <p class="left-out" role="alert">
-    if session.is_unreadable {
-      "Your saved blanket can't be read, so it's been left as it is. "
-      "If a newer version of this page saved it, a reload may bring it back."
-    } else if session.contest is not none {
-      <b>"This match has a saved turn that the rules don't allow."</b>
-      " It's shown as it stood before that, and the save has been left as it is. "
-      "If a newer version of this page allows the turn, a reload may bring it back."
-    } else {
-      missing = session.moves_left_out
-      them = if missing == 1 { "it" } else { "them" }
-      <b>
-        "This blanket is missing {missing.with_noun("saved move", "saved moves")} that the rules don't allow."
-      </b>
-      " The save has been left as it is. "
-      "If a newer version of this page allows {them}, a reload may bring {them} back."
+    match lock {
+      :unreadable => {
+        "Your saved blanket can't be read, so it's been left as it is. "
+        "If a newer version of this page saved it, a reload may bring it back."
+      }
+      :refused_match_turn => {
+        <b>"This match has a saved turn that the rules don't allow."</b>
+        " It's shown as it stood before that, and the save has been left as it is. "
+        "If a newer version of this page allows the turn, a reload may bring it back."
+      }
+      :refused_moves(count) => {
+        them = if count == 1 { "it" } else { "them" }
+        <b>
+          "This blanket is missing {count.with_noun("saved move", "saved moves")} that the rules don't allow."
+        </b>
+        " The save has been left as it is. "
+        "If a newer version of this page allows {them}, a reload may bring {them} back."
+      }
     }
   </p>
   <button on.click={await tools_view.start_over()}>"Start afresh"</button>
@@ -137,7 +141,7 @@ view SwapOrPass() {
 }
 
 fn finish() {
-  asked_about = session.read_save()
+  asked_about = session.catch_up()
   detail = "You'll give up the {session.game.rack.size.with_noun("tile", "tiles")} on your rack."
   if await dialog.confirm("Fasten off here?", detail: detail, accept: "Fasten off") {
     session.fasten_off(asked_about)

@@ -13,8 +13,9 @@ import ./rules/hint
 import ./rules/history { History, Turn }
 import ./rules/matches { Taken }
 import ./rules/move { Move }
-import ./rules/question { Save }
+import ./rules/question
 import ./rules/recovery { Unravelled }
+import ./rules/save { Lock, Save, lock_on }
 import ./rules/square { Square }
 import ./rules/stock { Stock }
 import ./rules/verdict
@@ -57,16 +58,15 @@ var save_on_opening = @saved.value
 pub live contest = @saved.value.replay_match()
 pub live game = @contest?.game else @saved.value.replay()
 pub live letters_to_come = @contest?.letters_to_come() else Stock(@game.bag)
-pub live moves_left_out = @saved.value.move_count() - @game.moves.size
-pub live is_unreadable = @saved.is_unreadable
-live is_cut_short = @contest is some(contest) and contest.turns.size < @saved.value.turns.size - 1
 
-// A save that can't be read, or has a move or a match's turn that's refused, may be a later
-// release's. So it's left alone until the player says.
-pub live is_locked = @is_unreadable or @moves_left_out > 0 or @is_cut_short
+pub live lock: Lock? = if @saved.is_unreadable {
+  :unreadable
+} else {
+  lock_on(@saved.value, @game, @contest)
+}
 
-pub live is_your_turn = not @is_locked and (@contest?.is_turn_of(:you) else true)
-pub live is_her_turn = not @is_locked and (@contest?.is_turn_of(:granny) else false)
+pub live is_your_turn = @lock is none and (@contest?.is_turn_of(:you) else true)
+pub live is_her_turn = @lock is none and (@contest?.is_turn_of(:granny) else false)
 
 // What Granny did, if hers is the latest turn.
 pub live her_deed = if @contest?.turns.last() is some(Taken { by: :granny, deed }) {
@@ -79,7 +79,7 @@ pub var draft = Draft(first_corner)
 pub live verdict = verdict.judge(@game, @draft.tiles(@game))
 
 // No tile is ever laid on a locked blanket.
-tested claim if @moves_left_out > 0 or @is_unreadable { @draft.pinned.is_empty() }
+tested claim if @lock is not none { @draft.pinned.is_empty() }
 
 // Nor in a match, unless it's your turn.
 tested claim if @contest is not none and not @is_your_turn { @draft.pinned.is_empty() }
@@ -100,78 +100,75 @@ pub live was_too_late = @remark.starts_with(changed_elsewhere)
 var stepped_while_she_thought = false
 
 task deal_first_game {
-  run while @saved.value.turns.is_empty() and not @is_unreadable
+  run while @saved.value.turns.is_empty() and @lock is none
 
   // This leaves the spare alone, since that may be about to come back.
+  catch_up()
   if not has_work_to_lose() { deal(new_bag()) }
 }
 
 // A save that turns unreadable isn't heard as an outside change.
 task unpick_when_locked {
-  run while @is_locked
+  run while @lock is not none
 
   unpick_all()
 }
 
-// This reads the save again, since a tab that was asleep hasn't heard what the others did.
-pub fn has_work_to_lose() -> Bool {
+// Reads the save again, and returns it. A tab that was asleep hasn't heard what the others did, so
+// call this before deciding anything by the save.
+pub fn catch_up() -> ignorable Save {
   @saved.read_again()
-  @is_locked or @saved.value.move_count() > 0
+  if @lock is some(:unreadable) and Storage.get(:local, save_key) is some(text) {
+    :unreadable(text, @saved.value)
+  } else {
+    :readable(@saved.value)
+  }
 }
+
+// These two are functions so that the claims in app.stet can name them.
+fn is_locked() -> Bool { @lock is not none }
+
+pub fn has_work_to_lose() -> Bool { is_locked() or @saved.value.move_count() > 0 }
 
 // If the spare was never lost, nothing is heard of it. A game that has no move and wasn't given up
 // is left, since it may have been dealt after the spare was written. But if the spare has gone on
 // with this very match, Granny mustn't choose again.
 task recover_on_opening {
+  save = catch_up()
   if has_work_to_lose()
-      or is_unravelled()
-      or (@is_her_turn and @spare.value.turns.starts_with(@saved.value.turns)) {
+      or is_unravelled(save)
+      or (@is_her_turn and @spare.value.turns.starts_with(save.history().turns)) {
     recover()
   }
 }
 
 fn recover() {
-  @saved.read_again()
-  if not recovery.should_restore(@spare.value, @saved.value, @is_locked, is_unravelled()) { return }
-  clear_draft()
-  @saved.set(@spare.value)
+  save = catch_up()
+  if recovery.should_restore(@spare.value, save.history(), is_locked(), is_unravelled(save)) {
+    clear_draft()
+    @saved.set(@spare.value)
+  }
 }
 
-fn is_unravelled() -> Bool {
-  var digests = save_digests()
+fn is_unravelled(save: Save) -> Bool {
+  var digests = recovery.digests_of(save)
   latest = digests.pop() else return false
   given_up = @unravelled.value.digests
 
   // After a crash, Granny may reply before the page has heard that her match was given up.
   given_up.has(latest)
-    or (@her_deed is not none and not @is_locked and given_up.has(digests[digests.size - 1]))
-}
-
-// A digest of each form that the save has had, ending with the one that it has now.
-fn save_digests() -> List<Text> {
-  var digests = recovery.digests_of(@saved.value)
-  if unreadable_text() is some(text) { digests.push(recovery.digest_of_unreadable(text)) }
-  digests
-}
-
-fn unreadable_text() -> Text? {
-  if @is_unreadable { Storage.get(:local, save_key) } else { none }
-}
-
-// Call this before asking a question, and pass the result along with the yes.
-pub fn read_save() -> Save {
-  @saved.read_again()
-  if unreadable_text() is some(text) { :unreadable(text) } else { :readable(@saved.value) }
+    or (@her_deed is not none and not is_locked() and given_up.has(digests[digests.size - 1]))
 }
 
 // Deals a match at this level, or else a solo game.
 pub fn start_over(level: Level?, asked_about: Save) {
-  if not question.still_stands(asked_about, read_save()) {
+  save = catch_up()
+  if not question.still_stands(asked_about, save) {
     @remark = "{changed_elsewhere}, so it wasn't unravelled."
     return
   }
 
-  given_up = save_digests()
+  given_up = recovery.digests_of(save)
   deal(if level is some(chosen) { :open_match(chosen, fresh_tiles()) } else { new_bag() })
   @spare.set(@saved.value)
   @unravelled.change(it => it.digests.extend(given_up))
@@ -192,7 +189,7 @@ fn fresh_tiles() -> Text { bag.shuffled(Random.below(1 << 40)) }
 pub fn carry_on() { take_turn(new_bag()) }
 
 pub fn fasten_off(asked_about: Save) {
-  if question.still_stands(asked_about, read_save()) {
+  if question.still_stands(asked_about, catch_up()) {
     take_turn(:fasten_off)
   } else {
     @remark = turn_not_taken
@@ -214,17 +211,11 @@ fn take_turn(turn: Turn) -> ignorable Bool {
 // or if the turn is out of place.
 fn offer(turn: Turn) -> Bool {
   shown = @saved.value
-  if is_locked_now() or @saved.value != shown or not history.may_follow(@contest, turn) {
-    return false
-  }
+  catch_up()
+  if is_locked() or @saved.value != shown or not history.may_follow(@contest, turn) { return false }
 
   add_turn(turn)
   true
-}
-
-fn is_locked_now() -> Bool {
-  @saved.read_again()
-  @is_locked
 }
 
 fn add_turn(turn: Turn) {
@@ -332,7 +323,7 @@ pub fn pass() {
 }
 
 pub fn give_hint() {
-  if @is_locked or @contest is not none { return }
+  if @lock is not none or @contest is not none { return }
   in_view = viewpoint.camera.squares().sorted_by(((_, frame)) => -frame.scale())
   hinted = hint.suggest(@game, in_view.map(((square, _)) => square)) else {
     @remark = "These tiles don't make a word anywhere on the blanket."

@@ -9,7 +9,7 @@ import ./session
 // The new blanket is a match if it's given a level.
 pub fn start_over(level: Level? = none) {
   detail = "This one's words, score and yarns will be lost."
-  asked_about = session.read_save()
+  asked_about = session.catch_up()
   if not session.has_work_to_lose()
       or await dialog.confirm(
         "Start a new blanket?",

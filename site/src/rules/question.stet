@@ -1,8 +1,6 @@
 // A question can stay open while other tabs play on. This decides if a yes still answers it.
-import ./history { History, Turn }
-
-// A save that can't be read is known only by its text.
-pub type Save = readable(History) | unreadable(Text)
+import ./history { Turn }
+import ./save { Save }
 
 pub fn still_stands(asked_about: Save, now: Save) -> Bool {
   // A yes is never taken for another blanket, or for one in which the player has gone on.
@@ -13,7 +11,9 @@ pub fn still_stands(asked_about: Save, now: Save) -> Bool {
   }
 
   // Nobody can tell whose turns are in a save that can't be read, so any change to it counts.
-  claim if now is :unreadable(_) { result == (now == asked_about) }
+  claim if now is :unreadable(text, _) {
+    result == (asked_about is :unreadable(asked_text, _) and asked_text == text)
+  }
 
   // It's taken if nothing has happened, or nothing but Granny's reply.
   claim if now == asked_about { result }
@@ -23,9 +23,12 @@ pub fn still_stands(asked_about: Save, now: Save) -> Bool {
     }
   }
 
-  (:readable(shown), :readable(latest)) = (asked_about, now) else return now == asked_about
-  latest.turns.starts_with(shown.turns)
-    and latest.turns[shown.turns.size..].all(turn => turn.player() == :granny)
+  match (asked_about, now) {
+    (:readable(shown), :readable(latest)) => latest.turns.starts_with(shown.turns)
+      and latest.turns[shown.turns.size..].all(turn => turn.player() == :granny)
+    (:unreadable(asked_text, _), :unreadable(text, _)) => asked_text == text
+    else => false
+  }
 }
 
 spec fn is_grannys(turn: Turn) -> Bool {

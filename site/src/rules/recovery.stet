@@ -4,24 +4,24 @@ import codec
 import json { Json }
 import sha256 { Sha256 }
 import ./history { History }
+import ./save { Save }
 
 // Nothing tells a page that a write has reached the disk, so it has to know every save that the
 // player has given up. A short digest stands for each, since the games would fill the storage.
 pub data Unravelled { digests: List<Text> = [] }
 pub Unravelled is Json
 
-// A digest of the save as it was after each turn.
-pub fn digests_of(save: History) -> List<Text> {
+// A digest of each form that the save has had, turn by turn, ending with the one that it has now.
+pub fn digests_of(save: Save) -> List<Text> {
   var so_far = Sha256(), digests = List<Text>()
-  for turn in save.turns {
+  for turn in save.history().turns {
     so_far.add(json.encode(History { turns: [turn] }))
     digests.push(shortened(so_far.digest()))
   }
 
+  if save is :unreadable(text, _) { digests.push(shortened(sha256.sha256(text))) }
   digests
 }
-
-pub fn digest_of_unreadable(text: Str) -> Text { shortened(sha256.sha256(text)) }
 
 fn shortened(digest: [u8; 32]) -> Text { codec.base64(digest[..12]) }
 

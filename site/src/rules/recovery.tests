@@ -20,9 +20,9 @@ test "a game's digests stand for each of its earlier saves, and for no other" (
   given_up: List<Choice>,
   left: List<Choice>,
 ) {
-  latest = digests_of(history_of(shared + left)).last() else return
+  latest = digests_of(:readable(history_of(shared + left))).last() else return
   is_earlier = left.size <= given_up.size and given_up[..left.size] == left
-  expect digests_of(history_of(shared + given_up)).has(latest) == is_earlier
+  expect digests_of(:readable(history_of(shared + given_up))).has(latest) == is_earlier
 }
 
 test "between saves that have no move, the spare wins unless the save has gone on from it" {
