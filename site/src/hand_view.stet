@@ -1,9 +1,10 @@
 // The rack, the verdict on what's been laid out, and the buttons that act on it.
 import icons { Icon }
-import widgets/dialog
 import ./keys
 import ./match_view
+import ./questions
 import ./rack_view { Rack }
+import ./remarks { Remark }
 import ./rules/move { Move, rack_size }
 import ./rules/save { Lock }
 import ./rules/scoring
@@ -11,21 +12,11 @@ import ./session
 import ./tools_view
 
 pub view Hand() {
+  live has_ended = session.contest?.is_over() else session.game.is_finished()
+
   <section class="hand" aria-label="Your move">
-    if session.lock is some(lock) {
-      <TooLate/>
-      <Locked lock={lock}/>
-    } else if session.contest is some(contest) and contest.is_over() {
-      <TooLate/>
-      <match_view.Outcome contest={contest}/>
-      <Afterward>
-        <button class="primary" on.click={await tools_view.start_over(level: contest.level)}>
-          "Rematch"
-        </button>
-      </Afterward>
-    } else if session.game.is_finished() {
-      <TooLate/>
-      <Finale/>
+    if session.lock is not none or @has_ended {
+      <Standstill/>
     } else {
       <Status/>
       <Rack/>
@@ -34,9 +25,23 @@ pub view Hand() {
   </section>
 }
 
-// This is the one remark that's made even where there's no rack.
-view TooLate() {
-  if session.was_too_late { <p class="verdict" role="alert">{session.remark}</p> }
+// This takes the place of the rack, and of every remark but that the player was too late.
+view Standstill() {
+  if remarks.is_too_late and remarks.latest is some(remark) {
+    <p class="verdict" role="alert">{wording(remark)}</p>
+  }
+  if session.lock is some(lock) {
+    <Locked lock={lock}/>
+  } else if session.contest is some(contest) {
+    <match_view.Outcome contest={contest}/>
+    <Afterward>
+      <button class="primary" on.click={await questions.start_over(level: contest.level)}>
+        "Rematch"
+      </button>
+    </Afterward>
+  } else {
+    <Finale/>
+  }
 }
 
 view Locked(lock: Lock) {
@@ -61,13 +66,13 @@ view Locked(lock: Lock) {
       }
     }
   </p>
-  <button on.click={await tools_view.start_over()}>"Start afresh"</button>
+  <button on.click={await questions.start_over()}>"Start afresh"</button>
 }
 
 view Status() {
   <p class="verdict" role="status">
-    if not session.remark.is_empty() {
-      {session.remark}
+    if remarks.latest is some(remark) {
+      {wording(remark)}
     } else if session.is_her_turn {
       "Granny is thinking…"
     } else if session.her_deed is some(deed) and session.draft.pinned.is_empty() {
@@ -81,6 +86,26 @@ view Status() {
       }
     }
   </p>
+}
+
+fn wording(remark: Remark) -> Text {
+  match remark {
+    :stitched(played) => report_score(played)
+    :swapped => "Your old tiles are at the bottom of the bag."
+    :passed => "You passed."
+    :no_hint => "These tiles don't make a word anywhere on the blanket."
+    :square_taken => "That square already has a letter."
+    :not_on_rack(letter) => "There's no {Char(letter)} left on your rack."
+    :turn_not_taken => "The blanket has changed in another tab, so that turn wasn't taken."
+    :not_unravelled => "The blanket has changed in another tab, so it wasn't unravelled."
+  }
+}
+
+fn report_score(played: Move) -> Text {
+  scored = "{played.main_word().text()} scores {played.points()}."
+  if played.loops_closed == 0 { return scored }
+  closed = if played.loops_closed == 1 { "a loop" } else { "{played.loops_closed} loops" }
+  "{scored} You closed {closed}, and earned {session.newest_yarns(played.loops_closed)} yarn!"
 }
 
 fn breakdown(played: Move) -> Text {
@@ -112,7 +137,9 @@ view Actions() {
 
 view SoloActions() {
   if session.game.bag.is_empty() {
-    <button class="ghost" on.click={await finish()}><Icon name={icons.scissors}/>"Finish"</button>
+    <button class="ghost" on.click={await questions.finish()}>
+      <Icon name={icons.scissors}/>"Finish"
+    </button>
   } else {
     <button class="ghost" on.click={session.swap_rack()}>
       <Icon name={icons.repeat}/>"Swap"
@@ -140,14 +167,6 @@ view SwapOrPass() {
   </button>
 }
 
-fn finish() {
-  asked_about = session.catch_up()
-  detail = "You'll give up the {session.game.rack.size.with_noun("tile", "tiles")} on your rack."
-  if await dialog.confirm("Fasten off here?", detail: detail, accept: "Fasten off") {
-    session.fasten_off(asked_about)
-  }
-}
-
 view Finale() {
   <div class="finale" role="status">
     <h3>"Fastened off!"</h3>
@@ -170,7 +189,7 @@ view Afterward(children: view()) {
     <button class="ghost" on.click={await tools_view.save_picture()}>
       <Icon name={icons.camera}/>"Keep a picture"
     </button>
-    <button class="ghost" on.click={await tools_view.start_over()}>
+    <button class="ghost" on.click={await questions.start_over()}>
       <Icon name={icons.sparkles}/>"Start afresh"
     </button>
   </div>

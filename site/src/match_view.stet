@@ -3,11 +3,12 @@ import browser
 import icons { Icon }
 import widgets/dialog
 import ./bag_view { InTheBag }
+import ./questions
+import ./remarks
 import ./rules/granny { Level }
 import ./rules/matches { Deed, Match, Player }
 import ./rules/move { Move, rack_size }
 import ./session
-import ./tools_view
 
 pub view PlayGranny() {
   var is_choosing = false
@@ -16,8 +17,14 @@ pub view PlayGranny() {
     skip if running
 
     @is_choosing = false
-    await tools_view.start_over(level: level)
-    if session.contest is none or session.was_too_late { return }
+    shows_match = match await questions.start_over(level: level) {
+      :yes(_) => true
+      // Cancel goes back to a match too, unless that would scroll an earlier warning away.
+      :no => session.contest is not none and not remarks.is_too_late
+      :too_late => false
+    }
+
+    if not shows_match { return }
 
     // On a phone, this button is a long way below the blanket.
     await next_draw()

@@ -4,6 +4,7 @@ import ./blossom
 import ./disk/camera { Spot, corner_spot }
 import ./disk/point { Point }
 import ./picture/yarn
+import ./remarks
 import ./rules/bag
 import ./rules/draft { Draft }
 import ./rules/game { first_corner }
@@ -13,7 +14,6 @@ import ./rules/hint
 import ./rules/history { History, Turn }
 import ./rules/matches { Taken }
 import ./rules/move { Move }
-import ./rules/question
 import ./rules/recovery { Unravelled }
 import ./rules/save { Lock, Save, lock_on }
 import ./rules/square { Square }
@@ -25,9 +25,6 @@ const save_key = "blanket"
 
 // Granny leaves your move in view for this long, which is time for its flowers to open.
 const time_to_look = 1s
-
-const changed_elsewhere = "The blanket has changed in another tab"
-const turn_not_taken = "{changed_elsewhere}, so that turn wasn't taken."
 
 live saved =
   storage.slot(save_key, History {}, from_text: history.from_text, on.outside_change: clear_draft())
@@ -91,10 +88,6 @@ var chosen_yarn: Int? = none
 
 pub live yarn_in_use =
   @yarns.first_where(number => number == @chosen_yarn) else @yarns[@yarns.size - 1]
-
-// A remark on the last thing that the player did. It's shown in place of the verdict.
-pub var remark = ""
-pub live was_too_late = @remark.starts_with(changed_elsewhere)
 
 // If so, the view stays with the cursor, since going to her word would turn a held arrow key aside.
 var stepped_while_she_thought = false
@@ -161,22 +154,15 @@ fn is_unravelled(save: Save) -> Bool {
 }
 
 // Deals a match at this level, or else a solo game.
-pub fn start_over(level: Level?, asked_about: Save) {
-  save = catch_up()
-  if not question.still_stands(asked_about, save) {
-    @remark = "{changed_elsewhere}, so it wasn't unravelled."
-    return
-  }
-
-  given_up = recovery.digests_of(save)
+pub fn start_over(level: Level?, given_up: Save) {
   deal(if level is some(chosen) { :open_match(chosen, fresh_tiles()) } else { new_bag() })
   @spare.set(@saved.value)
-  @unravelled.change(it => it.digests.extend(given_up))
+  @unravelled.change(it => it.digests.extend(recovery.digests_of(given_up)))
 }
 
 fn deal(opening: Turn) {
   @draft = Draft(first_corner)
-  @remark = ""
+  remarks.clear()
   @chosen_yarn = none
   @saved.set(History { turns: [opening] })
   viewpoint.reset()
@@ -188,19 +174,13 @@ fn fresh_tiles() -> Text { bag.shuffled(Random.below(1 << 40)) }
 
 pub fn carry_on() { take_turn(new_bag()) }
 
-pub fn fasten_off(asked_about: Save) {
-  if question.still_stands(asked_about, catch_up()) {
-    take_turn(:fasten_off)
-  } else {
-    @remark = turn_not_taken
-  }
-}
+pub fn fasten_off() { take_turn(:fasten_off) }
 
 fn take_turn(turn: Turn) -> ignorable Bool {
   clear_draft()
   @draft = Draft(@draft.cursor)
   if not offer(turn) {
-    @remark = turn_not_taken
+    remarks.make(:turn_not_taken)
     return false
   }
 
@@ -241,7 +221,7 @@ task let_granny_reply {
 
   // A tab hears nothing from the others while she thinks, so this lets it catch up.
   await sleep(50ms)
-  if offer(reply) { @remark = "" }
+  if offer(reply) { remarks.clear() }
 }
 
 task show_her_move {
@@ -254,7 +234,7 @@ task show_her_move {
 
 pub fn clear_draft() {
   unpick_all()
-  @remark = ""
+  remarks.clear()
 }
 
 fn unpick_all() {
@@ -270,14 +250,12 @@ pub fn play() {
   }
 
   if not take_turn(made) { return }
-  @remark = "{played.main_word().text()} scores {played.points()}."
-  if played.loops_closed > 0 { celebrate(played.loops_closed) } else { show_word(played) }
+  remarks.make(:stitched(played))
+  if played.loops_closed > 0 { celebrate() } else { show_word(played) }
 }
 
-fn celebrate(new_loops: Int) {
+fn celebrate() {
   corner = @game.loops.last() else return
-  closed = if new_loops == 1 { "a loop" } else { "{new_loops} loops" }
-  @remark += " You closed {closed}, and earned {newest_yarns(new_loops)} yarn!"
   @chosen_yarn = none
   viewpoint.glide_to(corner_spot(corner))
   blossom.open()
@@ -314,24 +292,24 @@ pub fn choose_yarn(number: Int) { @chosen_yarn = number }
 
 pub fn swap_rack() {
   if take_turn(if @contest is none { :swap_rack } else { :match_swap(:you) }) {
-    @remark = "Your old tiles are at the bottom of the bag."
+    remarks.make(:swapped)
   }
 }
 
 pub fn pass() {
-  if take_turn(:match_pass(:you)) { @remark = "You passed." }
+  if take_turn(:match_pass(:you)) { remarks.make(:passed) }
 }
 
 pub fn give_hint() {
   if @lock is not none or @contest is not none { return }
   in_view = viewpoint.camera.squares().sorted_by(((_, frame)) => -frame.scale())
   hinted = hint.suggest(@game, in_view.map(((square, _)) => square)) else {
-    @remark = "These tiles don't make a word anywhere on the blanket."
+    remarks.make(:no_hint)
     return
   }
 
   @draft = draft.of_move(@game, hinted)
-  @remark = ""
+  remarks.clear()
   show_word(hinted)
 }
 
@@ -368,7 +346,7 @@ pub fn pin(slot: Size) {
 pub fn pin_on(slot: Size, square: Square) {
   if not @is_your_turn { return }
   is_pinned = @draft.pin_on(@game, slot, square, rightward(square))
-  @remark = if is_pinned { "" } else { "That square already has a letter." }
+  if is_pinned { remarks.clear() } else { remarks.make(:square_taken) }
   viewpoint.keep_in_view(Spot { square })
 }
 
@@ -376,7 +354,7 @@ pub fn spell(letter: u8) {
   if not @is_your_turn { return }
   is_found = @draft.spell(@game, letter)
   show_cursor()
-  if not is_found { @remark = "There's no {Char(letter)} left on your rack." }
+  if not is_found { remarks.make(:not_on_rack(letter)) }
 }
 
 pub fn take_back() {
@@ -385,6 +363,6 @@ pub fn take_back() {
 }
 
 fn show_cursor() {
-  @remark = ""
+  remarks.clear()
   viewpoint.keep_in_view(Spot { square: @draft.cursor.square })
 }

@@ -164,7 +164,7 @@ const locked = text_of([:open_bag("VTE"), played(along(first_corner, "V"), 0)])
 const unreadable = with_turn(under_way, `"a later release's turn"`)
 
 // Each way to be asked: the save, the buttons to click, and a turn of mine that could follow.
-const questions: List<(Text, List<Text>, Text)> = [
+const ways_to_be_asked: List<(Text, List<Text>, Text)> = [
   (under_way, ["New blanket"], `"swap_rack"`),
   (last_tiles, ["Play Granny", "Keen"], `"fasten_off"`),
   (your_turn, ["New blanket"], `{"match_swap":"you"}`),
@@ -186,7 +186,7 @@ fn all_saved(tab: BrowserTab) -> List<Text?> {
 
 test "whatever asked, a yes changes nothing that I've saved since, and the page says so" {
   set_time_limit(240s)
-  (save, buttons, my_turn) = each(questions)
+  (save, buttons, my_turn) = each(ways_to_be_asked)
   tab = open_game(solo_bag)
   replacements = [text_of([:open_bag("ABC")]), fastened_off, match_over, locked, unreadable]
   for later in [with_turn(save, my_turn)] + replacements.filter(text => text != save) {
