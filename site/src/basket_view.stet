@@ -1,5 +1,6 @@
 // What the player has to show for their work: the yarns and the words.
 import browser
+import ./hand
 import ./picture/yarn { Color }
 import ./rules/matches { Player }
 import ./rules/move { Move }
@@ -7,16 +8,16 @@ import ./session
 
 pub view Yarns() {
   <section class="yarns">
-    <h2>"Working in {yarn.numbered(session.yarn_in_use).name}"</h2>
+    <h2>"Working in {yarn.numbered(hand.yarn_in_use).name}"</h2>
     <div>
-      for number in session.yarns {
+      for number in hand.yarns {
         earned = yarn.numbered(number)
         <button
           class="plain"
           aria-label={earned.name}
           data-tip={earned.name}
-          aria-pressed={number == session.yarn_in_use}
-          on.click={session.choose_yarn(number)}
+          aria-pressed={number == hand.yarn_in_use}
+          on.click={hand.choose_yarn(number)}
         >
           <Ball color={earned.color}/>
         </button>
@@ -55,7 +56,7 @@ pub view Words() {
 
 view Word(played: Move, by: Player? = none) {
   fn show() {
-    session.go_to_word(played)
+    hand.go_to_word(played)
 
     // On a phone, the words are a long way below the disk.
     document.element("canvas#board").scroll_into_view(block: :nearest)

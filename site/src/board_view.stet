@@ -3,6 +3,7 @@ import browser
 import extra/gestures
 import ./blossom
 import ./disk/point { Point }
+import ./hand
 import ./picture/blanket
 import ./picture/motifs
 import ./picture/pace { Pace }
@@ -17,23 +18,18 @@ var pace = Pace {}
 var pixels = pixels_needed()
 var graphics_restarts = 0
 
-live scene = Scene(
-  session.game,
-  session.draft,
-  session.yarn_in_use,
-  viewpoint.camera,
-  contest: session.contest,
-)
+live scene =
+  Scene(session.game, hand.draft, hand.yarn_in_use, viewpoint.camera, contest: session.contest)
 
 live her_tiles = (session.contest?.moves_of(:granny) else []).flat_map(played => played.tiles)
 
-live whose = if @her_tiles.any(tile => tile.square == session.draft.cursor.square) {
+live whose = if @her_tiles.any(tile => tile.square == hand.draft.cursor.square) {
   "Granny's "
 } else {
   ""
 }
 
-live under_cursor = session.game.board.letters.get(session.draft.cursor.square)
+live under_cursor = session.game.board.letters.get(hand.draft.cursor.square)
     .map(letter => "{@whose}{Char(letter)}")
   else "an empty square"
 
@@ -105,7 +101,7 @@ fn follow_pointer(event: PointerEvent) {
 
 fn let_go(event: PointerEvent) {
   if @pointers.lift(event) {
-    session.tap(square_under(event.client_x, event.client_y) else return)
+    hand.tap(square_under(event.client_x, event.client_y) else return)
   } else if @flick.speed(event.time_stamp) is some((x, y)) {
     viewpoint.coast(Point { x, y } * (2.0 / event.width))
   }
@@ -118,7 +114,7 @@ pub view BoardView() {
     height={@pixels}
     tabindex="0"
     role="application"
-    aria-label="The blanket. The cursor is on {@under_cursor}, in round {session.draft.cursor.square.round()}."
+    aria-label="The blanket. The cursor is on {@under_cursor}, in round {hand.draft.cursor.square.round()}."
     on.mount={element.on_contextrestored(_ => paint_afresh())}
     on.pointerdown={take_hold(event)}
     on.pointermove={follow_pointer(event)}

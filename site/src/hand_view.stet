@@ -1,5 +1,6 @@
 // The rack, the verdict on what's been laid out, and the buttons that act on it.
 import icons { Icon }
+import ./hand
 import ./keys
 import ./match_view
 import ./questions
@@ -75,14 +76,14 @@ view Status() {
       {wording(remark)}
     } else if session.is_her_turn {
       "Granny is thinking…"
-    } else if session.her_deed is some(deed) and session.draft.pinned.is_empty() {
+    } else if session.her_deed is some(deed) and hand.draft.pinned.is_empty() {
       {match_view.report(deed)}
-    } else if session.game.moves.is_empty() and session.draft.pinned.is_empty() {
+    } else if session.game.moves.is_empty() and hand.draft.pinned.is_empty() {
       "These words are one square short of a loop. Type or tap a tile that makes a word with both A and O, reading either way."
     } else {
-      match session.verdict {
+      match hand.verdict {
         :playable(played) => <span class="good">{breakdown(played)}</span>
-        :refused(reason) => <span class.bad={not session.draft.pinned.is_empty()}>{reason}</span>
+        :refused(reason) => <span class.bad={not hand.draft.pinned.is_empty()}>{reason}</span>
       }
     }
   </p>
@@ -117,15 +118,15 @@ fn breakdown(played: Move) -> Text {
 
 view Actions() {
   <div class="actions">
-    <button class="primary" disabled={session.verdict is :refused(_)} on.click={session.play()}>
-      if session.verdict is :playable(played) {
+    <button class="primary" disabled={hand.verdict is :refused(_)} on.click={session.play()}>
+      if hand.verdict is :playable(played) {
         "Stitch it for {played.points()}"
       } else {
         "Stitch it"
       }
     </button>
-    <button class="ghost" on.click={session.turn()}><Icon name={icons.rotate_cw}/>"Turn"</button>
-    <button class="ghost" disabled={session.draft.pinned.is_empty()} on.click={session.take_back()}>
+    <button class="ghost" on.click={hand.turn()}><Icon name={icons.rotate_cw}/>"Turn"</button>
+    <button class="ghost" disabled={hand.draft.pinned.is_empty()} on.click={hand.take_back()}>
       <Icon name={icons.delete}/>"Unpick"
     </button>
     <button class="ghost" on.click={rack_view.shuffle()}>
@@ -145,7 +146,7 @@ view SoloActions() {
       <Icon name={icons.repeat}/>"Swap"
     </button>
   }
-  <button class="ghost" on.click={session.give_hint()}>
+  <button class="ghost" on.click={hand.give_hint()}>
     <Icon name={icons.lightbulb}/>"Hint"
   </button>
 }

@@ -2,6 +2,7 @@
 import browser
 import widgets/shortcuts { Command }
 import ./disk/point { Point }
+import ./hand
 import ./session
 
 pub type Action = play | take_back | clear | turn | left | right | up | down | go_home
@@ -28,7 +29,7 @@ var listener = shortcuts.Listener()
 pub fn press(event: KeyEvent) {
   if letter_of(event) is some(letter) {
     event.prevent_default()
-    session.spell(letter)
+    hand.spell(letter)
   } else {
     action = action_of(event) else return
     if not is_overdue(event) { run(action) }
@@ -53,7 +54,7 @@ fn action_of(event: KeyEvent) -> Action? { @listener.press(event, commands) }
 
 fn is_overdue(event: KeyEvent) -> Bool {
   event.repeat
-    and session.draft.cursor.square.round() >= slow_round
+    and hand.draft.cursor.square.round() >= slow_round
     and window.performance.now() - event.time_stamp > overdue_ms
 }
 
@@ -65,13 +66,18 @@ fn letter_of(event: KeyEvent) -> u8? {
 fn run(action: Action) {
   match action {
     :play => session.play()
-    :take_back => session.take_back()
-    :clear => session.clear_draft()
-    :turn => session.turn()
-    :left => session.step(Point { x: -1.0 })
-    :right => session.step(Point { x: 1.0 })
-    :up => session.step(Point { y: -1.0 })
-    :down => session.step(Point { y: 1.0 })
-    :go_home => session.go_home()
+    :take_back => hand.take_back()
+    :clear => hand.clear()
+    :turn => hand.turn()
+    :left => step(Point { x: -1.0 })
+    :right => step(Point { x: 1.0 })
+    :up => step(Point { y: -1.0 })
+    :down => step(Point { y: 1.0 })
+    :go_home => hand.go_home()
   }
+}
+
+fn step(direction: Point) {
+  session.note_arrow_key()
+  hand.step(direction)
 }

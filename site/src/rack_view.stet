@@ -2,6 +2,7 @@
 import random
 import extra/sortable/dragging
 import ./board_view
+import ./hand
 import ./keys
 import ./rules/move { rack_size }
 import ./rules/scoring
@@ -34,7 +35,7 @@ pub view Rack() {
 
   fn put_down() {
     slot = @held.take() else return
-    session.pin_on(slot, board_view.square_under(@drag.pointer.x, @drag.pointer.y) else return)
+    hand.pin_on(slot, board_view.square_under(@drag.pointer.x, @drag.pointer.y) else return)
     keys.focus_board()
   }
 
@@ -45,9 +46,9 @@ pub view Rack() {
         class="plain tile"
         class.lifted={@held == slot}
         aria-label="Lay {Char(letter)}"
-        disabled={session.draft.holds(slot) or not session.is_your_turn}
+        disabled={hand.draft.holds(slot) or not session.is_your_turn}
         on.pointerdown={@drag.begin(slot, event.handle, on_handle: true)}
-        on.click={session.pin(slot)}
+        on.click={hand.pin(slot)}
       >
         <TileFace letter={letter}/>
       </button>

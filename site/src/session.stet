@@ -1,24 +1,17 @@
 // The game that's being played, the move that's being laid out, and all that changes them.
 import storage
 import ./blossom
-import ./disk/camera { Spot, corner_spot }
-import ./disk/point { Point }
+import ./disk/camera { corner_spot }
+import ./hand
 import ./picture/yarn
 import ./remarks
 import ./rules/bag
-import ./rules/draft { Draft }
-import ./rules/game { first_corner }
 import ./rules/granny { Level }
-import ./rules/heading { Heading, Side }
-import ./rules/hint
 import ./rules/history { History, Turn }
 import ./rules/matches { Taken }
-import ./rules/move { Move }
 import ./rules/recovery { Unravelled }
 import ./rules/save { Lock, Save, lock_on }
-import ./rules/square { Square }
 import ./rules/stock { Stock }
-import ./rules/verdict
 import ./viewpoint
 
 const save_key = "blanket"
@@ -27,7 +20,7 @@ const save_key = "blanket"
 const time_to_look = 1s
 
 live saved =
-  storage.slot(save_key, History {}, from_text: history.from_text, on.outside_change: clear_draft())
+  storage.slot(save_key, History {}, from_text: history.from_text, on.outside_change: hand.clear())
 
 // A browser that's killed can lose a minute of saves. This copy is put back if so, a moment after
 // the page opens. The save itself stays where every release looks for it.
@@ -72,23 +65,6 @@ pub live her_deed = if @contest?.turns.last() is some(Taken { by: :granny, deed 
   none
 }
 
-pub var draft = Draft(first_corner)
-pub live verdict = verdict.judge(@game, @draft.tiles(@game))
-
-// No tile is ever laid on a locked blanket.
-tested claim if @lock is not none { @draft.pinned.is_empty() }
-
-// Nor in a match, unless it's your turn.
-tested claim if @contest is not none and not @is_your_turn { @draft.pinned.is_empty() }
-
-pub live yarns = @contest?.yarns_of(:you) else List.filled_by(@game.yarn_count(), number => number)
-
-// Unless the player picks another, the newest yarn is the one on the hook.
-var chosen_yarn: Int? = none
-
-pub live yarn_in_use =
-  @yarns.first_where(number => number == @chosen_yarn) else @yarns[@yarns.size - 1]
-
 // If so, the view stays with the cursor, since going to her word would turn a held arrow key aside.
 var stepped_while_she_thought = false
 
@@ -98,13 +74,6 @@ task deal_first_game {
   // This leaves the spare alone, since that may be about to come back.
   catch_up()
   if not has_work_to_lose() { deal(new_bag()) }
-}
-
-// A save that turns unreadable isn't heard as an outside change.
-task unpick_when_locked {
-  run while @lock is not none
-
-  unpick_all()
 }
 
 // Reads the save again, and returns it. A tab that was asleep hasn't heard what the others did, so
@@ -138,7 +107,7 @@ task recover_on_opening {
 fn recover() {
   save = catch_up()
   if recovery.should_restore(@spare.value, save.history(), is_locked(), is_unravelled(save)) {
-    clear_draft()
+    hand.clear()
     @saved.set(@spare.value)
   }
 }
@@ -161,9 +130,7 @@ pub fn start_over(level: Level?, given_up: Save) {
 }
 
 fn deal(opening: Turn) {
-  @draft = Draft(first_corner)
-  remarks.clear()
-  @chosen_yarn = none
+  hand.reset()
   @saved.set(History { turns: [opening] })
   viewpoint.reset()
 }
@@ -177,8 +144,7 @@ pub fn carry_on() { take_turn(new_bag()) }
 pub fn fasten_off() { take_turn(:fasten_off) }
 
 fn take_turn(turn: Turn) -> ignorable Bool {
-  clear_draft()
-  @draft = Draft(@draft.cursor)
+  hand.clear_for_next_word()
   if not offer(turn) {
     remarks.make(:turn_not_taken)
     return false
@@ -224,39 +190,32 @@ task let_granny_reply {
   if offer(reply) { remarks.clear() }
 }
 
+pub fn note_arrow_key() { @stepped_while_she_thought = @is_her_turn }
+
 task show_her_move {
   restart on @her_deed
 
   some(:moved(played)) = @her_deed else return
-  if not @stepped_while_she_thought { show_word(played) }
+  if not @stepped_while_she_thought { viewpoint.show_word(played) }
   if played.loops_closed > 0 { blossom.open() }
 }
 
-pub fn clear_draft() {
-  unpick_all()
-  remarks.clear()
-}
-
-fn unpick_all() {
-  while not @draft.pinned.is_empty() { @draft.take_back() }
-}
-
 pub fn play() {
-  :playable(played) = @verdict else return
+  :playable(played) = hand.verdict else return
   made = if @contest is none {
-    history.played(played.tiles, @yarn_in_use)
+    history.played(played.tiles, hand.yarn_in_use)
   } else {
-    history.played_by(:you, played.tiles, @yarn_in_use)
+    history.played_by(:you, played.tiles, hand.yarn_in_use)
   }
 
   if not take_turn(made) { return }
   remarks.make(:stitched(played))
-  if played.loops_closed > 0 { celebrate() } else { show_word(played) }
+  if played.loops_closed > 0 { celebrate() } else { viewpoint.show_word(played) }
 }
 
 fn celebrate() {
   corner = @game.loops.last() else return
-  @chosen_yarn = none
+  hand.take_newest_yarn()
   viewpoint.glide_to(corner_spot(corner))
   blossom.open()
 }
@@ -268,28 +227,6 @@ pub fn newest_yarns(count: Int) -> Text {
     .join(" and ")
 }
 
-fn middle_of(played: Move) -> Square {
-  tiles = played.main_word().tiles
-  tiles[(tiles.size - 1) / 2].square
-}
-
-fn show_word(played: Move) { viewpoint.glide_to(Spot { square: middle_of(played) }) }
-
-// These two take the cursor along, since the keyboard has no other quick way to bring it. It stays
-// with a word that's half laid.
-pub fn go_to_word(played: Move) {
-  square = middle_of(played)
-  if @draft.pinned.is_empty() { @draft.select(@game, square, rightward(square)) }
-  show_word(played)
-}
-
-pub fn go_home() {
-  if @draft.pinned.is_empty() { @draft = Draft(first_corner) }
-  viewpoint.glide_to(viewpoint.home)
-}
-
-pub fn choose_yarn(number: Int) { @chosen_yarn = number }
-
 pub fn swap_rack() {
   if take_turn(if @contest is none { :swap_rack } else { :match_swap(:you) }) {
     remarks.make(:swapped)
@@ -298,71 +235,4 @@ pub fn swap_rack() {
 
 pub fn pass() {
   if take_turn(:match_pass(:you)) { remarks.make(:passed) }
-}
-
-pub fn give_hint() {
-  if @lock is not none or @contest is not none { return }
-  in_view = viewpoint.camera.squares().sorted_by(((_, frame)) => -frame.scale())
-  hinted = hint.suggest(@game, in_view.map(((square, _)) => square)) else {
-    remarks.make(:no_hint)
-    return
-  }
-
-  @draft = draft.of_move(@game, hinted)
-  remarks.clear()
-  show_word(hinted)
-}
-
-pub fn tap(square: Square) {
-  if square == @draft.cursor.square and @draft.is_untouched() { turn() } else { select(square) }
-}
-
-fn select(square: Square) {
-  @draft.select(@game, square, rightward(square))
-  show_cursor()
-}
-
-fn rightward(square: Square) -> Side { viewpoint.camera.side_facing(square, Point { x: 1.0 }) }
-
-// Which square lies that way depends on the view, so the view has to have caught up.
-pub fn step(direction: Point) {
-  viewpoint.finish_glide()
-  @stepped_while_she_thought = @is_her_turn
-  square = @draft.cursor.square
-  select(Heading { square, side: viewpoint.camera.side_facing(square, direction) }.ahead().square)
-}
-
-pub fn turn() {
-  @draft.turn(@game)
-  show_cursor()
-}
-
-pub fn pin(slot: Size) {
-  if not @is_your_turn { return }
-  @draft.pin(@game, slot)
-  show_cursor()
-}
-
-pub fn pin_on(slot: Size, square: Square) {
-  if not @is_your_turn { return }
-  is_pinned = @draft.pin_on(@game, slot, square, rightward(square))
-  if is_pinned { remarks.clear() } else { remarks.make(:square_taken) }
-  viewpoint.keep_in_view(Spot { square })
-}
-
-pub fn spell(letter: u8) {
-  if not @is_your_turn { return }
-  is_found = @draft.spell(@game, letter)
-  show_cursor()
-  if not is_found { remarks.make(:not_on_rack(letter)) }
-}
-
-pub fn take_back() {
-  @draft.take_back()
-  show_cursor()
-}
-
-fn show_cursor() {
-  remarks.clear()
-  viewpoint.keep_in_view(Spot { square: @draft.cursor.square })
 }

@@ -5,6 +5,7 @@ import ./helpers {
   verdict, wait_for_granny,
 }
 import ./rules/board { along }
+import ./rules/game { first_corner }
 import ./rules/history { Bag, SavedTile, open_sharp, played, played_by, your_h }
 
 with test_tabs

@@ -1,9 +1,9 @@
 // The buttons in the corners around the disk.
 import browser
 import icons { Icon }
+import ./hand
 import ./help_view { Help }
 import ./questions
-import ./session
 
 pub fn save_picture() {
   picture = await document.element("canvas#board").blob("image/png") else return
@@ -17,7 +17,7 @@ pub view Tools() {
   <Tool label="New blanket" on.click={await questions.start_over()}>
     <Icon name={icons.sparkles}/>
   </Tool>
-  <Tool label="Back to the start" on.click={session.go_home()}>
+  <Tool label="Back to the start" on.click={hand.go_home()}>
     <Icon name={icons.house}/>
   </Tool>
   <Tool label="Save a picture" on.click={await save_picture()}><Icon name={icons.camera}/></Tool>

@@ -2,6 +2,7 @@
 import ./disk/camera { Camera, Spot, corner_spot }
 import ./disk/point { Point }
 import ./rules/game { first_corner }
+import ./rules/move { Move }
 
 pub const home = corner_spot(first_corner)
 
@@ -51,6 +52,8 @@ pub action coast(speed: Point) {
 }
 
 pub fn keep_in_view(spot: Spot) { glide_to(spot, within: comfortable_distance) }
+
+pub fn show_word(played: Move) { glide_to(Spot { square: played.middle_square() }) }
 
 pub action glide_to(target: Spot, within: F64 = 0.0) {
   restart if running

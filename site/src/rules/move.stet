@@ -4,12 +4,18 @@ import ./board { Tile, covers }
 import ./heading { Heading }
 import ./run { Letters, run_through }
 import ./scoring
+import ./square { Square }
 
 pub const rack_size = 7
 
 pub data Move { tiles: List<Tile>, yarn: Int, words: List<Word>, loops_closed: Int }
 
 pub fn Move.main_word(self) -> read Word { @words[0] }
+
+pub fn Move.middle_square(self) -> Square {
+  tiles = @main_word().tiles
+  tiles[(tiles.size - 1) / 2].square
+}
 
 pub fn Move.points(self) -> Int {
   rack_bonus = if @tiles.size == rack_size { scoring.whole_rack_bonus } else { 0 }
