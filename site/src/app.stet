@@ -10,14 +10,16 @@ import ./match_view { PlayGranny, Scoreboard }
 import ./rules/history
 import ./rules/question
 import ./session
+import ./spare
+import ./turns
 
 // These cover every handler and task, including any that's added later.
-claim before session.deal(_) {
+claim before turns.begin_blanket(_) {
   dialog.confirm returned true or session.has_work_to_lose returned false
 }
 
 // A yes counts only for the save that it was asked about.
-claim before session.deal(_) {
+claim before turns.begin_blanket(_) {
   question.still_stands returned true or session.has_work_to_lose returned false
 }
 
@@ -25,14 +27,14 @@ claim before session.deal(_) {
 claim before session.is_locked() { session.catch_up called }
 claim before session.has_work_to_lose() { session.catch_up called }
 
-claim before session.add_turn(_) { session.is_locked returned false }
-claim before session.add_turn(added) { history.may_follow(turn: added) returned true }
+claim before turns.add_turn(_) { session.is_locked returned false }
+claim before turns.add_turn(added) { history.may_follow(turn: added) returned true }
 
 claim never uses Storage.set except [
-  session.start_over,
-  session.deal,
-  session.add_turn,
-  session.recover,
+  turns.start_over,
+  turns.begin_blanket,
+  turns.add_turn,
+  spare.recover,
 ]
 
 view Page() {

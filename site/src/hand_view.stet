@@ -11,6 +11,7 @@ import ./rules/save { Lock }
 import ./rules/scoring
 import ./session
 import ./tools_view
+import ./turns
 
 pub view Hand() {
   live has_ended = session.contest?.is_over() else session.game.is_finished()
@@ -118,7 +119,7 @@ fn breakdown(played: Move) -> Text {
 
 view Actions() {
   <div class="actions">
-    <button class="primary" disabled={hand.verdict is :refused(_)} on.click={session.play()}>
+    <button class="primary" disabled={hand.verdict is :refused(_)} on.click={turns.play()}>
       if hand.verdict is :playable(played) {
         "Stitch it for {played.points()}"
       } else {
@@ -142,7 +143,7 @@ view SoloActions() {
       <Icon name={icons.scissors}/>"Finish"
     </button>
   } else {
-    <button class="ghost" on.click={session.swap_rack()}>
+    <button class="ghost" on.click={turns.swap_rack()}>
       <Icon name={icons.repeat}/>"Swap"
     </button>
   }
@@ -153,7 +154,7 @@ view SoloActions() {
 
 view SwapOrPass() {
   fn give_up_turn() {
-    if session.game.bag.is_empty() { session.pass() } else { session.swap_rack() }
+    if session.game.bag.is_empty() { turns.pass() } else { turns.swap_rack() }
 
     // A button that's disabled would drop the focus, and the keys with it.
     keys.focus_board()
@@ -180,7 +181,7 @@ view Finale() {
     </p>
   </div>
   <Afterward>
-    <button class="primary" on.click={session.carry_on()}>"Keep ruffling with a new bag"</button>
+    <button class="primary" on.click={turns.carry_on()}>"Keep ruffling with a new bag"</button>
   </Afterward>
 }
 

@@ -3,7 +3,8 @@ import browser
 import widgets/shortcuts { Command }
 import ./disk/point { Point }
 import ./hand
-import ./session
+import ./opponent
+import ./turns
 
 pub type Action = play | take_back | clear | turn | left | right | up | down | go_home
 
@@ -65,7 +66,7 @@ fn letter_of(event: KeyEvent) -> u8? {
 
 fn run(action: Action) {
   match action {
-    :play => session.play()
+    :play => turns.play()
     :take_back => hand.take_back()
     :clear => hand.clear()
     :turn => hand.turn()
@@ -78,6 +79,6 @@ fn run(action: Action) {
 }
 
 fn step(direction: Point) {
-  session.note_arrow_key()
+  opponent.note_arrow_key()
   hand.step(direction)
 }

@@ -7,6 +7,7 @@ import ./rules/granny { Level }
 import ./rules/question
 import ./rules/save { Save }
 import ./session
+import ./turns
 
 pub type Answer = yes(to_give_up: Save) | no | too_late
 
@@ -21,7 +22,7 @@ pub fn start_over(level: Level? = none) -> ignorable Answer {
   }
 
   match answer {
-    :yes(given_up) => session.start_over(level, given_up)
+    :yes(given_up) => turns.start_over(level, given_up)
     :no => {}
     :too_late => {
       remarks.make(:not_unravelled)
@@ -36,7 +37,7 @@ pub fn finish() {
   asked_about = session.catch_up()
   detail = "You'll give up the {session.game.rack.size.with_noun("tile", "tiles")} on your rack."
   match await ask(asked_about, "Fasten off here?", detail, "Fasten off") {
-    :yes(_) => session.fasten_off()
+    :yes(_) => turns.fasten_off()
     :no => {}
     :too_late => remarks.make(:turn_not_taken)
   }
