@@ -1,7 +1,7 @@
 // When Granny takes her turn, and how the page shows it.
 import ./blossom
 import ./remarks
-import ./rules/history
+import ./rules/reply { her_reply }
 import ./session
 import ./turns
 import ./viewpoint
@@ -19,11 +19,11 @@ task let_granny_reply {
 
   @stepped_while_she_thought = false
   await sleep(time_to_look)
-  reply = history.her_reply(session.contest else return)
+  turn = her_reply(session.contest else return)
 
   // A tab hears nothing from the others while she thinks, so this lets it catch up.
   await sleep(50ms)
-  if turns.offer(reply) { remarks.clear() }
+  if turns.offer(turn) { remarks.clear() }
 }
 
 pub fn note_arrow_key() { @stepped_while_she_thought = session.is_her_turn }

@@ -73,16 +73,6 @@ fn to_save(tiles: [Tile]) -> List<SavedTile> {
   tiles.map(tile => SavedTile { path: path_to(tile.square), letter: tile.letter })
 }
 
-// Her move is saved as its tiles, so a replay never asks her to choose again.
-pub fn her_reply(contest: Match) -> Turn {
-  if contest.her_choice() is some(tiles) {
-    yarns = contest.yarns_of(:granny)
-    return played_by(:granny, tiles, yarns[yarns.size - 1])
-  }
-
-  if contest.game.bag.is_empty() { :match_pass(:granny) } else { :match_swap(:granny) }
-}
-
 pub spec fn are_saved_as(tiles: [Tile], saved: [SavedTile]) -> Bool {
   saved.size == tiles.size and every i, tile in tiles {
     saved[i].letter == tile.letter and leads_to(saved[i].path, tile.square)

@@ -4,6 +4,7 @@ import ./game { dealt }
 import ./heading { Side, walk }
 import ./hint
 import ./matches { after_trudge }
+import ./reply { her_reply }
 import ./scoring
 
 test "a square's path leads back to it" (turns: List<Side>) {
