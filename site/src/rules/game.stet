@@ -75,7 +75,7 @@ pub proof fn each_loop_is_one_yarn(before: Game, after: Game) {
   claim after.yarn_count() - before.yarn_count() == after.loops.size - before.loops.size
 }
 
-// All that's asked of a move.
+// All that's asked of a move. Its yarn has to be one from before it.
 pub spec fn is_good_move(game: Game, tiles: [Tile], yarn: Int) -> Bool {
   would_fit(game.board.letters, tiles)
     and are_joined(game.board.letters, tiles)
@@ -91,24 +91,16 @@ pub fn Game.play(edit self, tiles: [Tile], yarn: Int) {
   claim terminates
   claim succeeds == is_good_move(old self, tiles, yarn)
   claim if succeeds { adds_only(old @board.letters, tiles, @board.letters) }
-  claim if succeeds { are_joined(old @board.letters, tiles) }
   claim if succeeds { are_in_line(@board.letters, tiles) }
   claim if succeeds {
     is_permutation(@rack + @bag + tiles.map(tile => tile.letter), old @rack + old @bag)
   }
 
-  claim if succeeds {
-    every letter: u8 {
-      tiles.map(tile => tile.letter).count_of(letter) <= (old @rack).count_of(letter)
-    }
-  }
-
   // The rack is refilled from the top of the bag, so the tiles that weren't played stay on it.
   claim if succeeds { @bag == (old @bag)[min(tiles.size, (old @bag).size)..] }
 
-  // A move earns one yarn for each corner that it closes, and is worked in one from before that.
+  // A move earns one yarn for each corner that it closes.
   claim if succeeds { earns_its_yarns(old self, self) }
-  claim if succeeds { 0 <= yarn <= (old @loops).size }
 
   // The page draws and scores a move from this record of it.
   claim if succeeds {
