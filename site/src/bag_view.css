@@ -55,7 +55,8 @@ li.gone { opacity: 0.5; }
 .count { font-size: 0.9rem; font-weight: 700; }
 .count::before { content: "×"; font-weight: 400; color: var(--faded); }
 
-/* On a phone, either way up, the margins give way so that nothing has to be scrolled to. */
+/* A phone's shorter side is at most 26rem. There, whichever layout the page has, the margins give
+   way so that nothing has to be scrolled to. */
 @media (max-width: 26rem), (max-height: 26rem) {
   .to-come { max-width: none; max-height: calc(100dvh - 1rem); padding: 0.75rem; }
   header { flex-wrap: nowrap; margin: 0; }

@@ -11,7 +11,3 @@
 .outcome { display: grid; gap: 0.3rem; padding-block: 0; line-height: 1.3; }
 .outcome h3, .outcome p { margin: 0; }
 .sum small { display: block; font-size: 0.85rem; color: var(--faded); }
-
-@media (max-width: 40rem) {
-  .scoreboard :global(dd) { font-size: 1.3rem; }
-}
