@@ -1,9 +1,7 @@
 #!/usr/bin/env node
 // Restarts Chromium's graphics under the built page.
 import assert from "node:assert/strict";
-import { until, withPage } from "./support/chromium.mjs";
-
-const solo = { open_bag: "HTEMABCEEQUSSEYA" };
+import { solo, until, withPage } from "./support/chromium.mjs";
 
 // The disk, its picture and a half-laid word outlast two restarts.
 await withPage({ turns: [solo], hasGpu: true }, async page => {

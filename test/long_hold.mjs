@@ -2,9 +2,9 @@
 // Far out, a step takes longer than a key's repeat, so the browser hands the page repeats that are
 // old. A page test can't do that, since its clock stands still while the page works.
 import assert from "node:assert/strict";
-import { withPage } from "./support/chromium.mjs";
+import { solo, withPage } from "./support/chromium.mjs";
 
-await withPage({ turns: [{ open_bag: "HTEMABCEEQUSSEYA" }] }, async page => {
+await withPage({ turns: [solo] }, async page => {
   // Returns the cursor's round after some presses of Right, each of which is this old.
   const press = (times, repeat, ageInMs) => page.run((times, repeat, ageInMs) => {
     for (let pressed = 0; pressed < times; pressed++) {

@@ -1,12 +1,9 @@
-import json
 import test_tabs { BrowserTab, css, open_tab }
 import ./helpers {
-  canvas, is_within, open_game, open_match, press_keys, rack, standing, tally, verdict,
-  wait_for_downloads, wait_for_granny, window_of,
+  canvas, is_within, open_game, open_sharp_match, press_keys, rack, replace_save, saved_text,
+  solo_bag, solo_move, standing, tally, verdict, wait_for_downloads, wait_for_granny, window_of,
 }
-import ./rules/board { along }
-import ./rules/game { first_corner }
-import ./rules/history { History, Turn, played, your_h }
+import ./rules/history { Turn, text_of, your_h }
 
 with test_tabs
 
@@ -107,11 +104,11 @@ test "on a small phone held sideways, the disk, the rack and Stitch it are in si
   set_time_limit(120s)
   (width, height) = each((568, 320), (640, 360), (667, 331))
   if each(true, false) {
-    expect_all_in_sight(open_game("HTEMABCEEQUSSEYA", has_touch: true), width, height)
+    expect_all_in_sight(open_game(solo_bag, has_touch: true), width, height)
     return
   }
 
-  tab = open_match(:sharp, "HTEMABC DUGHTER FINOPLSAW", has_touch: true)
+  tab = open_sharp_match(has_touch: true)
   expect_all_in_sight(tab, width, height)
   tab.tap("Lay H")
   tab.tap("Stitch it for 28")
@@ -126,9 +123,9 @@ test "so they are on any larger sideways screen, with a finger or a mouse" {
   set_time_limit(240s)
   has_touch = each(true, false)
   tab = if each(true, false) {
-    open_game("HTEMABCEEQUSSEYA", has_touch: has_touch)
+    open_game(solo_bag, has_touch: has_touch)
   } else {
-    open_match(:sharp, "HTEMABC DUGHTER FINOPLSAW", turns: [your_h], has_touch: has_touch)
+    open_sharp_match(turns: [your_h], has_touch: has_touch)
   }
 
   wait_for_granny()
@@ -148,8 +145,8 @@ test "a hint replaces what's pinned, and waits to be stitched" {
 }
 
 test "the page says when a save can't be read, and gives a new game once that's agreed" {
-  tab = open_game("HTE", turns: [played(along(first_corner, "H"), 0)])
-  tab.store(:local, "blanket", `{"turns":[{"open_bag":"<?>"}]}`)
+  tab = open_game("HTE", turns: [solo_move("H")])
+  replace_save(tab, `{"turns":[{"open_bag":"<?>"}]}`)
   expect tab.has_text(css(".left-out"), "can't be read") and tally(tab) == "28 1 0"
   tab.reload()
   expect tab.has_text(css(".left-out"), "can't be read") and rack(tab) == ""
@@ -159,31 +156,31 @@ test "the page says when a save can't be read, and gives a new game once that's 
 }
 
 test "a save with a refused move is locked, until the player agrees to start afresh" {
-  tab = open_game("VHTEMABCDFGI", turns: [played(along(first_corner, "V"), 0)])
-  save = tab.stored(:local, "blanket")
+  tab = open_game("VHTEMABCDFGI", turns: [solo_move("V")])
+  save = saved_text(tab)
   press_keys(tab, "h enter")
-  expect tally(tab) == "0 0 5" and tab.stored(:local, "blanket") == save
+  expect tally(tab) == "0 0 5" and saved_text(tab) == save
   expect tab.is_visible("This blanket is missing 1 saved move that the rules don't allow.")
   expect tab.has_text(css(".left-out"), "The save has been left as it is.")
   expect tab.has_text(css(".left-out"), "a reload may bring it back.")
   tab.click("Start afresh")
   tab.click("Cancel")
   tab.reload()
-  expect tally(tab) == "0 0 5" and tab.stored(:local, "blanket") == save
+  expect tally(tab) == "0 0 5" and saved_text(tab) == save
   tab.click("Start afresh")
   tab.click("Unravel it")
   expect tally(tab) == "0 0 73" and rack(tab).size == 7 and tab.count(css(".left-out")) == 0
 }
 
 test "a locked blanket is still shown and saved as a picture, and unlocks with its save" {
-  (h, v) = (played(along(first_corner, "H"), 0), played(along(first_corner, "V"), 0))
+  (h, v) = (solo_move("H"), solo_move("V"))
   tab = open_game("HTEM", turns: [h, v, v])
   expect tally(tab) == "28 1 0" and tab.texts(css(".words li")) == ["HA 28"]
   expect tab.is_visible("This blanket is missing 2 saved moves that the rules don't allow.")
   expect tab.has_text(css(".left-out"), "a reload may bring them back.")
   tab.click("Save a picture")
   expect wait_for_downloads(tab).size == 1
-  tab.store(:local, "blanket", json.encode(History { turns: [:open_bag("HTEM"), h] }))
+  replace_save(tab, text_of([:open_bag("HTEM"), h]))
   press_keys(tab, "t enter")
   expect tab.count(css(".left-out")) == 0 and tally(tab) == "35 1 0"
 }

@@ -1,17 +1,14 @@
-import json
 import test_tabs { BoundingBox, BrowserTab, css, open_tab, role }
 import ./helpers {
-  canvas, is_in_sight, is_within, open_game, open_match, press_keys, rack, standing, tally, verdict,
-  wait_for_granny, window_of,
+  canvas, is_in_sight, is_within, open_game, open_match, open_sharp_match, press_keys, rack,
+  replace_save, saved_text, solo_bag, solo_move, standing, tally, verdict, wait_for_granny,
+  window_of,
 }
 import ./rules/bag
-import ./rules/board { along }
-import ./rules/game { first_corner }
-import ./rules/history { History, Turn, played }
+import ./rules/history { Turn, text_of }
 
 with test_tabs
 
-const usual_bag = "HTEMABCEEQUSSEYA"
 const list = css("dialog.to-come")
 
 fn open_list(tab: BrowserTab) { tab.click(role(:button, "In the bag")) }
@@ -27,13 +24,8 @@ fn listed(tab: BrowserTab) -> Text {
   "{shown}| {tab.texts(css(".totals")).join("")}"
 }
 
-// This is what another tab does when it saves.
-fn replace_save(tab: BrowserTab, turns: List<Turn>) {
-  tab.store(:local, "blanket", json.encode(History { turns }))
-}
-
 test "the list has every letter with its value and count, and dims those that have run out" {
-  tab = open_game(usual_bag)
+  tab = open_game(solo_bag)
   expect tally(tab) == "0 0 9" and tab.count(list) == 0
   open_list(tab)
   expect listed(tab) == "A1 E3 Q1 S2 U1 Y1 | 5 vowels and 4 consonants"
@@ -43,7 +35,7 @@ test "the list has every letter with its value and count, and dims those that ha
 }
 
 test "a screen reader gives each letter once, with its count and then its value" {
-  tab = open_game(usual_bag)
+  tab = open_game(solo_bag)
   open_list(tab)
   read_out = tab.texts(css(".to-come li > :not([aria-hidden=true])"))
   expect read_out.size == 26 and tab.name_of(list) == "Letters to come"
@@ -59,12 +51,12 @@ fn impression(tab: BrowserTab) -> (Text, List<Text>, List<BoundingBox>) {
 test "the list is the same whatever order the bag is in, and whichever tiles are Granny's" {
   set_time_limit(120s)
   openings = each(
-    [Turn.open_bag(usual_bag), :open_bag("HTEMABCAYESSUQEE")],
+    [Turn.open_bag(solo_bag), :open_bag("HTEMABCAYESSUQEE")],
     [Turn.open_match(:keen, "HTEMABCDUGHTERFINOP"), :open_match(:keen, "HTEMABCPONIFRETHGUD")],
   )
   tab = open_game("")
   seen = openings.map(opening => {
-    replace_save(tab, [opening])
+    replace_save(tab, text_of([opening]))
     tab.reload()
     open_list(tab)
     impression(tab)
@@ -74,23 +66,23 @@ test "the list is the same whatever order the bag is in, and whichever tiles are
 }
 
 test "looking saves nothing and leaves a half-laid word, and typing meanwhile lays no tile" {
-  tab = open_game(usual_bag)
+  tab = open_game(solo_bag)
   tab.press("h")
-  save = (tab.stored(:local, "blanket"), tab.stored(:unsent, "spare"))
+  save = (saved_text(tab), tab.stored(:unsent, "spare"))
   open_list(tab)
   expect listed(tab) == "A1 E3 Q1 S2 U1 Y1 | 5 vowels and 4 consonants"
   tab.press("t")
   tab.click(css(".totals"))
   press_keys(tab, "t backspace enter escape")
   expect tab.count(list) == 0 and rack(tab) == "TEMABC"
-  expect (tab.stored(:local, "blanket"), tab.stored(:unsent, "spare")) == save
+  expect (saved_text(tab), tab.stored(:unsent, "spare")) == save
   tab.click("Stitch it for 28")
   open_list(tab)
   expect rack(tab) == "TEMABCE" and listed(tab) == "A1 E2 Q1 S2 U1 Y1 | 4 vowels and 4 consonants"
 }
 
 test "a tap on the number opens the list, and after Close, Enter stitches the word" {
-  tab = open_game(usual_bag)
+  tab = open_game(solo_bag)
   tab.press("h")
   cell = tab.bounding_box(css(".bag"))
   tab.point_at(css(".bag"), cell.width / 2.0, cell.height - 10.0)
@@ -104,7 +96,7 @@ test "a tap on the number opens the list, and after Close, Enter stitches the wo
 
 test "the keyboard reaches the list, and doesn't stitch or turn the word on the way" {
   key = each("enter", "space")
-  tab = open_game(usual_bag)
+  tab = open_game(solo_bag)
   press_keys(tab, "h t")
   tab.focus("Lay E")
   tab.press("shift+tab")
@@ -117,7 +109,7 @@ test "the keyboard reaches the list, and doesn't stitch or turn the word on the 
 }
 
 test "tiles that I swap away are counted again" {
-  tab = open_game(usual_bag)
+  tab = open_game(solo_bag)
   tab.click("Swap")
   open_list(tab)
   expect rack(tab) == "EEQUSSE"
@@ -125,7 +117,7 @@ test "tiles that I swap away are counted again" {
 }
 
 test "an open list follows a turn that's taken in another tab" {
-  first = open_game(usual_bag)
+  first = open_game(solo_bag)
   second = open_tab("/")
   open_list(first)
   press_keys(second, "h enter")
@@ -133,9 +125,9 @@ test "an open list follows a turn that's taken in another tab" {
 }
 
 test "it stays open when another tab starts a match, and the keys work once it's shut" {
-  tab = open_game(usual_bag)
+  tab = open_game(solo_bag)
   tab.press_in(role(:button, "In the bag"), "enter")
-  replace_save(tab, [:open_match(:keen, "HTEMABCVVVVVVVA")])
+  replace_save(tab, text_of([:open_match(:keen, "HTEMABCVVVVVVVA")]))
   expect listed(tab) == "A1 V7 | 1 vowel and 7 consonants"
   press_keys(tab, "t escape h")
   expect tab.count(list) == 0 and rack(tab) == "TEMABC"
@@ -164,14 +156,14 @@ test "an empty bag says so and lists nothing, and a new bag is counted afresh" {
 }
 
 test "a locked blanket's list can be looked at, and its save is left alone" {
-  tab = open_game("VTEMABCQU", turns: [played(along(first_corner, "V"), 0)])
-  save = tab.stored(:local, "blanket")
+  tab = open_game("VTEMABCQU", turns: [solo_move("V")])
+  save = saved_text(tab)
   open_list(tab)
-  expect listed(tab) == "Q1 U1 | 1 vowel and 1 consonant" and tab.stored(:local, "blanket") == save
+  expect listed(tab) == "Q1 U1 | 1 vowel and 1 consonant" and saved_text(tab) == save
 }
 
 test "in a match the list says that it counts Granny's tiles, and follows her reply" {
-  tab = open_match(:sharp, "HTEMABC DUGHTER FINOPLSAW")
+  tab = open_sharp_match()
   press_keys(tab, "h enter")
   open_list(tab)
   expect listed(tab) == "A1 D1 E1 G1 H1 I1 L1 N1 O1 P1 R1 S1 T1 U1 W1 | 5 vowels and 10 consonants"
@@ -186,13 +178,13 @@ test "it lists none of hers once the bag is empty, or the match is over" {
   open_list(tab)
   expect listed(tab) == "| The bag is empty." and tab.count(css(".with-hers")) == 0
   swaps = [Turn.match_swap(:you), :match_swap(:granny), :match_swap(:you), :match_swap(:granny)]
-  replace_save(tab, [Turn.open_match(:keen, "AAAAAAABBBBBBBCCCCCCC")] + swaps)
+  replace_save(tab, text_of([Turn.open_match(:keen, "AAAAAAABBBBBBBCCCCCCC")] + swaps))
   expect listed(tab) == "A7 | 7 vowels and 0 consonants" and tab.count(css(".with-hers")) == 0
 }
 
 test "on a phone, all the letters, both totals and Close are in sight together" {
   set_time_limit(120s)
-  tab = if each(true, false) { open_game(usual_bag) } else { open_match(:keen, "E".repeat(80)) }
+  tab = if each(true, false) { open_game(solo_bag) } else { open_match(:keen, "E".repeat(80)) }
   open_list(tab)
   for (width, height) in [(360, 640), (320, 480), (640, 320)] {
     tab.resize(width, height)
@@ -216,9 +208,9 @@ test "so they are on a small touch screen, with a match's line about Granny's ti
   set_time_limit(120s)
   is_match = each(false, true)
   tab = if is_match {
-    open_match(:sharp, "HTEMABC DUGHTER FINOPLSAW", has_touch: true)
+    open_sharp_match(has_touch: true)
   } else {
-    open_game(usual_bag, has_touch: true)
+    open_game(solo_bag, has_touch: true)
   }
 
   tab.tap(role(:button, "In the bag"))

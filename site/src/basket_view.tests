@@ -1,12 +1,10 @@
 import test_tabs { BrowserTab, css }
-import ./rules/board { Tile }
-import ./rules/history
-import ./rules/square { Square }
 import ./disk/point { Point }
 import ./helpers {
-  canvas, click_at, color_at, is_in_sight, open_game, open_match, press_keys, settle, verdict,
-  wait_for_granny,
+  canvas, click_at, color_at, i_of_pi, is_in_sight, open_game, open_sharp_match, press_keys, settle,
+  solo_bag, t_of_it, verdict, wait_for_granny,
 }
+import ./rules/history { played }
 
 with test_tabs
 
@@ -44,9 +42,7 @@ test "clicking a word brings it to the middle" {
 }
 
 test "one tile that closes two loops earns two yarns, and the newest goes on the hook" {
-  pi = history.played([Tile { square: Square.center.child(5), letter: 'I' }], 0)
-  it = history.played([Tile { square: Square.center.child(6), letter: 'T' }], 0)
-  tab = open_game("ITEQ", turns: [pi, it])
+  tab = open_game("ITEQ", turns: [played([i_of_pi], 0), played([t_of_it], 0)])
   tab.click("Madder")
   tab.press("e")
   expect verdict(tab) == "TEA 3 + OE 2 + loop 20 + loop 20"
@@ -61,7 +57,7 @@ fn scroll_down(tab: BrowserTab, distance: F64) {
 }
 
 test "on a phone, tapping a word brings the whole disk into sight" {
-  tab = open_game("HTEMABCEEQUSSEYA", has_touch: true)
+  tab = open_game(solo_bag, has_touch: true)
   tab.resize(360, 640)
   tab.tap("In the bag")
   tab.tap("Close")
@@ -73,7 +69,7 @@ test "on a phone, tapping a word brings the whole disk into sight" {
 }
 
 test "so does choosing one of Granny's from the keyboard" {
-  tab = open_match(:sharp, "HTEMABC DUGHTER FINOPLSAW")
+  tab = open_sharp_match()
   tab.resize(360, 640)
   press_keys(tab, "h enter")
   wait_for_granny()
@@ -86,7 +82,7 @@ test "so does choosing one of Granny's from the keyboard" {
 // The first page is scrolled a little, so that a jump to its top or to the disk's would show.
 test "nothing scrolls if the disk is already in sight" {
   (width, height, distance) = each((360, 906, 20.0), (740, 360, 1000.0))
-  tab = open_game("HTEMABCEEQUSSEYA")
+  tab = open_game(solo_bag)
   tab.resize(width, height)
   press_keys(tab, "h enter")
   unscrolled = tab.bounding_box("HA 28")

@@ -1,10 +1,11 @@
 import test_tabs { BrowserTab, TestColor, wait }
+import ./disk/point { Point }
 import ./helpers {
   at_first, canvas, click_at, color_at, open_game, pixel, point_at, press_keys, rack, settle,
-  verdict,
+  solo_move,
 }
-import ./rules/board { along, east }
-import ./rules/history { Turn, played }
+import ./rules/board { east }
+import ./rules/history { Turn }
 
 with test_tabs
 
@@ -43,7 +44,7 @@ test "a click picks a square, another turns the word, and one on a pinned tile t
 }
 
 test "a drag brings a letter to the middle, and doesn't pick it, even if the blanket is locked" {
-  tab = open_game("ET", turns: each(List<Turn>(), [played(along(east, "V"), 0)]))
+  tab = open_game("ET", turns: each(List<Turn>(), [solo_move("V")]))
   expect not is_cream(color_at(tab, above_letter))
   point_at(tab, at_first(east.around().behind().square))
   tab.pointer_down()

@@ -4,12 +4,33 @@ import test_tabs { BoundingBox, BrowserTab, TestColor, TestFile, css, open_blank
 import ./disk/camera { Camera, corner_spot }
 import ./disk/point { Point }
 import ./picture/blanket
+import ./rules/board { Tile, along }
 import ./rules/game { first_corner }
 import ./rules/granny { Level }
-import ./rules/history { History, Turn }
+import ./rules/history { History, Turn, played, text_of }
+import ./rules/matches { match_bag }
 import ./rules/square { Square }
 
 pub const canvas = css("#board")
+
+// The usual bag of a solo game. A match's is `match_bag`, in rules/matches.tests.
+pub const solo_bag = "HTEMABCEEQUSSEYA"
+
+// A word that starts on the center square, with the arrow as the page opens. A dot skips a square.
+pub fn solo_move(word: Str) -> Turn { played(along(first_corner, word), 0) }
+
+// After these two tiles, an E on the center square closes two loops.
+pub const i_of_pi = Tile { square: Square.center.child(5), letter: 'I' }
+pub const t_of_it = Tile { square: Square.center.child(6), letter: 'T' }
+
+// A save with more JSON in its list of turns.
+pub fn with_turn(save: Str, turn: Str) -> Text { "{save[..save.size - 2]},{turn}]}" }
+
+pub const with_hat = text_of([:open_bag(solo_bag), solo_move("H.T")])
+pub const with_refused_move = text_of([:open_bag(solo_bag), solo_move("C")])
+
+// This has a kind of turn that only a later release could read.
+pub const from_later_release = with_turn(with_hat, `"pass"`)
 
 pub fn open_game(bag: Str, turns: [Turn] = [], has_touch: Bool = false) -> BrowserTab {
   open_save([Turn.open_bag(bag)] + turns, has_touch: has_touch)
@@ -25,15 +46,30 @@ pub fn open_match(
   open_save([Turn.open_match(level, bag.replace(" ", ""))] + turns, has_touch: has_touch)
 }
 
+pub fn open_sharp_match(turns: [Turn] = [], has_touch: Bool = false) -> BrowserTab {
+  open_match(:sharp, match_bag, turns: turns, has_touch: has_touch)
+}
+
 // Opens the page on these turns. Glides are instant, since each frame is slow to paint here.
 pub fn open_save(turns: [Turn], has_touch: Bool = false) -> BrowserTab {
   tab = open_blank_tab()
   if has_touch { tab.add_touch_screen() }
   tab.resize(1000, 560)
   tab.set_reduced_motion(true)
-  tab.store(:local, "blanket", json.encode(History { turns }))
+  replace_save(tab, text_of(turns))
   tab.visit("/")
   tab
+}
+
+// This is what another tab does when it saves. A tab that's asleep doesn't hear of it.
+pub fn replace_save(tab: BrowserTab, text: Str?, is_heard: Bool = true) {
+  tab.store(:local, "blanket", text, is_heard: is_heard)
+}
+
+pub fn saved_text(tab: BrowserTab) -> Text? { tab.stored(:local, "blanket") }
+
+pub fn saved_turns(tab: BrowserTab) -> List<Turn> {
+  json.decode<History>(saved_text(tab) else "").turns
 }
 
 pub fn settle() { wait(300ms) }

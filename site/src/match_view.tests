@@ -1,18 +1,15 @@
-import json
 import test_tabs { BrowserTab, TestColor, css, role, wait }
 import ./disk/point { Point, polar }
 import ./helpers {
-  at_first, canvas, click_at, color_at, is_in_sight, open_game, open_match, press_keys, rack,
-  settle, standing, tally, verdict, wait_for_granny,
+  at_first, canvas, click_at, color_at, i_of_pi, is_in_sight, open_game, open_match,
+  open_sharp_match, press_keys, rack, replace_save, saved_text, settle, standing, t_of_it, tally,
+  verdict, wait_for_granny,
 }
-import ./rules/board { Tile }
 import ./rules/granny { Level }
-import ./rules/history { History, played_by }
-import ./rules/square { Square }
+import ./rules/history { played_by, text_of }
+import ./rules/matches { match_bag }
 
 with test_tabs
-
-const usual_bag = "HTEMABC DUGHTER FINOPLSAW"
 
 fn play_h(tab: BrowserTab) {
   press_keys(tab, "h enter")
@@ -24,7 +21,7 @@ fn yarns(tab: BrowserTab) -> List<Str> {
 }
 
 test "Granny replies unprompted, and each of us keeps our own points, loops and yarns" {
-  tab = open_match(:sharp, usual_bag)
+  tab = open_sharp_match()
   expect tab.texts(css(".scoreboard dt")) == ["You", "Sharp Granny", "In the bag"]
   expect standing(tab) == "0 (0 loops) | 0 (0 loops, 7 tiles) | 9"
   press_keys(tab, "h enter")
@@ -46,7 +43,7 @@ test "Granny replies unprompted, and each of us keeps our own points, loops and 
 
 test "Gentle and Keen go up to their limits" {
   (level, points) = each((Level.gentle, 15), (Level.keen, 30))
-  tab = open_match(level, usual_bag)
+  tab = open_match(level, match_bag)
   play_h(tab)
   expect verdict(tab).contains(" for {points}.") and standing(tab).contains("| {points} ")
 }
@@ -84,7 +81,7 @@ test "with no move she swaps, and I can draw the tiles that she gave up" {
 }
 
 test "while it's her turn, I can lay no tile and take no turn" {
-  tab = open_match(:sharp, usual_bag)
+  tab = open_sharp_match()
   press_keys(tab, "h enter t enter")
   expect tab.is_disabled("Swap") and tab.is_disabled("Lay T") and tab.is_disabled("Stitch it")
   wait_for_granny()
@@ -101,7 +98,7 @@ fn pass(tab: BrowserTab) {
 test "my last tile ends the match with no turn for her, and her tiles are shown" {
   tab = open_match(:sharp, "DUGHTER QZJXVKW")
   press_keys(tab, "d a u g h t e r enter")
-  save = tab.stored(:local, "blanket")
+  save = saved_text(tab)
   wait_for_granny()
   expect outcome(tab) == [
     "You win!",
@@ -110,7 +107,7 @@ test "my last tile ends the match with no turn for her, and her tiles are shown"
   ]
   expect standing(tab) == "72 (1 loop) | −46 (0 loops, 7 tiles) | 0"
   expect tab.texts(css(".actions button")) == ["Rematch", "Keep a picture", "Start afresh"]
-  expect tab.stored(:local, "blanket") == save
+  expect saved_text(tab) == save
 }
 
 test "her last tile ends it too, and a rematch asks first and keeps the level" {
@@ -122,11 +119,11 @@ test "her last tile ends it too, and a rematch asks first and keeps the level" {
     "You: 0 − 35 = −35 Tiles left: V V V V V V V",
     "Granny: 72 − 0 = 72 No tiles left",
   ]
-  save = tab.stored(:local, "blanket")
+  save = saved_text(tab)
   press_keys(tab, "v enter")
   tab.click("Rematch")
   tab.click("Cancel")
-  expect tab.stored(:local, "blanket") == save
+  expect saved_text(tab) == save
   tab.click("Rematch")
   tab.click("Unravel it")
   expect standing(tab) == "0 (0 loops) | 0 (0 loops, 7 tiles) | 66"
@@ -220,15 +217,12 @@ fn impression(tab: BrowserTab) -> (Text, Text, List<Text>, List<TestColor>) {
 test "nothing on the page depends on her tiles, before my first turn or after her reply" {
   set_time_limit(120s)
   (bags, plays) = each(
-    ([usual_bag, "HTEMABC INOPLSA FDUGHTERW"], false),
-    ([usual_bag, "HTEMABC DUGHTER FQZJXVKAW"], true),
+    ([match_bag, "HTEMABC INOPLSA FDUGHTERW"], false),
+    ([match_bag, "HTEMABC DUGHTER FQZJXVKAW"], true),
   )
   tab = open_game("")
   seen = bags.map(bag => {
-    tab.store(:local, "blanket", json.encode(History {
-      turns: [:open_match(:sharp, bag.replace(" ", ""))],
-    }))
-
+    replace_save(tab, text_of([:open_match(:sharp, bag.replace(" ", ""))]))
     tab.reload()
     if plays { play_h(tab) }
     impression(tab)
@@ -239,7 +233,7 @@ test "nothing on the page depends on her tiles, before my first turn or after he
 
 test "random clicks and keys never break a match" {
   set_time_limit(120s)
-  tab = open_match(:keen, usual_bag)
+  tab = open_match(:keen, match_bag)
   expect tab.run_random_steps(40) succeeds
 }
 
@@ -267,8 +261,7 @@ test "Granny makes the same reply on the page whatever I hold" {
 }
 
 test "when one tile of Granny's closes two loops, the page names both of her yarns" {
-  pi = played_by(:you, [Tile { square: Square.center.child(5), letter: 'I' }], 0)
-  it = played_by(:granny, [Tile { square: Square.center.child(6), letter: 'T' }], 0)
+  (pi, it) = (played_by(:you, [i_of_pi], 0), played_by(:granny, [t_of_it], 0))
   tab = open_match(:sharp, "IVVVVVV TEVVVVV", turns: [pi, it])
   expect tab.texts(css(".words li")) == ["Granny: IT 2", "You: PI 6"]
   pass(tab)
@@ -278,7 +271,7 @@ test "when one tile of Granny's closes two loops, the page names both of her yar
 }
 
 test "an arrow key keeps the view from Granny's reply, but not from her next one" {
-  tab = open_match(:sharp, usual_bag)
+  tab = open_sharp_match()
   press_keys(tab, "h enter")
   settle()
   tab.press("right")

@@ -1,55 +1,46 @@
-import json
 import test_tabs { BrowserTab, css, open_tab, wait }
 import ./helpers {
-  at_first, canvas, click_at, open_game, open_match, point_at, press_keys, rack, standing, tally,
-  verdict, wait_for_granny,
+  at_first, canvas, click_at, from_later_release, open_game, open_sharp_match, point_at, press_keys,
+  rack, replace_save, saved_text, saved_turns, solo_bag, solo_move, standing, tally, verdict,
+  wait_for_granny, with_hat, with_refused_move, with_turn,
 }
 import ./rules/board { along }
 import ./rules/game { first_corner }
-import ./rules/history { Bag, SavedTile, open_sharp, played, played_by, your_h }
+import ./rules/history { SavedTile, Turn, open_sharp, played, played_by, text_of, your_h }
 
 with test_tabs
 
-const with_hat =
-  json.encode(History { turns: [:open_bag("HTEMABCDFGIJ"), played(along(first_corner, "H.T"), 0)] })
-
-// As a later release might write it, with a kind of turn that this one hasn't got.
-const from_later_release = with_hat.replace("0]}]}", `0]},"pass"]}`)
-
 test "a save that can't be read is still there after a visit" {
   tab = open_game("HTE")
-  tab.store(:local, "blanket", from_later_release)
+  replace_save(tab, from_later_release)
   tab.reload()
-  expect tab.stored(:local, "blanket") == from_later_release
+  expect saved_text(tab) == from_later_release
 }
 
 test "New blanket asks first, even in a tab that slept through the moves" {
-  tab = open_game("HTEMABCDFGIJ")
-  tab.store(:local, "blanket", with_hat, is_heard: false)
+  tab = open_game(solo_bag)
+  replace_save(tab, with_hat, is_heard: false)
   tab.click("New blanket")
-  expect tab.stored(:local, "blanket") == with_hat and tab.is_visible("Unravel it")
+  expect saved_text(tab) == with_hat and tab.is_visible("Unravel it")
 }
 
 test "a yes doesn't unravel a blanket that another tab saved unseen while the question was open" {
   tab = open_game("HTEM")
   press_keys(tab, "h enter")
   tab.click("New blanket")
-  tab.store(:local, "blanket", with_hat, is_heard: false)
+  replace_save(tab, with_hat, is_heard: false)
   tab.click("Unravel it")
-  expect tab.stored(:local, "blanket") == with_hat and tally(tab) == "31 1 3"
+  expect saved_text(tab) == with_hat and tally(tab) == "31 1 7"
   expect verdict(tab) == "The blanket has changed in another tab, so it wasn't unravelled."
 }
 
 test "a tab that slept through a move doesn't score a word on the square that it took" {
-  tab = open_game("HTEMABCDFGIJ")
-  tab.store(:local, "blanket", with_hat, is_heard: false)
+  tab = open_game(solo_bag)
+  replace_save(tab, with_hat, is_heard: false)
   press_keys(tab, "m enter")
   expect verdict(tab) == "The blanket has changed in another tab, so that turn wasn't taken."
-  expect tally(tab) == "31 1 3" and tab.stored(:local, "blanket") == with_hat
+  expect tally(tab) == "31 1 7" and saved_text(tab) == with_hat
 }
-
-const with_refused_move =
-  json.encode(History { turns: [:open_bag("HTEMABCDFGIJ"), played(along(first_corner, "C"), 0)] })
 
 type Deed = reload | stitch | swap | new_blanket
 
@@ -59,19 +50,19 @@ test "whatever was asked about, a yes replaces no other save that the tab hasn't
   asked_about = each(saves)
   unseen = each(saves.filter(text => text != asked_about))
   tab = open_game("HTEM")
-  tab.store(:local, "blanket", asked_about)
+  replace_save(tab, asked_about)
   tab.click("New blanket")
-  tab.store(:local, "blanket", unseen, is_heard: false)
+  replace_save(tab, unseen, is_heard: false)
   tab.click("Unravel it")
-  expect tab.stored(:local, "blanket") == unseen
+  expect saved_text(tab) == unseen
 }
 
 test "whatever is saved, and whatever the player does short of saying yes, the save only grows" {
   set_time_limit(240s)
   text: Text = each(with_hat, with_refused_move, from_later_release)
-  tab = open_game("HTEMABCDFGIJ")
+  tab = open_game(solo_bag)
   is_heard = each(true, false)
-  tab.store(:local, "blanket", text, is_heard: is_heard)
+  replace_save(tab, text, is_heard: is_heard)
   match each(Deed.all) {
     :reload => tab.reload()
     :stitch => press_keys(tab, "m enter")
@@ -79,24 +70,24 @@ test "whatever is saved, and whatever the player does short of saying yes, the s
     :new_blanket => tab.click("New blanket")
   }
 
-  expect tab.stored(:local, "blanket") is some(now) and now.starts_with(text[..text.size - 2])
+  expect saved_text(tab) is some(now) and now.starts_with(text[..text.size - 2])
 
   // A turn is only ever taken in a game that the player was shown.
-  if not is_heard { expect tab.stored(:local, "blanket") == text }
+  if not is_heard { expect saved_text(tab) == text }
 }
 
 // In the last of these, the rack is empty, so a new bag is the turn that would come next.
 const lockable: List<List<Turn>> = [
-  [:open_bag("HTEMABCDFGIJ"), played(along(first_corner, "C"), 0)],
-  [:open_bag("HTE"), played(along(first_corner, "H"), 0), played(along(first_corner, "T"), 0)],
+  [:open_bag(solo_bag), solo_move("C")],
+  [:open_bag("HTE"), solo_move("H"), solo_move("T")],
   [:open_bag("HTE"), played(along(first_corner, "H"), 7), :fasten_off],
 ]
 
 test "no key or button adds to a save that has a refused move" {
   set_time_limit(240s)
-  text = json.encode(History { turns: each(lockable) })
-  tab = open_game("HTEMABCDFGIJ")
-  tab.store(:local, "blanket", text)
+  text = text_of(each(lockable))
+  tab = open_game(solo_bag)
+  replace_save(tab, text)
   if each(true, false) { tab.reload() }
   click_at(tab, at_first(:center))
   press_keys(tab, "h enter t enter space e backspace escape")
@@ -105,7 +96,7 @@ test "no key or button adds to a save that has a refused move" {
   }
 
   if tab.is_visible("Keep ruffling with a new bag") { tab.click("Keep ruffling with a new bag") }
-  expect tab.stored(:local, "blanket") == text
+  expect saved_text(tab) == text
 }
 
 type Underway = half_laid | dragging | finishing
@@ -124,19 +115,19 @@ test "nor does a turn that was under way when the lock came" {
     :finishing => tab.click("Finish")
   }
 
-  refused = json.encode(History { turns: [:open_bag("HTE"), played(along(first_corner, "E"), 7)] })
+  refused = text_of([:open_bag("HTE"), played(along(first_corner, "E"), 7)])
   text: Text = each(refused, from_later_release)
-  tab.store(:local, "blanket", text, is_heard: each(true, false))
+  replace_save(tab, text, is_heard: each(true, false))
   if underway == :dragging { tab.pointer_up() }
   if underway == :finishing { tab.click("Fasten off") } else { tab.press_in(canvas, "enter") }
-  expect tab.stored(:local, "blanket") == text
+  expect saved_text(tab) == text
 }
 
 // A browser that's killed loses its latest writes, which leaves `on_disk` as the save. Only what's
 // in :unsent is put back, a moment after the page opens.
 fn kill_and_reopen(tab: BrowserTab, on_disk: Text?, moment: Duration = 0s) {
   lasting = tab.stored_keys(:unsent).map(key => (key, tab.stored(:unsent, key)))
-  tab.store(:local, "blanket", on_disk, is_heard: false)
+  replace_save(tab, on_disk, is_heard: false)
   for (key, _) in lasting { tab.store(:unsent, key, none, is_heard: false) }
   tab.reload()
 
@@ -149,7 +140,7 @@ fn kill_and_reopen(tab: BrowserTab, on_disk: Text?, moment: Duration = 0s) {
 
 test "the latest moves outlast a browser that's killed" {
   tab = open_game("HTEM")
-  on_disk = each(tab.stored(:local, "blanket"), none)
+  on_disk = each(saved_text(tab), none)
   press_keys(tab, "h enter t enter")
   kill_and_reopen(tab, on_disk)
   expect tally(tab) == "35 1 0" and rack(tab) == "EM"
@@ -162,15 +153,15 @@ test "what comes back after a crash never replaces another game, or one that can
   text: Text = each(with_hat, from_later_release)
   press_keys(tab, "m enter t enter")
   kill_and_reopen(tab, text)
-  expect tab.stored(:local, "blanket") == text
+  expect saved_text(tab) == text
 }
 
 test "a spare copy adds nothing to a save that has a refused move" {
   tab = open_game("HTE")
-  tab.store(:local, "blanket", with_refused_move)
-  tab.store(:unsent, "spare", with_refused_move.replace("0]}]}", `0]},"swap_rack"]}`))
+  replace_save(tab, with_refused_move)
+  tab.store(:unsent, "spare", with_turn(with_refused_move, `"swap_rack"`))
   kill_and_reopen(tab, with_refused_move)
-  expect tab.stored(:local, "blanket") == with_refused_move
+  expect saved_text(tab) == with_refused_move
 }
 
 test "a blanket that's unravelled isn't brought back by another tab, or by a crash" {
@@ -181,7 +172,7 @@ test "a blanket that's unravelled isn't brought back by another tab, or by a cra
   first.click("Unravel it")
   expect tally(second) == "0 0 73"
   second.close()
-  kill_and_reopen(first, first.stored(:local, "blanket"))
+  kill_and_reopen(first, saved_text(first))
   expect tally(first) == "0 0 73"
 }
 
@@ -203,7 +194,7 @@ test "a new blanket outlasts a crash that brings back the one that was unravelle
   set_time_limit(120s)
   tab = open_game("HTEM")
   press_keys(tab, "h enter")
-  on_disk = tab.stored(:local, "blanket")
+  on_disk = saved_text(tab)
   unravel(tab)
   moves = each(2, 0)
   for _ in 0..moves { play_a_hint(tab) }
@@ -230,11 +221,11 @@ test "however many writes a crash takes, the latest blanket comes back with all 
     (with_refused_move, sessions[1]),
     (from_later_release, sessions[2]),
   )
-  tab = open_game("HTEMABCDFGIJ")
-  tab.store(:local, "blanket", first)
+  tab = open_game(solo_bag)
+  replace_save(tab, first)
   var earlier: List<Text?> = [none]
   for step in steps {
-    earlier.push(tab.stored(:local, "blanket"))
+    earlier.push(saved_text(tab))
     match step {
       :move => play_a_hint(tab)
       :swap => tab.click("Swap")
@@ -242,10 +233,10 @@ test "however many writes a crash takes, the latest blanket comes back with all 
     }
   }
 
-  latest = tab.stored(:local, "blanket")
+  latest = saved_text(tab)
   for on_disk in earlier.reversed() {
     kill_and_reopen(tab, on_disk)
-    expect tab.stored(:local, "blanket") == latest
+    expect saved_text(tab) == latest
   }
 }
 
@@ -253,17 +244,12 @@ test "the new blanket comes back even if the spare was never lost" {
   set_time_limit(120s)
   tab = open_game("HTEM")
   if each(true, false) { press_keys(tab, "h enter") }
-  on_disk = tab.stored(:local, "blanket")
+  on_disk = saved_text(tab)
   unravel(tab)
-  latest = tab.stored(:local, "blanket")
-  tab.store(:local, "blanket", on_disk, is_heard: false)
+  latest = saved_text(tab)
+  replace_save(tab, on_disk, is_heard: false)
   tab.reload()
-  expect tab.stored(:local, "blanket") == latest
-}
-
-fn saved_game(bag: Bag, words: [Str]) -> Text {
-  moves = words.map(word => played(along(first_corner, word), 0))
-  json.encode(History { turns: [Turn.open_bag(bag)] + moves })
+  expect saved_text(tab) == latest
 }
 
 test "giving up one blanket doesn't give up another, however like it" {
@@ -271,19 +257,19 @@ test "giving up one blanket doesn't give up another, however like it" {
   tab = open_game("HTEM")
   press_keys(tab, "h enter")
   unravel(tab)
-  tab.store(:local, "blanket", from_later_release)
+  replace_save(tab, from_later_release)
   unravel(tab)
   play_a_hint(tab)
   for text in [
     with_hat,
-    saved_game("HTEM", ["M"]),
-    saved_game("HTEM", ["H", "..T"]),
-    saved_game("HTEM", ["H", "V"]),
-    from_later_release.replace(`"pass"`, `"pass","pass"`),
+    text_of([:open_bag("HTEM"), solo_move("M")]),
+    text_of([:open_bag("HTEM"), solo_move("H"), solo_move("..T")]),
+    text_of([:open_bag("HTEM"), solo_move("H"), solo_move("V")]),
+    with_turn(from_later_release, `"pass"`),
   ] {
     kill_and_reopen(tab, text)
     tab.reload()
-    expect tab.stored(:local, "blanket") == text
+    expect saved_text(tab) == text
   }
 }
 
@@ -302,21 +288,13 @@ test "however far out a forged tile is, the page opens and says that something's
   expect tab.count(css(".left-out")) == 1
 }
 
-fn open_after(turns: [Turn]) -> BrowserTab {
-  open_match(:sharp, "HTEMABC DUGHTER FINOPLSAW", turns: turns)
-}
-
-fn saved_turns(tab: BrowserTab) -> List<Turn> {
-  json.decode<History>(tab.stored(:local, "blanket") else "").turns
-}
-
 fn expect_one_move_each(tab: BrowserTab) {
   expect standing(tab) == "28 (1 loop) | 67 (1 loop, 7 tiles) | 2" and saved_turns(tab).size == 3
   expect verdict(tab).starts_with("Granny played TRUDGE") and rack(tab) == "TEMABCF"
 }
 
 test "if the page closes before her reply, she replies when it opens, and only once" {
-  tab = open_after([])
+  tab = open_sharp_match()
   press_keys(tab, "h enter")
   for _ in 0..2 {
     tab.reload()
@@ -327,7 +305,7 @@ test "if the page closes before her reply, she replies when it opens, and only o
 
 test "with three tabs open, she takes one turn, and each of them shows it" {
   set_time_limit(120s)
-  tabs = [open_after([]), open_tab("/"), open_tab("/")]
+  tabs = [open_sharp_match(), open_tab("/"), open_tab("/")]
   for tab in tabs { tab.set_reduced_motion(true) }
   press_keys(tabs[0], "h enter")
   press_keys(tabs[1], "t enter")
@@ -338,19 +316,19 @@ test "with three tabs open, she takes one turn, and each of them shows it" {
 test "a tab that slept through some turns takes neither hers nor mine again" {
   set_time_limit(120s)
   is_hers = each(true, false)
-  tab = open_after(if is_hers { [your_h] } else { [] })
-  ahead = json.encode(History { turns: [open_sharp, your_h, :match_swap(:granny)] })
-  tab.store(:local, "blanket", ahead, is_heard: false)
+  tab = open_sharp_match(turns: if is_hers { [your_h] } else { [] })
+  ahead = text_of([open_sharp, your_h, :match_swap(:granny)])
+  replace_save(tab, ahead, is_heard: false)
   if not is_hers { tab.click("Swap") }
   wait_for_granny()
-  expect tab.stored(:local, "blanket") == ahead and tab.is_enabled("Swap")
+  expect saved_text(tab) == ahead and tab.is_enabled("Swap")
 }
 
 test "a tab that finds her turn already taken still says what she did" {
-  tab = open_after([])
+  tab = open_sharp_match()
   press_keys(tab, "h enter")
-  ahead = json.encode(History { turns: [open_sharp, your_h, :match_swap(:granny)] })
-  tab.store(:local, "blanket", ahead, is_heard: false)
+  ahead = text_of([open_sharp, your_h, :match_swap(:granny)])
+  replace_save(tab, ahead, is_heard: false)
   wait_for_granny()
   expect verdict(tab) == "Granny swapped her tiles."
 }
@@ -358,20 +336,20 @@ test "a tab that finds her turn already taken still says what she did" {
 test "a yes to Finish adds nothing to a match that another tab has begun" {
   tab = open_game("HTE")
   tab.click("Finish")
-  tab.store(:local, "blanket", json.encode(History { turns: [open_sharp] }))
+  replace_save(tab, text_of([open_sharp]))
   tab.click("Fasten off")
   expect saved_turns(tab) == [open_sharp]
 }
 
 test "she doesn't reply in a blanket that has replaced her match" {
-  tab = open_after([your_h])
-  tab.store(:local, "blanket", with_hat, is_heard: each(true, false))
+  tab = open_sharp_match(turns: [your_h])
+  replace_save(tab, with_hat, is_heard: each(true, false))
   wait_for_granny()
-  expect tab.stored(:local, "blanket") == with_hat
+  expect saved_text(tab) == with_hat
 }
 
 test "a match goes on when it can't be saved" {
-  tab = open_after([])
+  tab = open_sharp_match()
   tab.set_storage_full(true)
   press_keys(tab, "h enter")
   wait_for_granny()
@@ -388,7 +366,7 @@ test "a match with any turn that's refused is locked, and neither of us adds to 
     [Turn.match_swap(:you), :match_swap(:you)],
     [Turn.match_pass(:you)],
   )
-  tab = open_after(turns)
+  tab = open_sharp_match(turns: turns)
   press_keys(tab, "h enter t enter")
   wait_for_granny()
   expect tab.is_visible("This match has a saved turn that the rules don't allow.")
@@ -399,9 +377,9 @@ test "a match with any turn that's refused is locked, and neither of us adds to 
 }
 
 test "her reply outlasts a crash that takes it from the save" {
-  tab = open_after([])
+  tab = open_sharp_match()
   press_keys(tab, "h enter")
-  on_disk = tab.stored(:local, "blanket")
+  on_disk = saved_text(tab)
   wait_for_granny()
   kill_and_reopen(tab, on_disk)
   expect_one_move_each(tab)
@@ -411,9 +389,9 @@ test "her reply outlasts a crash that takes it from the save" {
 
 test "however late the spare comes back, a reply that she makes again costs no later turn" {
   set_time_limit(120s)
-  tab = open_after([])
+  tab = open_sharp_match()
   press_keys(tab, "h enter")
-  on_disk = tab.stored(:local, "blanket")
+  on_disk = saved_text(tab)
   wait_for_granny()
   tab.click("Swap")
   wait_for_granny()
@@ -424,8 +402,8 @@ test "however late the spare comes back, a reply that she makes again costs no l
 }
 
 test "nor does it cost the blanket that replaced her match" {
-  tab = open_after([your_h])
-  on_disk = tab.stored(:local, "blanket")
+  tab = open_sharp_match(turns: [your_h])
+  on_disk = saved_text(tab)
   unravel(tab)
   latest = saved_turns(tab)
   kill_and_reopen(tab, on_disk, moment: 5s)
@@ -435,10 +413,10 @@ test "nor does it cost the blanket that replaced her match" {
 // Sharp would do better than HA now.
 test "the move that she made comes back from the spare, whether or not that was lost" {
   set_time_limit(120s)
-  tab = open_after([:match_swap(:you)])
-  on_disk = tab.stored(:local, "blanket")
+  tab = open_sharp_match(turns: [:match_swap(:you)])
+  on_disk = saved_text(tab)
   latest = saved_turns(tab) + [played_by(:granny, along(first_corner, "H"), 0)]
-  tab.store(:unsent, "spare", json.encode(History { turns: latest }), is_heard: false)
+  tab.store(:unsent, "spare", text_of(latest), is_heard: false)
   if each(true, false) { kill_and_reopen(tab, on_disk, moment: 500ms) } else { tab.reload() }
   wait_for_granny()
   expect saved_turns(tab) == latest and verdict(tab).contains(" for 28.")
@@ -447,8 +425,8 @@ test "the move that she made comes back from the spare, whether or not that was 
 test "giving up a save that can't be read also gives up the blanket that was shown for it" {
   tab = open_game("HTEM")
   press_keys(tab, "h enter")
-  on_disk = tab.stored(:local, "blanket")
-  tab.store(:local, "blanket", from_later_release)
+  on_disk = saved_text(tab)
+  replace_save(tab, from_later_release)
   unravel(tab)
   latest = saved_turns(tab)
   kill_and_reopen(tab, on_disk)
@@ -456,11 +434,11 @@ test "giving up a save that can't be read also gives up the blanket that was sho
 }
 
 test "the view doesn't go to Granny's word in a match that the spare replaces as the page opens" {
-  tab = open_after([your_h])
+  tab = open_sharp_match(turns: [your_h])
   wait_for_granny()
-  on_disk = tab.stored(:local, "blanket")
+  on_disk = saved_text(tab)
   unravel(tab)
-  tab.store(:local, "blanket", on_disk, is_heard: false)
+  replace_save(tab, on_disk, is_heard: false)
   tab.reload()
   wait_for_granny()
   click_at(tab, at_first(:center))

@@ -1,12 +1,12 @@
-import json
 import test_tabs { BrowserTab, css, open_tab }
 import ./helpers {
-  at_first, click_at, is_in_sight, open_game, open_match, press_keys, rack, settle, standing, tally,
-  verdict, wait_for_downloads, wait_for_granny,
+  at_first, click_at, from_later_release, is_in_sight, open_game, open_sharp_match, press_keys,
+  rack, replace_save, saved_text, settle, solo_bag, solo_move, standing, tally, verdict,
+  wait_for_downloads, wait_for_granny, with_hat, with_refused_move, with_turn,
 }
 import ./rules/board { along }
 import ./rules/game { first_corner }
-import ./rules/history { History, Turn, open_sharp, played, played_by, your_h }
+import ./rules/history { open_sharp, played_by, text_of, your_h }
 
 with test_tabs
 
@@ -82,7 +82,6 @@ test "the help says how to see the letters to come" {
   expect tab.has_text(css("dialog"), "Tap “In the bag” to see how many of each letter")
 }
 
-const solo_bag = "HTEMABCEEQUSSEYA"
 const not_unravelled = "The blanket has changed in another tab, so it wasn't unravelled."
 
 fn open_second_tab() -> BrowserTab {
@@ -102,9 +101,9 @@ test "an old question doesn't unravel a blanket that was begun later, but asking
   second.click("Unravel it")
   second.click("Hint")
   second.press("enter")
-  (save, figures, dealt) = (second.stored(:local, "blanket"), tally(second), rack(second))
+  (save, figures, dealt) = (saved_text(second), tally(second), rack(second))
   first.click("Unravel it")
-  expect first.stored(:local, "blanket") == save and verdict(first) == not_unravelled
+  expect saved_text(first) == save and verdict(first) == not_unravelled
   for tab in [first, second] {
     expect tally(tab) == figures and rack(tab) == dealt and tab.count(css(".words li")) == 1
   }
@@ -129,7 +128,7 @@ test "nor does it start a match over a move that was made later" {
 
 test "Granny's reply behind the question doesn't spoil a yes, with one tab open or two" {
   set_time_limit(120s)
-  tab = open_match(:sharp, "HTEMABC DUGHTER FINOPLSAW")
+  tab = open_sharp_match()
   if each(false, true) { _ = open_second_tab() }
   press_keys(tab, "h enter")
   tab.click("New blanket")
@@ -140,14 +139,8 @@ test "Granny's reply behind the question doesn't spoil a yes, with one tab open 
   expect tally(tab) == "0 0 73"
 }
 
-fn text_of(turns: List<Turn>) -> Text { json.encode(History { turns }) }
-
-fn with_turn(save: Str, turn: Str) -> Text { "{save[..save.size - 2]},{turn}]}" }
-
-const solo_h = played(along(first_corner, "H"), 0)
-const under_way = text_of([:open_bag(solo_bag), solo_h])
-const last_tiles = text_of([:open_bag("HTE"), solo_h])
-const fastened_off = text_of([:open_bag("H"), solo_h])
+const last_tiles = text_of([:open_bag("HTE"), solo_move("H")])
+const fastened_off = text_of([:open_bag("H"), solo_move("H")])
 
 const match_over = text_of([
   :open_match(:keen, "HTEMABCVVVVVVV"),
@@ -160,39 +153,43 @@ const match_over = text_of([
 
 const her_turn = text_of([open_sharp, your_h])
 const your_turn = text_of([open_sharp, your_h, :match_swap(:granny)])
-const locked = text_of([:open_bag("VTE"), played(along(first_corner, "V"), 0)])
-const unreadable = with_turn(under_way, `"a later release's turn"`)
 
 // Each way to be asked: the save, the buttons to click, and a turn of mine that could follow.
 const ways_to_be_asked: List<(Text, List<Text>, Text)> = [
-  (under_way, ["New blanket"], `"swap_rack"`),
+  (with_hat, ["New blanket"], `"swap_rack"`),
   (last_tiles, ["Play Granny", "Keen"], `"fasten_off"`),
   (your_turn, ["New blanket"], `{"match_swap":"you"}`),
   (her_turn, ["Play Granny", "Keen"], `{"match_swap":"granny"},{"match_swap":"you"}`),
   (fastened_off, ["Start afresh"], `{"open_bag":"ABC"}`),
   (match_over, ["Rematch"], `{"match_pass":"you"}`),
-  (locked, ["Start afresh"], `"fasten_off"`),
-  (unreadable, ["Start afresh"], `"swap_rack"`),
+  (with_refused_move, ["Start afresh"], `"fasten_off"`),
+  (from_later_release, ["Start afresh"], `"swap_rack"`),
 ]
 
 fn ask(tab: BrowserTab, save: Str, buttons: [Text]) {
-  tab.store(:local, "blanket", save)
+  replace_save(tab, save)
   for button in buttons { tab.click(button) }
 }
 
 fn all_saved(tab: BrowserTab) -> List<Text?> {
-  [tab.stored(:local, "blanket"), tab.stored(:unsent, "spare"), tab.stored(:unsent, "unravelled")]
+  [saved_text(tab), tab.stored(:unsent, "spare"), tab.stored(:unsent, "unravelled")]
 }
 
 test "whatever asked, a yes changes nothing that I've saved since, and the page says so" {
   set_time_limit(240s)
   (save, buttons, my_turn) = each(ways_to_be_asked)
   tab = open_game(solo_bag)
-  replacements = [text_of([:open_bag("ABC")]), fastened_off, match_over, locked, unreadable]
+  replacements = [
+    text_of([:open_bag("ABC")]),
+    fastened_off,
+    match_over,
+    with_refused_move,
+    from_later_release,
+  ]
   for later in [with_turn(save, my_turn)] + replacements.filter(text => text != save) {
     for is_heard in [true, false] {
       ask(tab, save, buttons)
-      tab.store(:local, "blanket", later, is_heard: is_heard)
+      replace_save(tab, later, is_heard: is_heard)
       before = all_saved(tab)
       tab.click("Unravel it")
       expect all_saved(tab) == before and verdict(tab) == not_unravelled
@@ -211,7 +208,7 @@ test "no reply of Granny's spoils a yes, whether or not this tab heard of it" {
   for reply in [her_move, :match_swap(:granny)] {
     for is_heard in [true, false] {
       ask(tab, her_turn, ["New blanket"])
-      tab.store(:local, "blanket", text_of([open_sharp, your_h, reply]), is_heard: is_heard)
+      replace_save(tab, text_of([open_sharp, your_h, reply]), is_heard: is_heard)
       tab.click("Unravel it")
       expect tally(tab) == "0 0 73"
     }
@@ -225,20 +222,20 @@ test "a yes to Finish gives up no tiles that it didn't ask about" {
   for later in others {
     for is_heard in [true, false] {
       ask(tab, last_tiles, ["Finish"])
-      tab.store(:local, "blanket", later, is_heard: is_heard)
+      replace_save(tab, later, is_heard: is_heard)
       tab.click("Fasten off")
-      expect tab.stored(:local, "blanket") == later
+      expect saved_text(tab) == later
       expect verdict(tab) == "The blanket has changed in another tab, so that turn wasn't taken."
     }
   }
 }
 
 test "on a phone, the line that says why a yes did nothing is scrolled into sight" {
-  tab = open_game(solo_bag, turns: [solo_h], has_touch: true)
+  tab = open_game(solo_bag, turns: [solo_move("H")], has_touch: true)
   tab.resize(568, 320)
   tab.click("Play Granny")
   tab.click("Keen")
-  tab.store(:local, "blanket", your_turn)
+  replace_save(tab, your_turn)
   expect not is_in_sight(tab, css(".verdict"), 320)
   tab.click("Unravel it")
   expect verdict(tab) == not_unravelled and is_in_sight(tab, css(".verdict"), 320)
@@ -253,16 +250,12 @@ test "Finish says how many tiles it would give up" {
 }
 
 test "on a phone, Cancel goes back to my match, unless the page is saying that a yes did nothing" {
-  tab = open_match(:sharp, "HTEMABC DUGHTER FINOPLSAW", turns: [your_h, :match_swap(:granny)])
+  tab = open_sharp_match(turns: [your_h, :match_swap(:granny)])
   tab.resize(568, 320)
   was_too_late = each(false, true)
   if was_too_late {
     tab.click("New blanket")
-    tab.store(
-      :local,
-      "blanket",
-      with_turn(your_turn, `{"match_swap":"you"},{"match_swap":"granny"}`),
-    )
+    replace_save(tab, with_turn(your_turn, `{"match_swap":"you"},{"match_swap":"granny"}`))
     tab.click("Unravel it")
   }
 
@@ -275,7 +268,7 @@ test "on a phone, Cancel goes back to my match, unless the page is saying that a
 
 test "Finish counts the tiles of the latest save, even in a tab that slept through a move" {
   tab = open_game("HTE")
-  tab.store(:local, "blanket", last_tiles, is_heard: false)
+  replace_save(tab, last_tiles, is_heard: false)
   tab.click("Finish")
   expect tab.is_visible("You'll give up the 2 tiles on your rack.")
   tab.click("Fasten off")
@@ -284,8 +277,8 @@ test "Finish counts the tiles of the latest save, even in a tab that slept throu
 
 test "a yes stands if a save that can't be read has the same text, whatever came between" {
   tab = open_game(solo_bag)
-  ask(tab, unreadable, ["Start afresh"])
-  for text in [under_way, unreadable] { tab.store(:local, "blanket", text) }
+  ask(tab, from_later_release, ["Start afresh"])
+  for text in [with_hat, from_later_release] { replace_save(tab, text) }
   tab.click("Unravel it")
   expect tally(tab) == "0 0 73"
 }

@@ -1,14 +1,14 @@
 import random
 import test_tabs { BrowserTab, wait }
 import ./disk/point { Point }
-import ./helpers { at_first, canvas, click_at, open_game, open_match, rack, verdict }
+import ./helpers {
+  at_first, canvas, click_at, open_game, open_sharp_match, rack, solo_bag, verdict,
+}
 import ./rules/board { east }
 import ./rules/heading { Heading }
 import ./rules/history { your_h }
 
 with test_tabs
-
-const solo_bag = "HTEMABCEEQUSSEYA"
 
 // Each frame is slow to paint here, so there are few.
 fn with_motion(tab: BrowserTab) -> BrowserTab {
@@ -108,7 +108,7 @@ test "however arrow keys are timed, they visit the same squares, and the view so
 
 test "Granny's reply doesn't take the view, or the way, from an arrow key that's held" {
   set_time_limit(120s)
-  tab = with_motion(open_match(:sharp, "HTEMABC DUGHTER FINOPLSAW", turns: [your_h]))
+  tab = with_motion(open_sharp_match(turns: [your_h]))
   wait(600ms)
   expect hold(tab, "right", 24, 30) == List.filled_by(24, at => at + 1)
   expect verdict(tab).starts_with("Granny played TRUDGE")

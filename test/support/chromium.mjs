@@ -23,6 +23,9 @@ const server = http.createServer((request, response) => {
 });
 await once(server.listen(0, "127.0.0.1").unref(), "listening");
 
+// The first turn of the usual solo game.
+export const solo = { open_bag: "HTEMABCEEQUSSEYA" };
+
 const flags = ["--headless", "--no-sandbox", "--remote-debugging-pipe"];
 
 // Only a canvas that the GPU draws can be lost, so these give Chromium a GPU in software.

@@ -3,7 +3,7 @@ import ./board { along, east }
 import ./game { dealt }
 import ./heading { Side, walk }
 import ./hint
-import ./matches { after_trudge }
+import ./matches { after_trudge, match_bag }
 import ./reply { her_reply }
 import ./scoring
 
@@ -85,11 +85,13 @@ test "a forged turn is left out" {
   expect game.moves.is_empty() and game.rack == "HV".bytes
 }
 
-pub const open_sharp = Turn.open_match(:sharp, "HTEMABCDUGHTERFINOPLSAW")
+pub const open_sharp = Turn.open_match(:sharp, match_bag.replace(" ", ""))
 pub const your_h = played_by(:you, along(east, "H"), 0)
 
+pub fn text_of(turns: [Turn]) -> Text { json.encode(History { turns }) }
+
 pub fn replayed(turns: [Turn]) -> Match {
-  from_text(json.encode(History { turns }))?.replay_match() else panic("it isn't a match")
+  from_text(text_of(turns))?.replay_match() else panic("it isn't a match")
 }
 
 test "a saved match comes back as it was left" {
@@ -126,13 +128,13 @@ test "a match stops short of a turn that's refused" {
 
 test "a solo game takes no turn of a match" {
   turn: Turn = each(open_sharp, your_h, Turn.match_swap(:you), Turn.match_pass(:granny))
-  expect from_text(json.encode(History { turns: [:open_bag("HT"), turn] })) is none
+  expect from_text(text_of([:open_bag("HT"), turn])) is none
   expect not may_follow(none, turn)
 }
 
 test "a match with a square that's impossibly far out can't be read" {
   too_far = Turn.match_play(:you, [SavedTile { path: List.filled(2501, 0), letter: 'H' }], 0)
-  expect from_text(json.encode(History { turns: [open_sharp, too_far] })) is none
+  expect from_text(text_of([open_sharp, too_far])) is none
 }
 
 // The turns that the last release before matches could read.
@@ -141,7 +143,7 @@ data EarlierHistory is Json { turns: List<EarlierTurn> = [] }
 
 test "a release from before matches can't read one, so it finds it locked" {
   expect json.try_decode<EarlierHistory>(first_release) is not none
-  expect json.try_decode<EarlierHistory>(json.encode(History { turns: [open_sharp] })) is none
+  expect json.try_decode<EarlierHistory>(text_of([open_sharp])) is none
 }
 
 // You play hints, and go without a move every third turn.

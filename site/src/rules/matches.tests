@@ -1,6 +1,9 @@
 import ./bag
 import ./board { along, east }
 
+// The usual bag of a match, in which Sharp answers your H with TRUDGE.
+pub const match_bag = "HTEMABC DUGHTER FINOPLSAW"
+
 // The spaces come after your rack and hers.
 pub fn dealt_match(level: Level, tiles: Str) -> Match { Match(level, tiles.replace(" ", "").bytes) }
 
@@ -10,7 +13,7 @@ pub fn let_her_play(edit contest: Match) {
 }
 
 pub fn after_trudge() -> Match {
-  var contest = dealt_match(:sharp, "HTEMABC DUGHTER FINOPLSAW")
+  var contest = dealt_match(:sharp, match_bag)
   contest.play(:you, along(east, "H"), 0)
   let_her_play(edit contest)
   contest
@@ -93,7 +96,7 @@ test "swaps count toward the four, and equal scores are a draw" {
 
 test "your tiles and the bag's make no difference to her move" {
   level = each(Level.all)
-  choices = ["HTEMABC DUGHTER FINOPLSAW", "HQZJXVK DUGHTER WASLPONIF"].map(tiles => {
+  choices = [match_bag, "HQZJXVK DUGHTER WASLPONIF"].map(tiles => {
     var contest = dealt_match(level, tiles)
     contest.play(:you, along(east, "H"), 0)
     contest.her_choice()
