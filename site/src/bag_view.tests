@@ -1,11 +1,11 @@
 import test_tabs { BoundingBox, BrowserTab, css, open_tab, role }
 import ./helpers {
-  canvas, is_in_sight, is_within, open_game, open_match, open_sharp_match, press_keys, rack,
+  canvas, is_within, open_game, open_match, open_save, open_sharp_match, press_keys, rack,
   replace_save, saved_text, solo_bag, solo_move, standing, tally, verdict, wait_for_granny,
   window_of,
 }
 import ./rules/bag
-import ./rules/history { Turn, text_of }
+import ./rules/history { Turn, open_sharp, text_of }
 
 with test_tabs
 
@@ -182,41 +182,27 @@ test "it lists none of hers once the bag is empty, or the match is over" {
   expect listed(tab) == "A7 | 7 vowels and 0 consonants" and tab.count(css(".with-hers")) == 0
 }
 
-test "on a phone, all the letters, both totals and Close are in sight together" {
-  set_time_limit(120s)
-  tab = if each(true, false) { open_game(solo_bag) } else { open_match(:keen, "E".repeat(80)) }
-  open_list(tab)
-  for (width, height) in [(360, 640), (320, 480), (640, 320)] {
-    tab.resize(width, height)
-    frame = tab.bounding_box(list)
-    expect is_in_sight(tab, list, height) and not tab.overflows_horizontally(list)
-    expect frame.x >= 0.0 and frame.x + frame.width <= F64(width)
-    boxes = tab.bounding_boxes(css(".to-come :is(li, .totals, button)"))
-    expect boxes.size == 28
-    expect boxes.all(box => box.y >= frame.y and box.y + box.height <= frame.y + frame.height)
-  }
-}
-
 fn expect_list_in_sight(tab: BrowserTab, width: Int, height: Int) {
   tab.resize(width, height)
   expect is_within(tab, list, window_of(width, height)) and not tab.overflows_horizontally(list)
-  parts = css(".to-come :is(h2, button, p, .face, .count)")
+  parts = css(".to-come :is(h2, button, p, li, .face, .count)")
   expect tab.count(css(".to-come .face")) == 26 and is_within(tab, parts, tab.bounding_box(list))
+  expect tab.count(css(".to-come :is(li, .totals, button)")) == 28
 }
 
-test "so they are on a small touch screen, with a match's line about Granny's tiles" {
+test "on a phone, the whole list is in sight, with its totals, Close and any line about Granny" {
   set_time_limit(120s)
-  is_match = each(false, true)
-  tab = if is_match {
-    open_sharp_match(has_touch: true)
-  } else {
-    open_game(solo_bag, has_touch: true)
-  }
-
-  tab.tap(role(:button, "In the bag"))
-  expect listed(tab).ends_with("| 5 vowels and {if is_match { 11 } else { 4 }} consonants")
-  expect tab.is_visible(css(".with-hers")) == is_match
-  for (width, height) in [(320, 480), (320, 568), (568, 320), (640, 320), (667, 331)] {
+  (opening, said) = each(
+    (Turn.open_bag(solo_bag), "5 vowels and 4 consonants"),
+    (open_sharp, "5 vowels and 11 consonants"),
+    (Turn.open_match(:keen, "E".repeat(80)), "73 vowels and 0 consonants"),
+  )
+  has_touch = each(true, false)
+  tab = open_save([opening], has_touch: has_touch)
+  if has_touch { tab.tap(role(:button, "In the bag")) } else { open_list(tab) }
+  expect listed(tab).ends_with("| {said}")
+  expect tab.is_visible(css(".with-hers")) == (opening is :open_match(_, _))
+  for (width, height) in [(320, 480), (320, 568), (360, 640), (568, 320), (640, 320), (667, 331)] {
     expect_list_in_sight(tab, width, height)
   }
 }

@@ -1,8 +1,8 @@
 import test_tabs { BrowserTab, css }
 import ./disk/point { Point }
 import ./helpers {
-  canvas, click_at, color_at, i_of_pi, is_in_sight, open_game, open_sharp_match, press_keys, settle,
-  solo_bag, t_of_it, verdict, wait_for_granny,
+  canvas, click_at, color_at, i_of_pi, is_within, open_game, open_sharp_match, press_keys, settle,
+  solo_bag, t_of_it, verdict, wait_for_granny, window_of,
 }
 import ./rules/history { played }
 
@@ -63,9 +63,9 @@ test "on a phone, tapping a word brings the whole disk into sight" {
   tab.tap("Close")
   press_keys(tab, "h enter")
   scroll_down(tab, 1000.0)
-  expect not is_in_sight(tab, canvas, 640)
+  expect not is_within(tab, canvas, window_of(360, 640))
   tab.tap("HA 28")
-  expect is_in_sight(tab, canvas, 640)
+  expect is_within(tab, canvas, window_of(360, 640))
 }
 
 test "so does choosing one of Granny's from the keyboard" {
@@ -74,9 +74,9 @@ test "so does choosing one of Granny's from the keyboard" {
   press_keys(tab, "h enter")
   wait_for_granny()
   scroll_down(tab, 1000.0)
-  expect not is_in_sight(tab, canvas, 640)
+  expect not is_within(tab, canvas, window_of(360, 640))
   tab.press_in("Granny: TRUDGE 67", "enter")
-  expect is_in_sight(tab, canvas, 640)
+  expect is_within(tab, canvas, window_of(360, 640))
 }
 
 // The first page is scrolled a little, so that a jump to its top or to the disk's would show.
@@ -89,7 +89,7 @@ test "nothing scrolls if the disk is already in sight" {
   scroll_down(tab, distance)
   before = (tab.bounding_box(canvas), tab.bounding_box("HA 28"))
   expect before.1 != unscrolled
-  expect is_in_sight(tab, canvas, height) and is_in_sight(tab, "HA 28", height)
+  for target in [canvas, "HA 28"] { expect is_within(tab, target, window_of(width, height)) }
   tab.click("HA 28")
   settle()
   expect (tab.bounding_box(canvas), tab.bounding_box("HA 28")) == before

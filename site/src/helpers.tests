@@ -101,18 +101,16 @@ pub fn tally(tab: BrowserTab) -> Text { tab.texts(css(".tally dd")).join(" ") }
 // A match's scores, loops and tiles: yours, hers and the bag's.
 pub fn standing(tab: BrowserTab) -> Text { tab.texts(css(".scoreboard dd")).join(" | ") }
 
-pub fn is_in_sight(tab: BrowserTab, target: Str, height: Int) -> Bool {
-  box = tab.bounding_box(target)
-  box.y > -1.0 and box.y + box.height <= F64(height)
-}
-
 pub fn window_of(width: Int, height: Int) -> BoundingBox {
   BoundingBox { x: 0.0, y: 0.0, width: F64(width), height: F64(height) }
 }
 
-// Whether all that matches the target is wholly inside this frame, to the nearest pixel.
+// Whether all that matches the target is wholly inside this frame, to the nearest pixel. Something
+// has to match.
 pub fn is_within(tab: BrowserTab, target: Str, frame: BoundingBox) -> Bool {
-  tab.bounding_boxes(target).all(
+  boxes = tab.bounding_boxes(target)
+  expect not boxes.is_empty()
+  boxes.all(
     box => box.x > frame.x - 0.5
       and box.y > frame.y - 0.5
       and box.x + box.width < frame.x + frame.width + 0.5

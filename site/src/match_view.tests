@@ -1,9 +1,9 @@
 import test_tabs { BrowserTab, TestColor, css, role, wait }
 import ./disk/point { Point, polar }
 import ./helpers {
-  at_first, canvas, click_at, color_at, i_of_pi, is_in_sight, open_game, open_match,
-  open_sharp_match, press_keys, rack, replace_save, saved_text, settle, standing, t_of_it, tally,
-  verdict, wait_for_granny,
+  at_first, canvas, click_at, color_at, i_of_pi, is_within, open_game, open_match, open_sharp_match,
+  press_keys, rack, replace_save, saved_text, settle, standing, t_of_it, tally, verdict,
+  wait_for_granny, window_of,
 }
 import ./rules/granny { Level }
 import ./rules/history { played_by, text_of }
@@ -192,12 +192,12 @@ test "on a phone, the disk, the scores and what she did are in sight together" {
   tab.resize(width, height)
   tab.click("Play Granny")
   tab.click("Sharp")
-  expect is_in_sight(tab, canvas, height)
+  expect is_within(tab, canvas, window_of(width, height))
   tab.click("Swap")
   wait_for_granny()
   expect verdict(tab).starts_with("Granny played") and not tab.overflows_horizontally(css("html"))
   for target in [canvas, css(".scoreboard"), css(".verdict"), css(".actions")] {
-    expect is_in_sight(tab, target, height)
+    expect is_within(tab, target, window_of(width, height))
   }
 }
 
@@ -205,7 +205,7 @@ test "so are her last move and the outcome" {
   tab = open_match(:sharp, "VVVVVVV DUGHTER")
   tab.resize(360, 640)
   pass(tab)
-  expect is_in_sight(tab, canvas, 640) and is_in_sight(tab, css(".outcome"), 640)
+  for target in [canvas, css(".outcome")] { expect is_within(tab, target, window_of(360, 640)) }
 }
 
 // All that shows or is read out, and a sample of the canvas.

@@ -1,9 +1,5 @@
 import test_tabs { BrowserTab, css, open_tab, wait }
-import ./helpers {
-  at_first, canvas, click_at, from_later_release, open_game, open_sharp_match, point_at, press_keys,
-  rack, replace_save, saved_text, saved_turns, solo_bag, solo_move, standing, tally, verdict,
-  wait_for_granny, with_hat, with_refused_move, with_turn,
-}
+import ./helpers { at_first, canvas, click_at, from_later_release, open_game, open_sharp_match, point_at, press_keys, rack, replace_save, saved_text, saved_turns, solo_bag, solo_move, standing, tally, verdict, wait_for_granny, with_hat, with_refused_move, with_turn }
 import ./rules/board { along }
 import ./rules/game { first_corner }
 import ./rules/history { SavedTile, Turn, open_sharp, played, played_by, text_of, your_h }

@@ -1,8 +1,8 @@
 import test_tabs { BrowserTab, css, open_tab }
 import ./helpers {
-  at_first, click_at, from_later_release, is_in_sight, open_game, open_sharp_match, press_keys,
-  rack, replace_save, saved_text, settle, solo_bag, solo_move, standing, tally, verdict,
-  wait_for_downloads, wait_for_granny, with_hat, with_refused_move, with_turn,
+  at_first, click_at, from_later_release, is_within, open_game, open_sharp_match, press_keys, rack,
+  replace_save, saved_text, settle, solo_bag, solo_move, standing, tally, verdict,
+  wait_for_downloads, wait_for_granny, window_of, with_hat, with_refused_move, with_turn,
 }
 import ./rules/board { along }
 import ./rules/game { first_corner }
@@ -236,9 +236,9 @@ test "on a phone, the line that says why a yes did nothing is scrolled into sigh
   tab.click("Play Granny")
   tab.click("Keen")
   replace_save(tab, your_turn)
-  expect not is_in_sight(tab, css(".verdict"), 320)
+  expect not is_within(tab, css(".verdict"), window_of(568, 320))
   tab.click("Unravel it")
-  expect verdict(tab) == not_unravelled and is_in_sight(tab, css(".verdict"), 320)
+  expect verdict(tab) == not_unravelled and is_within(tab, css(".verdict"), window_of(568, 320))
 }
 
 test "Finish says how many tiles it would give up" {
@@ -261,9 +261,9 @@ test "on a phone, Cancel goes back to my match, unless the page is saying that a
 
   tab.click("Play Granny")
   tab.click("Keen")
-  expect not is_in_sight(tab, css(".scoreboard"), 320)
+  expect not is_within(tab, css(".scoreboard"), window_of(568, 320))
   tab.click("Cancel")
-  expect is_in_sight(tab, css(".scoreboard"), 320) == not was_too_late
+  expect is_within(tab, css(".scoreboard"), window_of(568, 320)) == not was_too_late
 }
 
 test "Finish counts the tiles of the latest save, even in a tab that slept through a move" {
