@@ -1,8 +1,5 @@
 import test_tabs { BrowserTab, css, open_tab }
-import ./helpers {
-  canvas, is_within, open_game, open_sharp_match, press_keys, rack, replace_save, saved_text,
-  solo_bag, solo_move, standing, tally, verdict, wait_for_downloads, wait_for_granny, window_of,
-}
+import ./helpers { canvas, is_within, open_game, open_sharp_match, press_keys, rack, replace_save, saved_text, solo_bag, solo_move, standing, tally, verdict, wait_for_downloads, wait_for_granny, window_of }
 import ./rules/history { Turn, text_of, your_h }
 
 with test_tabs

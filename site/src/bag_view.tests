@@ -1,9 +1,5 @@
 import test_tabs { BoundingBox, BrowserTab, css, open_tab, role }
-import ./helpers {
-  canvas, is_within, open_game, open_match, open_save, open_sharp_match, press_keys, rack,
-  replace_save, saved_text, solo_bag, solo_move, standing, tally, verdict, wait_for_granny,
-  window_of,
-}
+import ./helpers { canvas, is_within, open_game, open_match, open_save, open_sharp_match, press_keys, rack, replace_save, saved_text, solo_bag, solo_move, standing, tally, verdict, wait_for_granny, window_of }
 import ./rules/bag
 import ./rules/history { Turn, open_sharp, text_of }
 

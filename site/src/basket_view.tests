@@ -1,9 +1,6 @@
 import test_tabs { BrowserTab, css }
 import ./disk/point { Point }
-import ./helpers {
-  canvas, click_at, color_at, i_of_pi, is_within, open_game, open_sharp_match, press_keys, settle,
-  solo_bag, t_of_it, verdict, wait_for_granny, window_of,
-}
+import ./helpers { canvas, click_at, color_at, i_of_pi, is_within, open_game, open_sharp_match, press_keys, settle, solo_bag, t_of_it, verdict, wait_for_granny, window_of }
 import ./rules/history { played }
 
 with test_tabs

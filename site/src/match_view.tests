@@ -1,10 +1,6 @@
 import test_tabs { BrowserTab, TestColor, css, role, wait }
 import ./disk/point { Point, polar }
-import ./helpers {
-  at_first, canvas, click_at, color_at, i_of_pi, is_within, open_game, open_match, open_sharp_match,
-  press_keys, rack, replace_save, saved_text, settle, standing, t_of_it, tally, verdict,
-  wait_for_granny, window_of,
-}
+import ./helpers { at_first, canvas, click_at, color_at, i_of_pi, is_within, open_game, open_match, open_sharp_match, press_keys, rack, replace_save, saved_text, settle, standing, t_of_it, tally, verdict, wait_for_granny, window_of }
 import ./rules/granny { Level }
 import ./rules/history { played_by, text_of }
 import ./rules/matches { match_bag }

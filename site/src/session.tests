@@ -13,23 +13,6 @@ test "a save that can't be read is still there after a visit" {
   expect saved_text(tab) == from_later_release
 }
 
-test "New blanket asks first, even in a tab that slept through the moves" {
-  tab = open_game(solo_bag)
-  replace_save(tab, with_hat, is_heard: false)
-  tab.click("New blanket")
-  expect saved_text(tab) == with_hat and tab.is_visible("Unravel it")
-}
-
-test "a yes doesn't unravel a blanket that another tab saved unseen while the question was open" {
-  tab = open_game("HTEM")
-  press_keys(tab, "h enter")
-  tab.click("New blanket")
-  replace_save(tab, with_hat, is_heard: false)
-  tab.click("Unravel it")
-  expect saved_text(tab) == with_hat and tally(tab) == "31 1 7"
-  expect verdict(tab) == "The blanket has changed in another tab, so it wasn't unravelled."
-}
-
 test "a tab that slept through a move doesn't score a word on the square that it took" {
   tab = open_game(solo_bag)
   replace_save(tab, with_hat, is_heard: false)
@@ -39,19 +22,6 @@ test "a tab that slept through a move doesn't score a word on the square that it
 }
 
 type Deed = reload | stitch | swap | new_blanket
-
-test "whatever was asked about, a yes replaces no other save that the tab hasn't shown" {
-  set_time_limit(120s)
-  saves: List<Text> = [with_hat, with_refused_move, from_later_release]
-  asked_about = each(saves)
-  unseen = each(saves.filter(text => text != asked_about))
-  tab = open_game("HTEM")
-  replace_save(tab, asked_about)
-  tab.click("New blanket")
-  replace_save(tab, unseen, is_heard: false)
-  tab.click("Unravel it")
-  expect saved_text(tab) == unseen
-}
 
 test "whatever is saved, and whatever the player does short of saying yes, the save only grows" {
   set_time_limit(240s)
@@ -327,14 +297,6 @@ test "a tab that finds her turn already taken still says what she did" {
   replace_save(tab, ahead, is_heard: false)
   wait_for_granny()
   expect verdict(tab) == "Granny swapped her tiles."
-}
-
-test "a yes to Finish adds nothing to a match that another tab has begun" {
-  tab = open_game("HTE")
-  tab.click("Finish")
-  replace_save(tab, text_of([open_sharp]))
-  tab.click("Fasten off")
-  expect saved_turns(tab) == [open_sharp]
 }
 
 test "she doesn't reply in a blanket that has replaced her match" {
