@@ -143,3 +143,9 @@ pub fn color_at(tab: BrowserTab, point: Point) -> TestColor {
   at = pixel(tab, point)
   tab.color_at(canvas, at.x, at.y)
 }
+
+// The match stands as it should after your H and her TRUDGE.
+pub fn expect_one_move_each(tab: BrowserTab) {
+  expect standing(tab) == "28 (1 loop) | 67 (1 loop, 7 tiles) | 2" and saved_turns(tab).size == 3
+  expect verdict(tab).starts_with("Granny played TRUDGE") and rack(tab) == "TEMABCF"
+}

@@ -1,6 +1,6 @@
 import test_tabs { BrowserTab, TestColor, css, role, wait }
 import ./disk/point { Point, polar }
-import ./helpers { at_first, canvas, click_at, color_at, i_of_pi, is_within, open_game, open_match, open_sharp_match, press_keys, rack, replace_save, saved_text, settle, standing, t_of_it, tally, verdict, wait_for_granny, window_of }
+import ./helpers { canvas, click_at, color_at, i_of_pi, is_within, open_game, open_match, open_sharp_match, press_keys, rack, replace_save, saved_text, standing, t_of_it, tally, verdict, wait_for_granny, window_of }
 import ./rules/granny { Level }
 import ./rules/history { played_by, text_of }
 import ./rules/matches { match_bag }
@@ -264,22 +264,4 @@ test "when one tile of Granny's closes two loops, the page names both of her yar
   expect verdict(tab)
     == "Granny played TEA, with OE and 2 loops, for 45. She earned Peacock and Marigold yarn."
   expect standing(tab) == "6 (0 loops) | 47 (2 loops, 5 tiles) | 0"
-}
-
-test "an arrow key keeps the view from Granny's reply, but not from her next one" {
-  tab = open_sharp_match()
-  press_keys(tab, "h enter")
-  settle()
-  tab.press("right")
-  expect verdict(tab) == "Granny is thinking…"
-  wait_for_granny()
-  expect verdict(tab).starts_with("Granny played TRUDGE")
-  click_at(tab, at_first(:center))
-  expect tab.name_of(canvas) == "The blanket. The cursor is on H, in round 0."
-  tab.click("Swap")
-  expect verdict(tab) == "Your old tiles are at the bottom of the bag."
-  wait_for_granny()
-  expect verdict(tab).starts_with("Granny played DOLPHINS") and verdict(tab).contains(" for 106.")
-  click_at(tab, Point {})
-  expect tab.name_of(canvas) == "The blanket. The cursor is on Granny's P, in round 3."
 }

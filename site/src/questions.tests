@@ -1,9 +1,5 @@
 import test_tabs { BrowserTab, css, open_tab }
-import ./helpers {
-  from_later_release, is_within, open_game, open_sharp_match, press_keys, rack, replace_save,
-  saved_text, saved_turns, solo_bag, solo_move, standing, tally, verdict, wait_for_granny,
-  window_of, with_hat, with_refused_move, with_turn,
-}
+import ./helpers { from_later_release, is_within, open_game, open_sharp_match, press_keys, rack, replace_save, saved_text, saved_turns, solo_bag, solo_move, standing, tally, verdict, wait_for_granny, window_of, with_hat, with_refused_move, with_turn }
 import ./rules/board { along }
 import ./rules/game { first_corner }
 import ./rules/history { open_sharp, played_by, text_of, your_h }
