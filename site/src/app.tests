@@ -1,5 +1,8 @@
 import test_tabs { BrowserTab, css, open_tab }
-import ./helpers { canvas, is_within, open_game, open_sharp_match, press_keys, rack, replace_save, saved_text, solo_bag, solo_move, standing, tally, verdict, wait_for_downloads, wait_for_granny, window_of }
+import ./helpers {
+  canvas, is_within, open_game, open_sharp_match, press_keys, rack, replace_save, saved_text,
+  solo_bag, solo_move, standing, tally, verdict, wait_for_downloads, wait_for_granny, window_of,
+}
 import ./rules/history { Turn, text_of, your_h }
 
 with test_tabs
@@ -116,7 +119,7 @@ test "on a small phone held sideways, the disk, the rack and Stitch it are in si
 }
 
 // The sizes are on both sides of each place where the layout changes.
-test "so they are on any larger sideways screen, with a finger or a mouse" {
+test "on any larger sideways screen, the disk, the rack and Stitch it are in sight together" {
   set_time_limit(240s)
   has_touch = each(true, false)
   tab = if each(true, false) {

@@ -1,5 +1,9 @@
 import test_tabs { BoundingBox, BrowserTab, css, open_tab, role }
-import ./helpers { canvas, is_within, open_game, open_match, open_save, open_sharp_match, press_keys, rack, replace_save, saved_text, solo_bag, solo_move, standing, tally, verdict, wait_for_granny, window_of }
+import ./helpers {
+  canvas, is_within, open_game, open_match, open_save, open_sharp_match, press_keys, rack,
+  replace_save, saved_text, solo_bag, solo_move, standing, tally, verdict, wait_for_granny,
+  window_of,
+}
 import ./rules/bag
 import ./rules/history { Turn, open_sharp, text_of }
 
@@ -61,7 +65,7 @@ test "the list is the same whatever order the bag is in, and whichever tiles are
   expect seen[0] == seen[1] and seen[0].0.contains("vowels")
 }
 
-test "looking saves nothing and leaves a half-laid word, and typing meanwhile lays no tile" {
+test "the list saves nothing and leaves a half-laid word, and typing behind it lays no tile" {
   tab = open_game(solo_bag)
   tab.press("h")
   save = (saved_text(tab), tab.stored(:unsent, "spare"))
@@ -120,7 +124,7 @@ test "an open list follows a turn that's taken in another tab" {
   expect listed(first) == "A1 E2 Q1 S2 U1 Y1 | 4 vowels and 4 consonants"
 }
 
-test "it stays open when another tab starts a match, and the keys work once it's shut" {
+test "the list stays open when another tab starts a match, and the keys work once it's shut" {
   tab = open_game(solo_bag)
   tab.press_in(role(:button, "In the bag"), "enter")
   replace_save(tab, text_of([:open_match(:keen, "HTEMABCVVVVVVVA")]))
@@ -169,7 +173,7 @@ test "in a match the list says that it counts Granny's tiles, and follows her re
   expect standing(tab) == "28 (1 loop) | 67 (1 loop, 7 tiles) | 2"
 }
 
-test "it lists none of hers once the bag is empty, or the match is over" {
+test "the list has none of Granny's tiles once the bag is empty, or the match is over" {
   tab = open_match(:keen, "HTEMABC DUGHTER")
   open_list(tab)
   expect listed(tab) == "| The bag is empty." and tab.count(css(".with-hers")) == 0

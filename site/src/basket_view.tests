@@ -1,6 +1,9 @@
 import test_tabs { BrowserTab, css }
 import ./disk/point { Point }
-import ./helpers { canvas, click_at, color_at, i_of_pi, is_within, open_game, open_sharp_match, press_keys, settle, solo_bag, t_of_it, verdict, wait_for_granny, window_of }
+import ./helpers {
+  canvas, click_at, color_at, i_of_pi, is_within, open_game, open_sharp_match, press_keys, settle,
+  solo_bag, t_of_it, verdict, wait_for_granny, window_of,
+}
 import ./rules/history { played }
 
 with test_tabs
@@ -65,7 +68,7 @@ test "on a phone, tapping a word brings the whole disk into sight" {
   expect is_within(tab, canvas, window_of(360, 640))
 }
 
-test "so does choosing one of Granny's from the keyboard" {
+test "on a phone, choosing Granny's word from the keyboard brings the whole disk into sight" {
   tab = open_sharp_match()
   tab.resize(360, 640)
   press_keys(tab, "h enter")
@@ -77,7 +80,7 @@ test "so does choosing one of Granny's from the keyboard" {
 }
 
 // The first page is scrolled a little, so that a jump to its top or to the disk's would show.
-test "nothing scrolls if the disk is already in sight" {
+test "clicking a word scrolls nothing if the disk is already in sight" {
   (width, height, distance) = each((360, 906, 20.0), (740, 360, 1000.0))
   tab = open_game(solo_bag)
   tab.resize(width, height)

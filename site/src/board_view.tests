@@ -1,6 +1,9 @@
 import test_tabs { BrowserTab, TestColor, wait }
 import ./disk/point { Point }
-import ./helpers { at_first, canvas, click_at, color_at, open_game, pixel, point_at, press_keys, rack, settle, solo_move }
+import ./helpers {
+  at_first, canvas, click_at, color_at, open_game, pixel, point_at, press_keys, rack, settle,
+  solo_move,
+}
 import ./rules/board { east }
 import ./rules/history { Turn }
 

@@ -1,6 +1,10 @@
 import test_tabs { BrowserTab, TestColor, css, role, wait }
 import ./disk/point { Point, polar }
-import ./helpers { canvas, click_at, color_at, i_of_pi, is_within, open_game, open_match, open_sharp_match, press_keys, rack, replace_save, saved_text, standing, t_of_it, tally, verdict, wait_for_granny, window_of }
+import ./helpers {
+  canvas, click_at, color_at, i_of_pi, is_within, open_game, open_match, open_sharp_match,
+  press_keys, rack, replace_save, saved_text, standing, t_of_it, tally, verdict, wait_for_granny,
+  window_of,
+}
 import ./rules/granny { Level }
 import ./rules/history { played_by, text_of }
 import ./rules/matches { match_bag }
@@ -65,7 +69,7 @@ test "once the bag is empty I'm offered Pass, and no Swap, Finish or Hint" {
   expect tab.texts(css(".actions .ghost")) == ["Turn", "Unpick", "Shuffle", "Pass"]
 }
 
-test "with no move she swaps, and I can draw the tiles that she gave up" {
+test "with no move Granny swaps, and I can draw the tiles that she gave up" {
   tab = open_match(:sharp, "HTEMABC VVVVVVV FDUGHTER")
   play_h(tab)
   expect verdict(tab) == "Granny swapped her tiles."
@@ -106,7 +110,7 @@ test "my last tile ends the match with no turn for her, and her tiles are shown"
   expect saved_text(tab) == save
 }
 
-test "her last tile ends it too, and a rematch asks first and keeps the level" {
+test "Granny's last tile ends the match, and a rematch asks first and keeps the level" {
   tab = open_match(:sharp, "VVVVVVV DUGHTER")
   pass(tab)
   expect outcome(tab) == [
@@ -197,7 +201,7 @@ test "on a phone, the disk, the scores and what she did are in sight together" {
   }
 }
 
-test "so are her last move and the outcome" {
+test "on a phone, the disk, Granny's last move and the outcome are in sight together" {
   tab = open_match(:sharp, "VVVVVVV DUGHTER")
   tab.resize(360, 640)
   pass(tab)

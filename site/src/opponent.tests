@@ -48,7 +48,7 @@ test "a tab that finds her turn already taken still says what she did" {
   expect verdict(tab) == "Granny swapped her tiles."
 }
 
-test "she doesn't reply in a blanket that has replaced her match" {
+test "Granny doesn't reply in a blanket that has replaced her match" {
   tab = open_sharp_match(turns: [your_h])
   replace_save(tab, with_hat, is_heard: each(true, false))
   wait_for_granny()

@@ -1,5 +1,9 @@
 import test_tabs { BrowserTab, css, open_tab }
-import ./helpers { from_later_release, is_within, open_game, open_sharp_match, press_keys, rack, replace_save, saved_text, saved_turns, solo_bag, solo_move, standing, tally, verdict, wait_for_granny, window_of, with_hat, with_refused_move, with_turn }
+import ./helpers {
+  from_later_release, is_within, open_game, open_sharp_match, press_keys, rack, replace_save,
+  saved_text, saved_turns, solo_bag, solo_move, standing, tally, verdict, wait_for_granny,
+  window_of, with_hat, with_refused_move, with_turn,
+}
 import ./rules/board { along }
 import ./rules/game { first_corner }
 import ./rules/history { open_sharp, played_by, text_of, your_h }
@@ -99,7 +103,7 @@ test "an old question doesn't unravel a blanket that was begun later, but asking
   expect tally(first) == "0 0 73" and verdict(first) != not_unravelled
 }
 
-test "nor does it start a match over a move that was made later" {
+test "an old question doesn't start a match over a move that was made later" {
   set_time_limit(120s)
   first = open_game(solo_bag)
   press_keys(first, "h enter")

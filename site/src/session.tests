@@ -71,7 +71,7 @@ test "no key or button adds to a save that has a refused move" {
 
 type Underway = half_laid | dragging | finishing
 
-test "nor does a turn that was under way when the lock came" {
+test "a turn that was under way when the lock came adds nothing to the save" {
   set_time_limit(120s)
   tab = open_game("HTE")
   underway = each(Underway.all)

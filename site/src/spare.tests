@@ -185,7 +185,7 @@ test "however late the spare comes back, a reply that she makes again costs no l
   expect saved_turns(tab) == latest and latest.size == 5
 }
 
-test "nor does it cost the blanket that replaced her match" {
+test "a reply that Granny makes after a crash doesn't cost the blanket that replaced her match" {
   tab = open_sharp_match(turns: [your_h])
   on_disk = saved_text(tab)
   unravel(tab)

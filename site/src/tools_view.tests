@@ -1,5 +1,7 @@
 import test_tabs { css }
-import ./helpers { at_first, click_at, open_game, press_keys, rack, settle, tally, wait_for_downloads }
+import ./helpers {
+  at_first, click_at, open_game, press_keys, rack, settle, tally, wait_for_downloads,
+}
 
 with test_tabs
 

@@ -1,7 +1,9 @@
 import random
 import test_tabs { BrowserTab, wait }
 import ./disk/point { Point }
-import ./helpers { at_first, canvas, click_at, open_game, open_sharp_match, rack, solo_bag, verdict }
+import ./helpers {
+  at_first, canvas, click_at, open_game, open_sharp_match, rack, solo_bag, verdict,
+}
 import ./rules/board { east }
 import ./rules/heading { Heading }
 import ./rules/history { your_h }

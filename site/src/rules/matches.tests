@@ -70,13 +70,13 @@ test "a move that empties a rack and the bag ends the match at once" {
   expect scores(hers) == (-35, 72) and hers.leader() == :granny
 }
 
-test "a move that empties only the bag doesn't end it" {
+test "a move that empties only the bag doesn't end the match" {
   var contest = dealt_match(:sharp, "DUGHTER QZJXVKW A")
   contest.play(:you, along(east, "D.UGHTER"), 0)
   expect contest.is_turn_of(:granny) and scores(contest) == (72, 0)
 }
 
-test "four turns in a row without a move end it, and three don't" {
+test "four turns in a row without a move end the match, and three don't" {
   var contest = dealt_match(:keen, "HTEMABC VVVVVVV")
   contest.play(:you, along(east, "H"), 0)
   for player in [Player.granny, :you, :granny] { contest.pass(player) }
@@ -85,7 +85,7 @@ test "four turns in a row without a move end it, and three don't" {
   expect contest.is_over() and scores(contest) == (16, -35)
 }
 
-test "swaps count toward the four, and equal scores are a draw" {
+test "swaps count toward the four turns that end a match, and equal scores are a draw" {
   var contest = dealt_match(:keen, "V".repeat(each(14, 15)))
   for player in [Player.you, :granny, :you, :granny] {
     if contest.game.bag.is_empty() { contest.pass(player) } else { contest.swap_rack(player) }

@@ -7,7 +7,7 @@ test "the list has common words in their usual forms" {
   }
 }
 
-test "it has everyday words that a rack could hold" {
+test "the list has everyday words that a rack could hold" {
   everyday = "HAIR CHURCH CANCER FLIGHTS RHYTHMS FOURTHS RENTALS TWOS GOODBYE FITNESS CANOED TABLED"
   expect everyday.words().list().filter(word => not has(word)) == []
 }
@@ -16,7 +16,7 @@ fn lacking(sample: Str) -> List<Text> {
   sample.words().list().map(word => word.upper_ascii()).filter(word => not has(word))
 }
 
-test "it has longer words, words that are built on others, and crochet's own" {
+test "the list has longer words, words that are built on others, and crochet's own" {
   expect lacking("QUESTION QUESTIONS CROSSWORD MOUNTAIN CONSIDER CONSIDERS") == []
   expect lacking("BRAVERY TENSION TREASON SENATOR DENIAL PICOT WORSTED ACRYLIC") == []
 }
@@ -46,7 +46,7 @@ const by_subject: List<Text> = [
 
 test "on any subject, it has the words that come to mind" { expect lacking(each(by_subject)) == [] }
 
-test "it has no scraps or misspellings" {
+test "the list has no scraps or misspellings" {
   for text in ["", "A", "YAR N", "CROCHE", "RUNNED", "HOPEING", "ADMIT+", "yarn", "ZZZZ"] {
     expect not has(text)
   }
