@@ -15,6 +15,18 @@ test "a first visit deals a rack, and a reload keeps it" {
   expect rack(tab) == dealt
 }
 
+test "the first move in README.md goes as it says" {
+  tab = open_tab("/")
+  tab.click("Hint")
+  laid = 7 - rack(tab).size
+  label = tab.name_of(css(".actions .primary"))
+  points = label.strip_prefix("Stitch it for ") else panic("the hint can't be stitched")
+  expect laid > 0 and tab.count(css(".verdict .good")) == 1
+  if each(true, false) { tab.click(label) } else { tab.press("enter") }
+  expect tally(tab).starts_with("{points} ") and tally(tab).ends_with(" {73 - laid}")
+  expect tab.count(css(".words li")) == 1 and rack(tab).size == 7
+}
+
 // The cursor starts just before the A of YARN, and there's a pearl just after it.
 test "a typed word is priced, stitched in once, and saved" {
   tab = open_game("HTEBCDFGIJ")

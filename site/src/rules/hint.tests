@@ -7,6 +7,13 @@ import ./search { letters_ahead }
 
 test "a hint closes a loop if it can" { expect suggest(dealt("QUIZHTE"), [])?.loops_closed == 1 }
 
+// The first move in README.md relies on this. Every first rack has a vowel.
+test "there's a hint for a first rack, whatever is dealt" (seed: Int) {
+  expect suggest(dealt(bag.shuffled(seed)), []) is not none
+}
+
+expect suggest(dealt(each("A", "E", "I", "O", "U")), []) is not none
+
 test "there's a hint for a last tile just when some square will take it" {
   game = dealt("{Char(u8(each(65..=90)))}")
   squares = game.board.letters.keys().flat_map(headings_from).map(out => out.ahead().square)
