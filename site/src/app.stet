@@ -23,7 +23,7 @@ claim before turns.begin_blanket(_) {
   question.still_stands returned true or session.has_work_to_lose returned false
 }
 
-// Nothing is decided by a save that the tab hasn't read again.
+// A tab that was asleep would get these two checks wrong, so it has to read the save again first.
 claim before session.is_locked() { session.catch_up called }
 claim before session.has_work_to_lose() { session.catch_up called }
 
