@@ -44,7 +44,9 @@ const by_subject: List<Text> = [
   "picot worsted acrylic skein bobble popcorn treble slipknot amigurumi colorwork chenille cashmere",
 ]
 
-test "on any subject, the list has the words that come to mind" { expect lacking(each(by_subject)) == [] }
+test "on any subject, the list has the words that come to mind" {
+  expect lacking(each(by_subject)) == []
+}
 
 test "the list has no scraps or misspellings" {
   for text in ["", "A", "YAR N", "CROCHE", "RUNNED", "HOPEING", "ADMIT+", "yarn", "ZZZZ"] {
